@@ -1,0 +1,176 @@
+// The stages and jobs that a caller describes, and the checks that they have to pass.
+//
+// Times are whole numbers in any one unit. Jobs, stages and kinds are numbered from 0.
+
+pub data Stage {
+  name: Text,
+
+  // How many jobs can wait between the stage before and this one, or none for no limit.
+  room_before: Int? = none,
+
+  // changeovers[a][b] is the time between a job of kind a and one of kind b. Empty if none is
+  // needed.
+  changeovers: List<List<Int>> = [],
+
+  // setups[b] is the time before the very first job, if that's of kind b. Empty if none is needed.
+  setups: List<Int> = [],
+}
+
+pub data Job {
+  name: Text,
+
+  // The time that the job takes at each stage.
+  times: List<Int>,
+
+  // The job's position in the stages' changeovers and setups. It's needed if any stage has those.
+  kind: Int? = none,
+
+  // If this is false, the job goes straight from each stage to the next.
+  can_wait: Bool = true,
+}
+
+pub type Shop { pub readonly stages: List<Stage>, pub readonly jobs: List<Job> }
+  claim is_well_formed(@stages, @jobs)
+
+pub type ShopError =
+  | no_stages
+  | room_before_first_stage
+  | negative_room(stage: Int)
+  | negative_changeover(stage: Int)
+  | changeovers_not_square(stage: Int)
+  | wrong_number_of_times(job: Int)
+  | negative_time(job: Int)
+  | unknown_kind(job: Int, stage: Int)
+  | too_long
+
+ShopError is Shown {
+  fn text(self) -> Text {
+    match self {
+      :no_stages => "a shop needs at least one stage"
+      :room_before_first_stage => "rooms are between stages, so stage 0 can't have one before it"
+      :negative_room(stage) => "the room before stage {stage} has a negative size"
+      :negative_changeover(stage) => "stage {stage} has a negative changeover or setup"
+      :changeovers_not_square(stage) => "stage {stage}'s changeovers aren't a square table"
+      :wrong_number_of_times(job) => "job {job} needs exactly one time for each stage"
+      :negative_time(job) => "job {job} has a negative time"
+      :unknown_kind(job, stage) => "job {job} needs a kind that stage {stage}'s tables cover"
+      :too_long => "the times and changeovers add up to more than an Int holds"
+    }
+  }
+}
+
+pub fn Shop.new(take stages: List<Stage>, take jobs: List<Job>) -> Shop fails ShopError {
+  claim if succeeds { result.stages == old stages and result.jobs == old jobs }
+  claim if is_well_formed(old stages, old jobs) { succeeds or fails :too_long }
+
+  first = stages.first() else fail :no_stages
+
+  // This most likely means that every room was put on the stage before the one that was meant.
+  if first.room_before is not none { fail :room_before_first_stage }
+
+  for index, stage in stages { check_stage(stage, index) }
+  for index, job in jobs { check_job(job, index, stages) }
+  check_total(stages, jobs)
+  Shop { stages, jobs }
+}
+
+// The time that a stage needs before a job. With no previous job, that's its setup.
+pub fn Shop.changeover(self, stage: Int, previous: Int?, job: Int) -> Int {
+  require 0 <= stage < @stages.size, 0 <= job < @jobs.size
+  require if previous is some(other) { 0 <= other < @jobs.size }
+  claim result >= 0
+
+  tables = @stages[stage]
+  before = previous else {
+    return if tables.setups.is_empty() { 0 } else { tables.setups[@jobs[job].known_kind()] }
+  }
+
+  if tables.changeovers.is_empty() { return 0 }
+  tables.changeovers[@jobs[before].known_kind()][@jobs[job].known_kind()]
+}
+
+fn Job.known_kind(self) -> Int {
+  @kind else panic("a job has a kind if any stage has a table")
+}
+
+fn check_stage(stage: Stage, index: Int) fails ShopError {
+  claim succeeds == is_sound_stage(stage)
+
+  if stage.room_before is some(places) and places < 0 { fail :negative_room(index) }
+  if stage.setups.any(time => time < 0) { fail :negative_changeover(index) }
+  for row in stage.changeovers {
+    if row.size != stage.changeovers.size { fail :changeovers_not_square(index) }
+    if row.any(time => time < 0) { fail :negative_changeover(index) }
+  }
+}
+
+fn check_job(job: Job, index: Int, stages: [Stage]) fails ShopError {
+  claim succeeds == is_sound_job(job, stages)
+
+  if job.times.size != stages.size { fail :wrong_number_of_times(index) }
+  if job.times.any(time => time < 0) { fail :negative_time(index) }
+  for at, stage in stages {
+    if job.is_missing_from(stage.changeovers.size) or job.is_missing_from(stage.setups.size) {
+      fail :unknown_kind(index, at)
+    }
+  }
+}
+
+fn Job.is_missing_from(self, table_size: Int) -> Bool {
+  table_size > 0 and not (@kind is some(kind) and 0 <= kind < table_size)
+}
+
+// No order takes longer than doing one thing at a time, with the longest changeover before each.
+// So if that total fits in an Int, then so does every time in a timetable or a search.
+fn check_total(stages: [Stage], jobs: [Job]) fails ShopError {
+  claim succeeds or fails :too_long
+
+  var total = 0
+  for at, stage in stages {
+    longest = longest_changeovers(stage)
+    for job in jobs {
+      changeover = if longest.is_empty() { 0 } else { longest[job.known_kind()] }
+      total = total.checked_add(changeover) else fail :too_long
+      total = total.checked_add(job.times[at]) else fail :too_long
+    }
+  }
+}
+
+// For each kind, the longest changeover or setup that can come before it.
+fn longest_changeovers(stage: Stage) -> List<Int> {
+  var longest = copy stage.setups
+  longest.grow_to(max(longest.size, stage.changeovers.size), 0)
+  for row in stage.changeovers {
+    for kind, time in row { longest[kind] = max(longest[kind], time) }
+  }
+
+  longest
+}
+
+pub spec fn is_well_formed(stages: [Stage], jobs: [Job]) -> Bool {
+  stages.size > 0
+    and stages[0].room_before is none
+    and (every stage in stages { is_sound_stage(stage) })
+    and every job in jobs { is_sound_job(job, stages) }
+}
+
+spec fn is_sound_stage(stage: Stage) -> Bool {
+  (stage.room_before else 0) >= 0
+    and (every time in stage.setups { time >= 0 })
+    and every row in stage.changeovers {
+      row.size == stage.changeovers.size and every time in row { time >= 0 }
+    }
+}
+
+spec fn is_sound_job(job: Job, stages: [Stage]) -> Bool {
+  job.times.size == stages.size
+    and (every time in job.times { time >= 0 })
+    and every stage in stages {
+      covers(stage.changeovers.size, job) and covers(stage.setups.size, job)
+    }
+}
+
+// Whether a table of this size is either unused or has an entry for the job.
+spec fn covers(kinds: Int, job: Job) -> Bool {
+  kinds == 0 or (job.kind is some(kind) and 0 <= kind < kinds)
+}

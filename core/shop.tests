@@ -1,0 +1,52 @@
+fn one_job(take stage: Stage, take job: Job) -> Shop {
+  Shop([Stage { name: "first" }, stage], [job])
+}
+
+const plain = Stage { name: "second" }
+const card = Job { name: "job", times: [1, 2] }
+
+test "a shop needs stages, but not jobs" {
+  expect Shop([], []) fails :no_stages
+  expect Shop([plain], []).jobs.is_empty()
+}
+
+test "a room is between stages, and isn't negative" {
+  expect Shop([Stage { ..plain, room_before: 1 }], []) fails :room_before_first_stage
+  expect one_job(Stage { ..plain, room_before: -1 }, card) fails :negative_room(1)
+  expect one_job(Stage { ..plain, room_before: 0 }, card).stages.size == 2
+}
+
+test "a job has one time for each stage, and none is negative" {
+  expect one_job(plain, Job { ..card, times: [1] }) fails :wrong_number_of_times(0)
+  expect one_job(plain, Job { ..card, times: [1, 2, 3] }) fails :wrong_number_of_times(0)
+  expect one_job(plain, Job { ..card, times: [1, -1] }) fails :negative_time(0)
+}
+
+test "changeovers are square, and none is negative" {
+  expect one_job(Stage { ..plain, changeovers: [[0, 1]] }, card) fails :changeovers_not_square(1)
+  expect one_job(Stage { ..plain, changeovers: [[-1]] }, card) fails :negative_changeover(1)
+  expect one_job(Stage { ..plain, setups: [-1] }, card) fails :negative_changeover(1)
+}
+
+test "a job's kind has to be in every table" {
+  stage = each(Stage { ..plain, changeovers: [[0]] }, Stage { ..plain, setups: [0] })
+  kind: Int? = each(none, some(-1), some(1))
+  expect one_job(stage, Job { ..card, kind }) fails :unknown_kind(0, 1)
+}
+
+test "the total has to fit in an Int" {
+  longest = Job { name: "long", times: [Int.max_value() - 1, 1], kind: 0 }
+  expect one_job(plain, longest).jobs.size == 1
+  expect one_job(Stage { ..plain, setups: [1] }, longest) fails :too_long
+  expect one_job(Stage { ..plain, changeovers: [[1]] }, longest) fails :too_long
+  expect one_job(plain, Job { ..longest, times: [Int.max_value(), 1] }) fails :too_long
+}
+
+test "a changeover is looked up from the previous job's kind to the next one's" {
+  stage = Stage { name: "press", changeovers: [[1, 2], [3, 4]], setups: [5, 6] }
+  shop = Shop([plain, stage], [Job { ..card, kind: 1 }, Job { ..card, kind: 0 }])
+  expect shop.changeover(1, 0, 1) == 3 and shop.changeover(1, 1, 0) == 2
+  expect shop.changeover(1, none, 0) == 6 and shop.changeover(0, 0, 1) == 0
+}
+
+expect "{ShopError.negative_time(3)}" == "job 3 has a negative time"
