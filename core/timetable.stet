@@ -1,0 +1,24 @@
+// What happens to each job at each stage when the jobs are run in some order.
+
+// One job's stay at one stage. Each span includes its first moment and not its last, so one job can
+// start at the time that another leaves.
+pub data Visit {
+  // How long the stage needs before this job. That can begin once the job before has left.
+  changeover: Int,
+
+  // When the job leaves the stage before. At the first stage, this is its start.
+  arrive: Int,
+  start: Int,
+  end: Int,
+
+  // This is after `end` if the job has nowhere to go, and so blocks the stage.
+  leave: Int,
+}
+
+// A job, by its number in the shop, and its visit to each stage.
+pub data Row { job: Int, visits: List<Visit> }
+
+// The rows are in the order that the jobs run. The clock starts at 0.
+pub data Timetable { rows: List<Row>, finish: Int }
+
+pub fn Timetable.order(self) -> List<Int> { @rows.map(row => row.job) }

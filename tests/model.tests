@@ -1,0 +1,61 @@
+// A slow model of a shop, which moves each job on one tick at a time and counts who is in each
+// room. It calls none of the package's code.
+
+import flowshop { Row, Shop, Timetable, Visit }
+
+pub fn run(shop: Shop, order: [Int]) -> Timetable {
+  var rows = List<Row>(), finish = 0
+  for job in order {
+    var release = 0
+    while not shop.jobs[job].can_wait and has_pause(walk(shop, rows, job, release)) { release += 1 }
+
+    visits = walk(shop, rows, job, release)
+    for visit in visits { finish = max(finish, visit.leave) }
+    rows.push(Row { job, visits })
+  }
+
+  Timetable { rows, finish }
+}
+
+fn walk(shop: Shop, ahead: [Row], job: Int, release: Int) -> List<Visit> {
+  var visits = List<Visit>(), now = release
+  for stage in 0..shop.stages.size {
+    entered = now
+    while not is_ready(shop, ahead, job, stage, now) { now += 1 }
+
+    start = now
+    now += shop.jobs[job].times[stage]
+    end = now
+    while stage + 1 < shop.stages.size and not can_enter(shop, ahead, job, stage + 1, now) {
+      now += 1
+    }
+
+    arrive = if stage == 0 { start } else { entered }
+    changeover = changeover_time(shop, ahead, job, stage)
+    visits.push(Visit { changeover, arrive, start, end, leave: now })
+  }
+
+  visits
+}
+
+fn has_pause(visits: [Visit]) -> Bool {
+  visits.any(visit => visit.arrive < visit.start or visit.end < visit.leave)
+}
+
+fn can_enter(shop: Shop, ahead: [Row], job: Int, stage: Int, now: Int) -> Bool {
+  places = shop.stages[stage].room_before else return true
+  waiting = ahead.count(row => row.visits[stage].arrive <= now < row.visits[stage].start)
+  waiting < places or is_ready(shop, ahead, job, stage, now)
+}
+
+fn is_ready(shop: Shop, ahead: [Row], job: Int, stage: Int, now: Int) -> Bool {
+  began = now - changeover_time(shop, ahead, job, stage)
+  began >= 0 and ahead.all(row => row.visits[stage].leave <= began)
+}
+
+fn changeover_time(shop: Shop, ahead: [Row], job: Int, stage: Int) -> Int {
+  kind = shop.jobs[job].kind else return 0
+  last = ahead.last() else return shop.stages[stage].setups.get(kind) else 0
+  from_last = shop.stages[stage].changeovers.get(shop.jobs[last.job].kind else 0) else return 0
+  from_last[kind]
+}

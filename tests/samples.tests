@@ -1,0 +1,60 @@
+// Shops for tests to run on.
+
+import flowshop { Job, Shop, Stage }
+import random
+
+pub type JobCount = Int where 0 <= it <= 12
+
+// A shop with some mix of rooms, changeovers and jobs that can't wait. Its times are small, so that
+// ties and zeros are common.
+pub fn mixed_shop(seed: Int, job_count: Size) -> Shop {
+  var rng = random.new(seed), stages = List<Stage>(), jobs = List<Job>()
+  stage_count = rng.between(1, 5)
+  kinds = rng.between(1, 4)
+  for at in 0..stage_count {
+    var stage = Stage { name: "stage {at}" }
+    if at > 0 and rng.chance(0.8) { stage.room_before = rng.below(5) }
+    if rng.chance(0.3) { stage.setups = draw(edit rng, kinds, 9) }
+    if rng.chance(0.4) {
+      for _ in 0..kinds { stage.changeovers.push(draw(edit rng, kinds, 9)) }
+    }
+
+    stages.push(stage)
+  }
+
+  // Large rooms only fill up if some stages are much slower than others.
+  longest = draw(edit rng, stage_count, 4).map(n => 1 + n * n)
+  hurry = F64(rng.below(4)).powi(2) / 12.0
+  for at in 0..job_count {
+    times = longest.map(limit => rng.between(0, limit))
+    jobs.push(Job {
+      name: "job {at}",
+      times,
+      kind: rng.below(kinds),
+      can_wait: not rng.chance(hurry),
+    })
+  }
+
+  Shop(stages, jobs) catch e { panic("{e}") }
+}
+
+// A shop whose jobs are given by their times, with the same room between all of its stages.
+pub fn shop_of(times: List<List<Int>>, room: Int? = none) -> Shop {
+  stages = List.filled_by(times[0].size, at => Stage {
+    name: "stage {at}",
+    room_before: if at == 0 { none } else { room },
+  })
+
+  jobs = List.filled_by(times.size, at => Job { name: "job {at}", times: times[at] })
+  Shop(stages, jobs) catch e { panic("{e}") }
+}
+
+pub fn shuffled(seed: Int, job_count: Size) -> List<Int> {
+  var order = List.filled_by(job_count, job => Int(job)), rng = random.stream(seed, 1)
+  rng.shuffle(edit order)
+  order
+}
+
+pub fn draw(edit rng: random.Rng, count: Int, largest: Int) -> List<Int> {
+  List.filled_by(count, _ => rng.between(0, largest))
+}
