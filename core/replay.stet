@@ -1,5 +1,11 @@
 // Turns an order into a timetable, in which everything happens as early as the shop allows.
 
+part replay_proofs
+
+import ./rules {
+  changeover_needed, does_its_work, has_each_job_once, has_stages_to_itself, holds_one_at_a_time,
+  is_waiting, keeps_rules, no_room_overflows, room_fits, waiting_count, waits_only_if_it_can,
+}
 import ./shop { Shop }
 import ./timetable { Row, Timetable, Visit }
 
@@ -16,17 +22,39 @@ OrderError is Shown {
 }
 
 pub fn replay(shop: Shop, order: [Int]) -> Timetable fails OrderError {
+  claim succeeds == has_each_job_once(order, shop.jobs.size)
+  claim if succeeds { result.order() == order and keeps_rules(shop, result) }
+
   check_order(order, shop.jobs.size)
   var rows = List<Row>()
-  for job in order { rows.push(next_row(shop, rows, job)) }
+  for at, job in order {
+    invariant rows.size == at and every i in 0..at { rows[i].job == order[i] }
+    invariant are_sound(shop, rows)
+    invariant no_room_overflows(shop, rows)
+    invariant every done in rows { waits_only_if_it_can(shop, done) }
+    invariant every done in rows {
+      done.visits[shop.stages.size - 1].leave == done.visits[shop.stages.size - 1].end
+    }
 
+    row = next_row(shop, rows, job)
+    proof stays_sound(shop, rows, row)
+    proof rooms_hold(shop, rows, row)
+    rows.push(row)
+  }
+
+  proof all_are_gone(shop, rows)
   finish = if rows.last() is some(row) { row.visits[shop.stages.size - 1].end } else { 0 }
   Timetable { rows, finish }
 }
 
 fn check_order(order: [Int], job_count: Size) fails OrderError {
+  claim succeeds == has_each_job_once(order, job_count)
+
   var is_listed = List.filled(job_count, false)
-  for job in order {
+  for at, job in order {
+    invariant every other in order[..at] { 0 <= other < job_count }
+    invariant every other in 0..job_count { order[..at].count_of(other) == Int(is_listed[other]) }
+
     if job < 0 or job >= job_count { fail :unknown_job(job) }
     if is_listed[job] { fail :repeated_job(job) }
     is_listed[job] = true
@@ -37,8 +65,37 @@ fn check_order(order: [Int], job_count: Size) fails OrderError {
 
 // Runs a job through the shop, behind the jobs in `rows`.
 fn next_row(shop: Shop, rows: [Row], job: Int) -> Row {
+  proved require are_sound(shop, rows)
+  claim result.job == job and does_its_work(shop, result) and waits_only_if_it_can(shop, result)
+  claim has_stages_to_itself(shop, rows, result)
+  claim finds_places(shop, rows, result)
+  claim result.visits[shop.stages.size - 1].leave == result.visits[shop.stages.size - 1].end
+
+  proof last_leaves_last(shop, rows)
   var visits = List<Visit>(), arrive = release_time(shop, rows, job)
+  spec release = arrive
   for stage, time in shop.jobs[job].times {
+    invariant visits.size == stage and arrive >= 0
+    invariant arrive == if stage == 0 { release } else { visits[stage - 1].leave }
+    invariant shop.jobs[job].can_wait or arrive == release + shop.jobs[job].times[..stage].sum()
+    invariant stage == shop.stages.size or arrive >= place_at(shop, rows, job, stage)
+    invariant if stage == shop.stages.size { visits[stage - 1].leave == visits[stage - 1].end }
+    invariant every done, visit in visits {
+      0 <= visit.arrive <= visit.start <= visit.end <= visit.leave
+        and visit.end - visit.start == shop.jobs[job].times[done]
+        and visit.arrive == if done == 0 { visit.start } else { visits[done - 1].leave }
+    }
+
+    invariant every done, visit in visits {
+      visit.changeover == changeover_needed(shop, done, rows, job)
+        and visit.start == max(visit.arrive, ready_at(shop, rows, job, done))
+        and visit.arrive >= place_at(shop, rows, job, done)
+    }
+
+    invariant shop.jobs[job].can_wait
+      or every visit in visits { visit.arrive == visit.start and visit.end == visit.leave }
+
+    proof place_once_ready(shop, rows, job, stage + 1)
     start = max(arrive, ready_time(shop, rows, job, stage))
     end = start + time
     leave = max(end, exit_time(shop, rows, job, stage))
@@ -53,10 +110,21 @@ fn next_row(shop: Shop, rows: [Row], job: Int) -> Row {
 // When a job starts its first stage. One that can't wait is held back until every stage will be
 // ready by the time that it gets there.
 fn release_time(shop: Shop, rows: [Row], job: Int) -> Int {
+  proved require are_sound(shop, rows)
+  claim result >= ready_at(shop, rows, job, 0)
+  claim shop.jobs[job].can_wait or every stage in 0..shop.stages.size {
+    result + shop.jobs[job].times[..stage].sum() >= ready_at(shop, rows, job, stage)
+  }
+
   if shop.jobs[job].can_wait { return ready_time(shop, rows, job, 0) }
 
   var release = 0, lead = 0
   for stage, time in shop.jobs[job].times {
+    invariant lead == shop.jobs[job].times[..stage].sum()
+    invariant every done in 0..stage {
+      release + shop.jobs[job].times[..done].sum() >= ready_at(shop, rows, job, done)
+    }
+
     release = max(release, ready_time(shop, rows, job, stage) - lead)
     lead += time
   }
@@ -66,12 +134,17 @@ fn release_time(shop: Shop, rows: [Row], job: Int) -> Int {
 
 // When a stage is empty and has been changed over for a job.
 fn ready_time(shop: Shop, rows: [Row], job: Int, stage: Int) -> Int {
+  claim result == ready_at(shop, rows, job, stage)
+
   previous = rows.last() else return shop.changeover(stage, none, job)
   previous.visits[stage].leave + shop.changeover(stage, previous.job, job)
 }
 
 // When a job has somewhere to go after a stage.
 fn exit_time(shop: Shop, rows: [Row], job: Int, stage: Int) -> Int {
+  claim result
+    == if stage + 1 == shop.stages.size { 0 } else { place_at(shop, rows, job, stage + 1) }
+
   next = stage + 1
   if next == shop.stages.size { return 0 }
   places = shop.stages[next].room_before else return 0

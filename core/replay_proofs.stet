@@ -1,0 +1,123 @@
+// Why adding a row to a timetable keeps its rules.
+
+part of replay
+
+// If a job arrives at a room, the job that's `places` ahead of it has left that room.
+spec fn finds_places(shop: Shop, ahead: [Row], row: Row) -> Bool {
+  every stage, visit in row.visits {
+    if shop.stages[stage].room_before is some(places) {
+      if places == 0 {
+        visit.start == visit.arrive
+      } else {
+        places > ahead.size or ahead[ahead.size - places].visits[stage].start <= visit.arrive
+      }
+    }
+  }
+}
+
+spec fn ready_at(shop: Shop, rows: [Row], job: Int, stage: Int) -> Int {
+  free = if rows.last() is some(previous) { previous.visits[stage].leave } else { 0 }
+  free + changeover_needed(shop, stage, rows, job)
+}
+
+spec fn place_at(shop: Shop, rows: [Row], job: Int, stage: Int) -> Int {
+  places = shop.stages[stage].room_before else return 0
+  if places == 0 { return ready_at(shop, rows, job, stage) }
+  if places > rows.size { 0 } else { rows[rows.size - places].visits[stage].start }
+}
+
+spec fn are_sound(shop: Shop, rows: [Row]) -> Bool {
+  (every row in rows { does_its_work(shop, row) }) and holds_one_at_a_time(shop, rows)
+}
+
+proof fn stays_in_order(shop: Shop, rows: [Row], stage: Int, early: Int, late: Int) {
+  require are_sound(shop, rows), 0 <= stage < shop.stages.size, 0 <= early <= late < rows.size
+  claim rows[early].visits[stage].start <= rows[late].visits[stage].start
+  claim rows[early].visits[stage].leave <= rows[late].visits[stage].leave
+
+  prove does_its_work(shop, rows[early]) and does_its_work(shop, rows[late])
+  prove has_stages_to_itself(shop, rows[..late], rows[late])
+
+  if early < late { prove rows[..late][early] == rows[early] }
+}
+
+proof fn last_leaves_last(shop: Shop, rows: [Row]) {
+  require are_sound(shop, rows)
+  claim every stage in 0..shop.stages.size {
+    every at in 0..rows.size {
+      rows[at].visits[stage].leave <= rows[rows.size - 1].visits[stage].leave
+    }
+  } by {
+    stays_in_order(shop, rows, stage, at, rows.size - 1)
+  }
+}
+
+// A job is never blocked from a stage that's ready for it.
+proof fn place_once_ready(shop: Shop, rows: [Row], job: Int, stage: Int) {
+  require are_sound(shop, rows), 0 <= job < shop.jobs.size, 0 <= stage
+  claim if stage < shop.stages.size {
+    0 <= place_at(shop, rows, job, stage) <= ready_at(shop, rows, job, stage)
+  }
+
+  last_leaves_last(shop, rows)
+}
+
+proof fn stays_sound(shop: Shop, rows: [Row], row: Row) {
+  require are_sound(shop, rows), does_its_work(shop, row), has_stages_to_itself(shop, rows, row)
+  claim are_sound(shop, rows + [row])
+
+  prove every at in 0..=rows.size { (rows + [row])[..at] == rows[..at] }
+}
+
+// Only the last `places - 1` of the jobs ahead can still be in a room when a job arrives there.
+proof fn room_holds(shop: Shop, rows: [Row], row: Row, stage: Int, time: Int) {
+  require are_sound(shop, rows), does_its_work(shop, row), finds_places(shop, rows, row)
+  require 0 <= stage < shop.stages.size, room_fits(shop, rows, stage, time)
+  claim room_fits(shop, rows + [row], stage, time)
+
+  if shop.stages[stage].room_before is some(places)
+      and is_waiting(row, stage, time)
+      and places <= rows.size {
+    gone = rows.size - places + 1
+    prove places > 0
+    prove every at in 0..gone { not is_waiting(rows[at], stage, time) } by {
+      stays_in_order(shop, rows, stage, at, gone - 1)
+    }
+
+    prove waiting_count(rows[..gone], stage, time) == 0
+    prove rows == rows[..gone] + rows[gone..]
+    prove waiting_count(rows, stage, time) == waiting_count(rows[gone..], stage, time)
+  }
+}
+
+proof fn rooms_hold(shop: Shop, rows: [Row], row: Row) {
+  require are_sound(shop, rows), does_its_work(shop, row), finds_places(shop, rows, row)
+  require no_room_overflows(shop, rows)
+  claim no_room_overflows(shop, rows + [row])
+
+  prove every stage in 0..shop.stages.size {
+    every time: Int { room_fits(shop, rows + [row], stage, time) }
+  } by {
+    room_holds(shop, rows, row, stage, time)
+  }
+}
+
+proof fn leaves_in_turn(shop: Shop, row: Row, early: Int, late: Int) {
+  require does_its_work(shop, row), 0 <= early <= late < row.visits.size
+  decreases late
+  claim row.visits[early].leave <= row.visits[late].leave
+
+  if early < late { leaves_in_turn(shop, row, early, late - 1) }
+}
+
+proof fn all_are_gone(shop: Shop, rows: [Row]) {
+  require are_sound(shop, rows)
+  claim every at in 0..rows.size {
+    every stage in 0..shop.stages.size {
+      rows[at].visits[stage].leave <= rows[rows.size - 1].visits[shop.stages.size - 1].leave
+    }
+  } by {
+    stays_in_order(shop, rows, stage, at, rows.size - 1)
+    leaves_in_turn(shop, rows[rows.size - 1], stage, shop.stages.size - 1)
+  }
+}

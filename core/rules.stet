@@ -1,0 +1,85 @@
+// What a timetable must be like, in the terms of NOTES.md. These are only used in claims, and call
+// none of the code that they judge.
+
+import ./shop { Shop }
+import ./timetable { Row, Timetable }
+
+pub spec fn keeps_rules(shop: Shop, timetable: Timetable) -> Bool {
+  (every row in timetable.rows { does_its_work(shop, row) and waits_only_if_it_can(shop, row) })
+    and holds_one_at_a_time(shop, timetable.rows)
+    and no_room_overflows(shop, timetable.rows)
+    and is_last_moment(timetable.finish, timetable.rows)
+}
+
+pub spec fn has_each_job_once(order: [Int], job_count: Int) -> Bool {
+  (every job in order { 0 <= job < job_count })
+    and every job in 0..job_count { order.count_of(job) == 1 }
+}
+
+// The job gets its full time at each stage in turn, and is always on a stage or in a room.
+pub spec fn does_its_work(shop: Shop, row: Row) -> Bool {
+  0 <= row.job < shop.jobs.size
+    and row.visits.size == shop.stages.size
+    and every stage, visit in row.visits {
+      0 <= visit.arrive <= visit.start <= visit.end <= visit.leave
+        and visit.end - visit.start == shop.jobs[row.job].times[stage]
+        and visit.arrive == if stage == 0 { visit.start } else { row.visits[stage - 1].leave }
+    }
+}
+
+pub spec fn waits_only_if_it_can(shop: Shop, row: Row) -> Bool {
+  shop.jobs[row.job].can_wait
+    or every visit in row.visits { visit.arrive == visit.start and visit.end == visit.leave }
+}
+
+pub spec fn holds_one_at_a_time(shop: Shop, rows: [Row]) -> Bool {
+  every at, row in rows { has_stages_to_itself(shop, rows[..at], row) }
+}
+
+// At each stage, there's time for the job's changeover after all the jobs ahead of it have left.
+pub spec fn has_stages_to_itself(shop: Shop, ahead: [Row], row: Row) -> Bool {
+  every stage, visit in row.visits {
+    visit.changeover == changeover_needed(shop, stage, ahead, row.job)
+      and 0 <= visit.changeover <= visit.start
+      and every other in ahead { other.visits[stage].leave + visit.changeover <= visit.start }
+  }
+}
+
+pub spec fn changeover_needed(shop: Shop, stage: Int, ahead: [Row], job: Int) -> Int {
+  kind = shop.jobs[job].kind else return 0
+  previous = ahead.last() else return shop.stages[stage].setups.get(kind) else 0
+  previous_kind = shop.jobs[previous.job].kind else return 0
+  times = shop.stages[stage].changeovers.get(previous_kind) else return 0
+  times[kind]
+}
+
+pub spec fn no_room_overflows(shop: Shop, rows: [Row]) -> Bool {
+  every stage in 0..shop.stages.size {
+    every time: Int { room_fits(shop, rows, stage, time) }
+  }
+}
+
+pub spec fn room_fits(shop: Shop, rows: [Row], stage: Int, time: Int) -> Bool {
+  places = shop.stages[stage].room_before else return true
+  waiting_count(rows, stage, time) <= places
+}
+
+pub spec fn waiting_count(rows: [Row], stage: Int, time: Int) -> Int {
+  rows.count(row => is_waiting(row, stage, time))
+}
+
+pub spec fn is_waiting(row: Row, stage: Int, time: Int) -> Bool {
+  row.visits.get(stage) is some(visit) and visit.arrive <= time < visit.start
+}
+
+// All jobs are gone by the finish, and it's when the last piece of work ends.
+pub spec fn is_last_moment(finish: Int, rows: [Row]) -> Bool {
+  (every row in rows {
+    every visit in row.visits { visit.leave <= finish }
+  })
+    and if rows.last() is some(row) {
+      finish == row.visits[row.visits.size - 1].end
+    } else {
+      finish == 0
+    }
+}
