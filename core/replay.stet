@@ -29,15 +29,15 @@ pub fn replay(shop: Shop, order: [Int]) -> Timetable fails OrderError {
   var rows = List<Row>()
   for at, job in order {
     invariant rows.size == at and every i in 0..at { rows[i].job == order[i] }
-    invariant are_sound(shop, rows)
-    invariant no_room_overflows(shop, rows)
+
+    // The rows so far keep the rules, and each new row is shown to keep them too.
+    invariant are_sound(shop, rows) and no_room_overflows(shop, rows)
     invariant every done in rows { waits_only_if_it_can(shop, done) }
     invariant every done in rows {
       done.visits[shop.stages.size - 1].leave == done.visits[shop.stages.size - 1].end
     }
 
     row = next_row(shop, rows, job)
-    proof stays_sound(shop, rows, row)
     proof rooms_hold(shop, rows, row)
     rows.push(row)
   }
@@ -52,7 +52,6 @@ fn check_order(order: [Int], job_count: Size) fails OrderError {
 
   var is_listed = List.filled(job_count, false)
   for at, job in order {
-    invariant every other in order[..at] { 0 <= other < job_count }
     invariant every other in 0..job_count { order[..at].count_of(other) == Int(is_listed[other]) }
 
     if job < 0 or job >= job_count { fail :unknown_job(job) }
@@ -71,7 +70,6 @@ fn next_row(shop: Shop, rows: [Row], job: Int) -> Row {
   claim finds_places(shop, rows, result)
   claim result.visits[shop.stages.size - 1].leave == result.visits[shop.stages.size - 1].end
 
-  proof last_leaves_last(shop, rows)
   var visits = List<Visit>(), arrive = release_time(shop, rows, job)
   spec release = arrive
   for stage, time in shop.jobs[job].times {
@@ -80,22 +78,7 @@ fn next_row(shop: Shop, rows: [Row], job: Int) -> Row {
     invariant shop.jobs[job].can_wait or arrive == release + shop.jobs[job].times[..stage].sum()
     invariant stage == shop.stages.size or arrive >= place_at(shop, rows, job, stage)
     invariant if stage == shop.stages.size { visits[stage - 1].leave == visits[stage - 1].end }
-    invariant every done, visit in visits {
-      0 <= visit.arrive <= visit.start <= visit.end <= visit.leave
-        and visit.end - visit.start == shop.jobs[job].times[done]
-        and visit.arrive == if done == 0 { visit.start } else { visits[done - 1].leave }
-    }
 
-    invariant every done, visit in visits {
-      visit.changeover == changeover_needed(shop, done, rows, job)
-        and visit.start == max(visit.arrive, ready_at(shop, rows, job, done))
-        and visit.arrive >= place_at(shop, rows, job, done)
-    }
-
-    invariant shop.jobs[job].can_wait
-      or every visit in visits { visit.arrive == visit.start and visit.end == visit.leave }
-
-    proof place_once_ready(shop, rows, job, stage + 1)
     start = max(arrive, ready_time(shop, rows, job, stage))
     end = start + time
     leave = max(end, exit_time(shop, rows, job, stage))

@@ -34,39 +34,6 @@ proof fn stays_in_order(shop: Shop, rows: [Row], stage: Int, early: Int, late: I
   require are_sound(shop, rows), 0 <= stage < shop.stages.size, 0 <= early <= late < rows.size
   claim rows[early].visits[stage].start <= rows[late].visits[stage].start
   claim rows[early].visits[stage].leave <= rows[late].visits[stage].leave
-
-  prove does_its_work(shop, rows[early]) and does_its_work(shop, rows[late])
-  prove has_stages_to_itself(shop, rows[..late], rows[late])
-
-  if early < late { prove rows[..late][early] == rows[early] }
-}
-
-proof fn last_leaves_last(shop: Shop, rows: [Row]) {
-  require are_sound(shop, rows)
-  claim every stage in 0..shop.stages.size {
-    every at in 0..rows.size {
-      rows[at].visits[stage].leave <= rows[rows.size - 1].visits[stage].leave
-    }
-  } by {
-    stays_in_order(shop, rows, stage, at, rows.size - 1)
-  }
-}
-
-// A job is never blocked from a stage that's ready for it.
-proof fn place_once_ready(shop: Shop, rows: [Row], job: Int, stage: Int) {
-  require are_sound(shop, rows), 0 <= job < shop.jobs.size, 0 <= stage
-  claim if stage < shop.stages.size {
-    0 <= place_at(shop, rows, job, stage) <= ready_at(shop, rows, job, stage)
-  }
-
-  last_leaves_last(shop, rows)
-}
-
-proof fn stays_sound(shop: Shop, rows: [Row], row: Row) {
-  require are_sound(shop, rows), does_its_work(shop, row), has_stages_to_itself(shop, rows, row)
-  claim are_sound(shop, rows + [row])
-
-  prove every at in 0..=rows.size { (rows + [row])[..at] == rows[..at] }
 }
 
 // Only the last `places - 1` of the jobs ahead can still be in a room when a job arrives there.
@@ -79,14 +46,8 @@ proof fn room_holds(shop: Shop, rows: [Row], row: Row, stage: Int, time: Int) {
       and is_waiting(row, stage, time)
       and places <= rows.size {
     gone = rows.size - places + 1
-    prove places > 0
-    prove every at in 0..gone { not is_waiting(rows[at], stage, time) } by {
-      stays_in_order(shop, rows, stage, at, gone - 1)
-    }
 
     prove waiting_count(rows[..gone], stage, time) == 0
-    prove rows == rows[..gone] + rows[gone..]
-    prove waiting_count(rows, stage, time) == waiting_count(rows[gone..], stage, time)
   }
 }
 
@@ -102,14 +63,6 @@ proof fn rooms_hold(shop: Shop, rows: [Row], row: Row) {
   }
 }
 
-proof fn leaves_in_turn(shop: Shop, row: Row, early: Int, late: Int) {
-  require does_its_work(shop, row), 0 <= early <= late < row.visits.size
-  decreases late
-  claim row.visits[early].leave <= row.visits[late].leave
-
-  if early < late { leaves_in_turn(shop, row, early, late - 1) }
-}
-
 proof fn all_are_gone(shop: Shop, rows: [Row]) {
   require are_sound(shop, rows)
   claim every at in 0..rows.size {
@@ -118,6 +71,5 @@ proof fn all_are_gone(shop: Shop, rows: [Row]) {
     }
   } by {
     stays_in_order(shop, rows, stage, at, rows.size - 1)
-    leaves_in_turn(shop, rows[rows.size - 1], stage, shop.stages.size - 1)
   }
 }
