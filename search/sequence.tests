@@ -1,0 +1,29 @@
+import ../tests/model
+import ../tests/samples { JobCount, mixed_shop, shop_of, shuffled }
+
+// Tries each place by running the whole order through the model.
+fn plain_insert(shop: Shop, order: [Int], job: Int) -> (List<Int>, Int) {
+  tries = List.filled_by(order.size + 1, position => {
+    var longer = copy order
+    longer.insert(position, job)
+    (longer, model.run(shop, longer).finish)
+  })
+
+  tries.min_by(((_, finish)) => finish) else panic("there's always a place")
+}
+
+test "a job goes where trying every place would put it" (seed: Int, job_count: JobCount) {
+  shop = mixed_shop(seed, job_count)
+  var sequence = Sequence(shop)
+  for job in shuffled(seed, job_count) {
+    expected = plain_insert(shop, sequence.order, job)
+    finish = sequence.insert_best(job)
+    expect (sequence.order, finish) == expected
+  }
+}
+
+test "the best finish can be the largest Int" {
+  var sequence = Sequence(shop_of([[Int.max_value() - 1, 0], [1, 0]], 1))
+  expect sequence.insert_best(0) == Int.max_value() - 1
+  expect sequence.insert_best(1) == Int.max_value()
+}
