@@ -4,8 +4,10 @@
 pub module
 
 import ./core/replay as replays
+import ./core/rules { has_each_job_once, keeps_rules }
 import ./core/shop as shops
 import ./core/timetable as timetables
+import ./search/greedy
 
 pub type Stage = shops.Stage
 pub type Job = shops.Job
@@ -16,7 +18,51 @@ pub type Row = timetables.Row
 pub type Visit = timetables.Visit
 pub type OrderError = replays.OrderError
 
+pub data Plan {
+  // The chosen order's timetable. Its `order()` and `finish` are the answer.
+  timetable: Timetable,
+
+  // When the order that was supplied would have finished.
+  supplied_finish: Int,
+}
+
+// Chooses an order that finishes no later than the one in which the shop's jobs are listed.
+pub fn plan(shop: Shop) -> Plan {
+  claim is_sound(shop, result)
+  claim result.supplied_finish == replay(shop, shop.listed_order()).finish
+
+  plan_from(shop, shop.listed_order()) catch _ { panic("the listed order has each job once") }
+}
+
+// Chooses an order that finishes no later than `order`, and keeps that one unless it's beaten.
+pub fn plan_from(shop: Shop, order: [Int]) -> Plan fails OrderError {
+  claim succeeds == has_each_job_once(order, shop.jobs.size)
+  claim if succeeds { is_sound(shop, result) }
+  claim if succeeds { result.supplied_finish == replay(shop, order).finish }
+  claim if succeeds and result.timetable.finish == result.supplied_finish {
+    result.timetable.order() == order
+  }
+
+  supplied = replay(shop, order)
+  proposal = greedy.build(shop).order
+  proposed = replay(shop, proposal) catch e { panic("the search lost track of its jobs: {e}") }
+  supplied_finish = supplied.finish
+  timetable = if proposed.finish < supplied_finish { proposed } else { supplied }
+  Plan { timetable, supplied_finish }
+}
+
 // Returns the timetable for an order, which has to have each job's number exactly once.
 pub fn replay(shop: Shop, order: [Int]) -> Timetable fails OrderError {
+  claim succeeds == has_each_job_once(order, shop.jobs.size)
+  claim if succeeds { result.order() == order and keeps_rules(shop, result) }
+
   replays.replay(shop, order)
+}
+
+// What every plan promises.
+pub spec fn is_sound(shop: Shop, chosen: Plan) -> Bool fails OrderError {
+  has_each_job_once(chosen.timetable.order(), shop.jobs.size)
+    and keeps_rules(shop, chosen.timetable)
+    and chosen.timetable == replay(shop, chosen.timetable.order())
+    and chosen.timetable.finish <= chosen.supplied_finish
 }

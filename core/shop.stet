@@ -74,6 +74,13 @@ pub fn Shop.new(take stages: List<Stage>, take jobs: List<Job>) -> Shop fails Sh
   Shop { stages, jobs }
 }
 
+// The jobs' numbers, in the order that they were given.
+pub fn Shop.listed_order(self) -> List<Int> {
+  claim result == range_list(0, @jobs.size)
+
+  List.filled_by(@jobs.size, job => Int(job))
+}
+
 // The time that a stage needs before a job. With no previous job, that's its setup.
 pub fn Shop.changeover(self, stage: Int, previous: Int?, job: Int) -> Int {
   require 0 <= stage < @stages.size, 0 <= job < @jobs.size

@@ -58,3 +58,16 @@ pub fn shuffled(seed: Int, job_count: Size) -> List<Int> {
 pub fn draw(edit rng: random.Rng, count: Int, largest: Int) -> List<Int> {
   List.filled_by(count, _ => rng.between(0, largest))
 }
+
+// One of Taillard's benchmark shops, from the seed and the generator in his 1993 paper.
+pub fn taillard_shop(seed: Int, job_count: Size, stage_count: Size) -> Shop {
+  var times = List.filled(job_count, List<Int>()), state = seed
+  for _ in 0..stage_count {
+    for edit row in times {
+      state = state * 16_807 % 2_147_483_647
+      row.push(1 + state * 99 / 2_147_483_647)
+    }
+  }
+
+  shop_of(times)
+}

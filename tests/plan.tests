@@ -1,0 +1,31 @@
+import flowshop { Shop, Stage, plan, plan_from }
+import ./model
+import ./samples { JobCount, mixed_shop, shop_of, shuffled }
+
+test "a better order is found" {
+  chosen = plan(shop_of([[9, 1, 1], [1, 1, 9], [1, 9, 1]]))
+  expect chosen.supplied_finish == 21
+  expect chosen.timetable.order() == [1, 2, 0] and chosen.timetable.finish == 13
+}
+
+test "the supplied order is kept if nothing beats it" {
+  shop = shop_of([[2, 2, 2], [2, 2, 2], [2, 2, 2]])
+  expect plan_from(shop, [1, 2, 0]).timetable.order() == [1, 2, 0]
+}
+
+test "a shop with no jobs is finished at once" {
+  timetable = plan(Shop([Stage { name: "idle", setups: [5] }], [])).timetable
+  expect timetable.rows.is_empty() and timetable.finish == 0
+}
+
+expect plan_from(shop_of([[1], [2]]), [1]) fails :missing_job(0)
+
+test "a plan is what the model gives, and is never later" (seed: Int, job_count: JobCount) {
+  shop = mixed_shop(seed, job_count)
+  order = shuffled(seed, job_count)
+  chosen = plan_from(shop, order)
+  expect chosen.timetable.order().sorted() == order.sorted()
+  expect chosen.timetable == model.run(shop, chosen.timetable.order())
+  expect chosen.supplied_finish == model.run(shop, order).finish
+  expect chosen.timetable.finish <= chosen.supplied_finish
+}
