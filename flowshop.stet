@@ -7,7 +7,7 @@ import ./core/replay as replays
 import ./core/rules { has_each_job_once, keeps_rules }
 import ./core/shop as shops
 import ./core/timetable as timetables
-import ./search/greedy
+import ./search/greedy { Candidate }
 
 pub type Stage = shops.Stage
 pub type Job = shops.Job
@@ -18,6 +18,15 @@ pub type Row = timetables.Row
 pub type Visit = timetables.Visit
 pub type OrderError = replays.OrderError
 
+pub data Options {
+  // How many times the search may take a job out and put it back. Each takes time in proportion to
+  // jobs × stages. With 0, an order is built but not improved.
+  moves: Size = 50_000,
+
+  // The same shop, order and options always give the same plan. Another seed may find a better one.
+  seed: Int = 0,
+}
+
 pub data Plan {
   // The chosen order's timetable. Its `order()` and `finish` are the answer.
   timetable: Timetable,
@@ -27,15 +36,17 @@ pub data Plan {
 }
 
 // Chooses an order that finishes no later than the one in which the shop's jobs are listed.
-pub fn plan(shop: Shop) -> Plan {
+pub fn plan(shop: Shop, options: Options = Options {}) -> Plan {
   claim is_sound(shop, result)
   claim result.supplied_finish == replay(shop, shop.listed_order()).finish
 
-  plan_from(shop, shop.listed_order()) catch _ { panic("the listed order has each job once") }
+  plan_from(shop, shop.listed_order(), options) catch _ {
+    panic("the listed order has each job once")
+  }
 }
 
 // Chooses an order that finishes no later than `order`, and keeps that one unless it's beaten.
-pub fn plan_from(shop: Shop, order: [Int]) -> Plan fails OrderError {
+pub fn plan_from(shop: Shop, order: [Int], options: Options = Options {}) -> Plan fails OrderError {
   claim succeeds == has_each_job_once(order, shop.jobs.size)
   claim if succeeds { is_sound(shop, result) }
   claim if succeeds { result.supplied_finish == replay(shop, order).finish }
@@ -44,7 +55,7 @@ pub fn plan_from(shop: Shop, order: [Int]) -> Plan fails OrderError {
   }
 
   supplied = replay(shop, order)
-  proposal = greedy.build(shop).order
+  proposal = propose(shop, supplied, options)
   proposed = replay(shop, proposal) catch e { panic("the search lost track of its jobs: {e}") }
   supplied_finish = supplied.finish
   timetable = if proposed.finish < supplied_finish { proposed } else { supplied }
@@ -57,6 +68,16 @@ pub fn replay(shop: Shop, order: [Int]) -> Timetable fails OrderError {
   claim if succeeds { result.order() == order and keeps_rules(shop, result) }
 
   replays.replay(shop, order)
+}
+
+// Improves whichever is better of the supplied order and one that's built afresh.
+fn propose(shop: Shop, supplied: Timetable, options: Options) -> List<Int> {
+  var start = greedy.build(shop)
+  if supplied.finish <= start.finish {
+    start = Candidate { order: supplied.order(), finish: supplied.finish }
+  }
+
+  greedy.improve(shop, start, options.moves, options.seed).order
 }
 
 // What every plan promises.

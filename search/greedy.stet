@@ -1,7 +1,13 @@
 // The search for a good order. Nothing that it says is trusted: its answer is replayed.
 
+import random
 import ../core/shop { Shop }
 import ./sequence { Sequence }
+
+// These are the values that Ruiz and Stützle found best: how many jobs each round takes out, and
+// the size of a typical accepted setback, as a share of one job's time at one stage.
+const jobs_per_round = 4
+const setback_share = 0.04
 
 pub data Candidate { order: List<Int>, finish: Int }
 
@@ -14,4 +20,74 @@ pub fn build(shop: Shop) -> Candidate {
   for job in jobs { finish = sequence.insert_best(job) }
 
   Candidate { order: sequence.order, finish }
+}
+
+// Improves an order by iterated greedy search (Ruiz and Stützle). Each round takes a few jobs out,
+// puts each back in its best place, and then moves single jobs until that stops helping.
+pub fn improve(shop: Shop, start: Candidate, moves: Size, seed: Int) -> Candidate {
+  if start.order.size < 2 { return start }
+
+  var search = Search {
+    sequence: Sequence(shop),
+    finish: start.finish,
+    rng: random.new(seed),
+    moves_left: moves,
+  }
+
+  search.sequence.set_order(start.order)
+  search.move_single_jobs()
+
+  var current = search.candidate(), best = current
+  temperature = setback_share * F64(best.finish) / F64(shop.jobs.size + shop.stages.size - 1)
+  removals = min(jobs_per_round, shop.jobs.size)
+  while search.moves_left >= removals {
+    search.rebuild(removals)
+    search.move_single_jobs()
+    if search.finish < best.finish { best = search.candidate() }
+
+    // Sometimes going on from a worse order lets the search get out of a dead end.
+    setback = search.finish - current.finish
+    if setback <= 0 or search.rng.float() < (-F64(setback) / temperature).exp() {
+      current = search.candidate()
+    } else {
+      search.sequence.set_order(current.order)
+      search.finish = current.finish
+    }
+  }
+
+  best
+}
+
+type Search { sequence: Sequence, finish: Int, rng: random.Rng, moves_left: Size }
+
+fn Search.candidate(self) -> Candidate { Candidate { order: @sequence.order, finish: @finish } }
+
+fn Search.rebuild(edit self, removals: Size) {
+  var removed = List<Int>()
+  for _ in 0..removals {
+    removed.push(@sequence.remove_at(@rng.below(@sequence.order.size)))
+  }
+
+  for job in removed { @reinsert(job) }
+}
+
+// A job's old place is among those that are tried, so this never makes the finish later.
+fn Search.move_single_jobs(edit self) {
+  var jobs = copy @sequence.order
+  loop {
+    before = @finish
+    @rng.shuffle(edit jobs)
+    for job in jobs {
+      if @moves_left == 0 { return }
+      position = @sequence.order.find(job) else panic("each job is in the order")
+      @reinsert(@sequence.remove_at(position))
+    }
+
+    if @finish >= before { return }
+  }
+}
+
+fn Search.reinsert(edit self, job: Int) {
+  @finish = @sequence.insert_best(job)
+  @moves_left -= 1
 }

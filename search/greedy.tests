@@ -1,5 +1,19 @@
-import ../tests/samples { taillard_shop }
+import ../tests/model
+import ../tests/samples { JobCount, mixed_shop, taillard_shop }
 
 test "best insertion gives the published finish for Taillard's first shop" {
   expect build(taillard_shop(873_654_221, 20, 5)).finish == 1286
+}
+
+test "the search knows its order's true finish, and never loses ground" (
+  seed: Int,
+  job_count: JobCount,
+  moves: u8,
+) {
+  shop = mixed_shop(seed, job_count)
+  built = build(shop)
+  improved = improve(shop, built, Int(moves), seed)
+  expect built.finish == model.run(shop, built.order).finish
+  expect improved.finish == model.run(shop, improved.order).finish
+  expect improved.finish <= built.finish
 }

@@ -42,6 +42,17 @@ pub fn Sequence.insert_best(edit self, job: Int) -> Int {
   place.finish
 }
 
+pub fn Sequence.remove_at(edit self, position: Size) -> Int {
+  @forget_beyond(position, @order.size - 1 - position)
+  @order.remove(position)
+}
+
+pub fn Sequence.set_order(edit self, order: [Int]) {
+  @forget_beyond(0, 0)
+  @order.clear()
+  @order.extend(order)
+}
+
 // Keeps the times of only this many jobs at each end.
 fn Sequence.forget_beyond(edit self, ahead: Size, behind: Size) {
   @front.known = min(@front.known, ahead)

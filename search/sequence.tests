@@ -1,3 +1,4 @@
+import random
 import ../tests/model
 import ../tests/samples { JobCount, mixed_shop, shop_of, shuffled }
 
@@ -19,6 +20,21 @@ test "a job goes where trying every place would put it" (seed: Int, job_count: J
     expected = plain_insert(shop, sequence.order, job)
     finish = sequence.insert_best(job)
     expect (sequence.order, finish) == expected
+  }
+}
+
+test "no stale time is used after jobs are removed" (seed: Int, job_count: JobCount) {
+  shop = mixed_shop(seed, job_count)
+  var sequence = Sequence(shop), rng = random.new(seed)
+  for round in 0..6 {
+    if round % 3 == 0 { sequence.set_order(shuffled(seed +% round, job_count)) }
+
+    count = min(rng.between(1, 3), job_count)
+    for job in List.filled_by(count, _ => sequence.remove_at(rng.below(sequence.order.size))) {
+      expected = plain_insert(shop, sequence.order, job)
+      finish = sequence.insert_best(job)
+      expect (sequence.order, finish) == expected
+    }
   }
 }
 

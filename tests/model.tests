@@ -17,6 +17,20 @@ pub fn run(shop: Shop, order: [Int]) -> Timetable {
   Timetable { rows, finish }
 }
 
+// The earliest finish of any order.
+pub fn best_finish(shop: Shop) -> Int { best_finish_after(shop, []) }
+
+fn best_finish_after(shop: Shop, order: List<Int>) -> Int {
+  if order.size == shop.jobs.size { return run(shop, order).finish }
+
+  var best = Int.max_value()
+  for job in 0..shop.jobs.size {
+    if not order.has(job) { best = min(best, best_finish_after(shop, order + [job])) }
+  }
+
+  best
+}
+
 fn walk(shop: Shop, ahead: [Row], job: Int, release: Int) -> List<Visit> {
   var visits = List<Visit>(), now = release
   for stage in 0..shop.stages.size {

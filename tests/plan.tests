@@ -1,6 +1,6 @@
-import flowshop { Shop, Stage, plan, plan_from }
+import flowshop { Options, Shop, Stage, plan, plan_from }
 import ./model
-import ./samples { JobCount, mixed_shop, shop_of, shuffled }
+import ./samples { JobCount, mixed_shop, shop_of, shuffled, taillard_shop }
 
 test "a better order is found" {
   chosen = plan(shop_of([[9, 1, 1], [1, 1, 9], [1, 9, 1]]))
@@ -20,12 +20,31 @@ test "a shop with no jobs is finished at once" {
 
 expect plan_from(shop_of([[1], [2]]), [1]) fails :missing_job(0)
 
-test "a plan is what the model gives, and is never later" (seed: Int, job_count: JobCount) {
+test "a plan is what the model gives, and is never later" (
+  seed: Int,
+  job_count: JobCount,
+  moves: u8,
+) {
   shop = mixed_shop(seed, job_count)
   order = shuffled(seed, job_count)
-  chosen = plan_from(shop, order)
+  chosen = plan_from(shop, order, Options { moves: Int(moves), seed })
   expect chosen.timetable.order().sorted() == order.sorted()
   expect chosen.timetable == model.run(shop, chosen.timetable.order())
   expect chosen.supplied_finish == model.run(shop, order).finish
   expect chosen.timetable.finish <= chosen.supplied_finish
+}
+
+test "the search reaches the known optimum of Taillard's first shop, and a seed repeats" {
+  shop = taillard_shop(873_654_221, 20, 5)
+  expect plan(shop, Options { moves: 0 }).timetable.finish == 1286
+  chosen = plan(shop, Options { moves: 5000 })
+  expect chosen.timetable.finish == 1278
+  expect plan(shop, Options { moves: 5000 }) == chosen
+}
+
+test "small shops get the best of all their orders" {
+  for seed in 0..60 {
+    shop = mixed_shop(seed, seed % 6)
+    expect plan(shop, Options { moves: 1000 }).timetable.finish == model.best_finish(shop)
+  }
 }
