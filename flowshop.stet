@@ -8,6 +8,7 @@ import ./core/rules { has_each_job_once, keeps_rules }
 import ./core/shop as shops
 import ./core/timetable as timetables
 import ./search/greedy { Candidate }
+import ./search/johnson
 
 pub type Stage = shops.Stage
 pub type Job = shops.Job
@@ -33,6 +34,9 @@ pub data Plan {
 
   // When the order that was supplied would have finished.
   supplied_finish: Int,
+
+  // True if Johnson's rule applied, so that no order finishes sooner. False only means not known.
+  is_optimal: Bool,
 }
 
 // Chooses an order that finishes no later than the one in which the shop's jobs are listed.
@@ -55,11 +59,13 @@ pub fn plan_from(shop: Shop, order: [Int], options: Options = Options {}) -> Pla
   }
 
   supplied = replay(shop, order)
-  proposal = propose(shop, supplied, options)
+  exact = johnson.best_order(shop)
+  is_optimal = exact is not none
+  proposal = exact else search(shop, supplied, options)
   proposed = replay(shop, proposal) catch e { panic("the search lost track of its jobs: {e}") }
   supplied_finish = supplied.finish
   timetable = if proposed.finish < supplied_finish { proposed } else { supplied }
-  Plan { timetable, supplied_finish }
+  Plan { timetable, supplied_finish, is_optimal }
 }
 
 // Returns the timetable for an order, which has to have each job's number exactly once.
@@ -71,7 +77,7 @@ pub fn replay(shop: Shop, order: [Int]) -> Timetable fails OrderError {
 }
 
 // Improves whichever is better of the supplied order and one that's built afresh.
-fn propose(shop: Shop, supplied: Timetable, options: Options) -> List<Int> {
+fn search(shop: Shop, supplied: Timetable, options: Options) -> List<Int> {
   var start = greedy.build(shop)
   if supplied.finish <= start.finish {
     start = Candidate { order: supplied.order(), finish: supplied.finish }
