@@ -4,6 +4,7 @@
 pub module
 
 import ./core/replay as replays
+import ./core/report as reports
 import ./core/rules { has_each_job_once, keeps_rules }
 import ./core/shop as shops
 import ./core/timetable as timetables
@@ -17,6 +18,8 @@ pub type ShopError = shops.ShopError
 pub type Timetable = timetables.Timetable
 pub type Row = timetables.Row
 pub type Visit = timetables.Visit
+pub type Delay = timetables.Delay
+pub type DelayKind = timetables.DelayKind
 pub type OrderError = replays.OrderError
 
 pub data Options {
@@ -74,6 +77,16 @@ pub fn replay(shop: Shop, order: [Int]) -> Timetable fails OrderError {
   claim if succeeds { result.order() == order and keeps_rules(shop, result) }
 
   replays.replay(shop, order)
+}
+
+// Lays out when each job is worked on and where jobs wait or block, with the shop's names. The
+// timetable has to be one that was made for this shop.
+pub fn report(shop: Shop, timetable: Timetable) -> Text {
+  require timetable.rows.all(
+    row => 0 <= row.job < shop.jobs.size and row.visits.size == shop.stages.size
+  )
+
+  reports.report(shop, timetable)
 }
 
 // Improves whichever is better of the supplied order and one that's built afresh.

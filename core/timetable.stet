@@ -22,3 +22,34 @@ pub data Row { job: Int, visits: List<Visit> }
 pub data Timetable { rows: List<Row>, finish: Int }
 
 pub fn Timetable.order(self) -> List<Int> { @rows.map(row => row.job) }
+
+// A job waits in the room before a stage, or blocks a stage that it's done with, which keeps others
+// off it.
+pub type DelayKind = waits | blocks
+
+pub data Delay { job: Int, stage: Int, kind: DelayKind, from: Int, to: Int }
+
+// Every span in which a job stands still, in the order that they begin.
+pub fn Timetable.delays(self) -> List<Delay> {
+  var delays = List<Delay>()
+  for row in @rows {
+    for stage, visit in row.visits {
+      if visit.arrive < visit.start {
+        delays.push(Delay {
+          job: row.job,
+          stage,
+          kind: :waits,
+          from: visit.arrive,
+          to: visit.start,
+        })
+      }
+
+      if visit.end < visit.leave {
+        delays.push(Delay { job: row.job, stage, kind: :blocks, from: visit.end, to: visit.leave })
+      }
+    }
+  }
+
+  delays.sort_by_int(delay => delay.from)
+  delays
+}

@@ -1,0 +1,32 @@
+// A timetable as text for a person to read.
+
+import unicode
+import ./shop { Shop }
+import ./timetable { Delay, Row, Timetable }
+
+pub fn report(shop: Shop, timetable: Timetable) -> Text {
+  var work: List<List<Text>> = [["Job"] + shop.stages.map(stage => stage.name)]
+  for row in timetable.rows { work.push(work_cells(shop, row)) }
+
+  delays = timetable.delays().map(delay => delay_cells(shop, delay))
+  delay_lines = if delays.is_empty() {
+    "No job waits or blocks.\n"
+  } else {
+    unicode.format_table(delays, [])
+  }
+
+  "{unicode.format_table(work, [])}\n{delay_lines}\nFinished at {timetable.finish}."
+}
+
+fn work_cells(shop: Shop, row: Row) -> List<Text> {
+  [shop.jobs[row.job].name] + row.visits.map(visit => "{visit.start}-{visit.end}")
+}
+
+fn delay_cells(shop: Shop, delay: Delay) -> List<Text> {
+  verb = match delay.kind {
+    :waits => "waits for"
+    :blocks => "blocks"
+  }
+
+  ["{delay.from}-{delay.to}", "{shop.jobs[delay.job].name} {verb} {shop.stages[delay.stage].name}"]
+}

@@ -1,0 +1,47 @@
+import flowshop { Delay, replay, report }
+import ./samples { JobCount, mixed_shop, shop_of, shuffled }
+
+test "a report shows the work, and then who waits and who blocks" {
+  shop = shop_of([[1, 5], [1, 5], [1, 5]], 1)
+  timetable = replay(shop, [2, 0, 1])
+  expect timetable.delays()[1] == Delay { job: 1, stage: 0, kind: :blocks, from: 3, to: 6 }
+  expect report(shop, timetable) == """
+    Job    stage 0  stage 1
+    job 2  0-1      1-6
+    job 0  1-2      6-11
+    job 1  2-3      11-16
+
+    2-6   job 0 waits for stage 1
+    3-6   job 1 blocks stage 0
+    6-11  job 1 waits for stage 1
+
+    Finished at 16.
+    """
+}
+
+test "a report says so if nothing is delayed" {
+  shop = shop_of([[3]])
+  expect report(shop, replay(shop, [0])) == """
+    Job    stage 0
+    job 0  0-3
+
+    No job waits or blocks.
+
+    Finished at 3.
+    """
+}
+
+test "a job's delays are all of its time in the shop that isn't work" (
+  seed: Int,
+  job_count: JobCount,
+) {
+  shop = mixed_shop(seed, job_count)
+  timetable = replay(shop, shuffled(seed, job_count))
+  delays = timetable.delays()
+  expect delays.map(delay => delay.from).is_sorted() and delays.all(delay => delay.from < delay.to)
+  for row in timetable.rows {
+    in_shop = row.visits[row.visits.size - 1].leave - row.visits[0].start
+    delayed = delays.filter(delay => delay.job == row.job).sum(delay => delay.to - delay.from)
+    expect in_shop == shop.jobs[row.job].times.sum() + delayed
+  }
+}
