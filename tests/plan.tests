@@ -1,4 +1,4 @@
-import flowshop { Options, Shop, Stage, plan, plan_from }
+import flowshop { Job, Options, Shop, Stage, plan, plan_from }
 import ./model
 import ./samples { JobCount, mixed_shop, shop_of, shuffled, taillard_shop }
 
@@ -40,6 +40,12 @@ test "the search reaches the known optimum of Taillard's first shop, and a seed 
   chosen = plan(shop, Options { moves: 5000 })
   expect chosen.timetable.finish == 1278
   expect plan(shop, Options { moves: 5000 }) == chosen
+}
+
+test "the search reaches that shop's known optimum when no job can wait" {
+  shop = taillard_shop(873_654_221, 20, 5)
+  hurried = Shop(shop.stages, shop.jobs.map(job => Job { ..job, can_wait: false }))
+  expect plan(hurried).timetable.finish == 1486
 }
 
 test "small shops get the best of all their orders" {
