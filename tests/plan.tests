@@ -54,3 +54,27 @@ test "small shops get the best of all their orders" {
     expect plan(shop, Options { moves: 1000 }).timetable.finish == model.best_finish(shop)
   }
 }
+
+// All of a shop's times and changeovers, with each job's longest changeover at each stage.
+fn total_time(shop: Shop) -> Int {
+  shop.jobs.sum(job => {
+    kind = job.kind else panic("a mixed shop's jobs have kinds")
+    job.times.sum() + shop.stages.sum(stage => {
+      max(stage.setups.get(kind) else 0, stage.changeovers.map(row => row[kind]).max() else 0)
+    })
+  })
+}
+
+test "nothing overflows when times are as large as they may be" (seed: Int, job_count: JobCount) {
+  small = mixed_shop(seed, job_count)
+  scale = Int.max_value() / max(total_time(small), 9)
+  stages = small.stages.map(stage => Stage {
+    ..stage,
+    changeovers: stage.changeovers.map(row => row.map(time => time * scale)),
+    setups: stage.setups.map(time => time * scale),
+  })
+
+  jobs = small.jobs.map(job => Job { ..job, times: job.times.map(time => time * scale) })
+  timetable = plan(Shop(stages, jobs), Options { moves: 100 }).timetable
+  expect timetable.finish == scale * model.run(small, timetable.order()).finish
+}
