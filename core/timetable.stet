@@ -21,7 +21,12 @@ pub data Row { job: Int, visits: List<Visit> }
 // The rows are in the order that the jobs run. The clock starts at 0.
 pub data Timetable { rows: List<Row>, finish: Int }
 
-pub fn Timetable.order(self) -> List<Int> { @rows.map(row => row.job) }
+// The jobs' numbers, in the order that they run.
+pub fn Timetable.order(self) -> List<Int> {
+  claim result.size == @rows.size and every at, row in @rows { result[at] == row.job }
+
+  @rows.map(row => row.job)
+}
 
 // A job waits in the room before a stage, or blocks a stage that it's done with, which keeps others
 // off it.
