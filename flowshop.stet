@@ -81,13 +81,7 @@ pub fn replay(shop: Shop, order: [Int]) -> Timetable fails OrderError {
 
 // Lays out when each job is worked on and where jobs wait or block, with the shop's names. The
 // timetable has to be one that was made for this shop.
-pub fn report(shop: Shop, timetable: Timetable) -> Text {
-  require timetable.rows.all(
-    row => 0 <= row.job < shop.jobs.size and row.visits.size == shop.stages.size
-  )
-
-  reports.report(shop, timetable)
-}
+pub fn report(shop: Shop, timetable: Timetable) -> Text { reports.report(shop, timetable) }
 
 // Improves whichever is better of the supplied order and one that's built afresh.
 fn search(shop: Shop, supplied: Timetable, options: Options) -> List<Int> {

@@ -19,6 +19,8 @@ pub fn report(shop: Shop, timetable: Timetable) -> Text {
 }
 
 fn work_cells(shop: Shop, row: Row) -> List<Text> {
+  require 0 <= row.job < shop.jobs.size, row.visits.size == shop.stages.size
+
   [shop.jobs[row.job].name] + row.visits.map(visit => "{visit.start}-{visit.end}")
 }
 
