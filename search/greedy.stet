@@ -26,7 +26,7 @@ pub fn build(shop: Shop) -> Candidate {
 // Improves an order by iterated greedy search (Ruiz and Stützle). Each round takes a few jobs out,
 // puts each back in its best place, and then moves single jobs until that stops helping.
 pub fn improve(shop: Shop, start: Candidate, moves: Size, seed: Int) -> Candidate {
-  if start.order.size < 2 { return start }
+  if shop.jobs.size < 2 { return start }
 
   var search = Search {
     sequence: Sequence(shop),
@@ -42,6 +42,8 @@ pub fn improve(shop: Shop, start: Candidate, moves: Size, seed: Int) -> Candidat
   temperature = setback_share * F64(best.finish) / F64(shop.jobs.size + shop.stages.size - 1)
   removals = min(jobs_per_round, shop.jobs.size)
   while search.moves_left >= removals {
+    decreases search.moves_left
+
     search.rebuild(removals)
     search.move_single_jobs()
     if search.finish < best.finish { best = search.candidate() }
@@ -64,6 +66,8 @@ type Search { sequence: Sequence, finish: Int, rng: random.Rng, moves_left: Size
 fn Search.candidate(self) -> Candidate { Candidate { order: @sequence.order, finish: @finish } }
 
 fn Search.rebuild(edit self, removals: Size) {
+  claim @moves_left == old @moves_left - removals
+
   var removed = List<Int>()
   for _ in 0..removals {
     removed.push(@sequence.remove_at(@rng.below(@sequence.order.size)))
@@ -74,8 +78,13 @@ fn Search.rebuild(edit self, removals: Size) {
 
 // A job's old place is among those that are tried, so this never makes the finish later.
 fn Search.move_single_jobs(edit self) {
+  require not @sequence.order.is_empty()
+  claim @moves_left <= old @moves_left
+
   var jobs = copy @sequence.order
   loop {
+    decreases @moves_left
+
     before = @finish
     @rng.shuffle(edit jobs)
     for job in jobs {
