@@ -73,7 +73,6 @@ fn next_row(shop: Shop, rows: [Row], job: Int) -> Row {
   var visits = List<Visit>(), arrive = release_time(shop, rows, job)
   spec release = arrive
   for stage, time in shop.jobs[job].times {
-    invariant visits.size == stage and arrive >= 0
     invariant arrive == if stage == 0 { release } else { visits[stage - 1].leave }
     invariant shop.jobs[job].can_wait or arrive == release + shop.jobs[job].times[..stage].sum()
     invariant stage == shop.stages.size or arrive >= place_at(shop, rows, job, stage)

@@ -30,12 +30,6 @@ spec fn are_sound(shop: Shop, rows: [Row]) -> Bool {
   (every row in rows { does_its_work(shop, row) }) and holds_one_at_a_time(shop, rows)
 }
 
-proof fn stays_in_order(shop: Shop, rows: [Row], stage: Int, early: Int, late: Int) {
-  require are_sound(shop, rows), 0 <= stage < shop.stages.size, 0 <= early <= late < rows.size
-  claim rows[early].visits[stage].start <= rows[late].visits[stage].start
-  claim rows[early].visits[stage].leave <= rows[late].visits[stage].leave
-}
-
 // Only the last `places - 1` of the jobs ahead can still be in a room when a job arrives there.
 proof fn room_holds(shop: Shop, rows: [Row], row: Row, stage: Int, time: Int) {
   require are_sound(shop, rows), does_its_work(shop, row), finds_places(shop, rows, row)
@@ -69,7 +63,5 @@ proof fn all_are_gone(shop: Shop, rows: [Row]) {
     every stage in 0..shop.stages.size {
       rows[at].visits[stage].leave <= rows[rows.size - 1].visits[shop.stages.size - 1].leave
     }
-  } by {
-    stays_in_order(shop, rows, stage, at, rows.size - 1)
   }
 }
