@@ -21,4 +21,4 @@
 - A finished job that has nowhere to go is reported as blocking, whether or not another job needs its stage yet.
 - Time before a job's first stage isn't a wait, even for a job that's held back because it can't wait.
 - A shop is refused as `too_long` if all its times, plus the longest changeover or setup before each job at each stage, don't fit in an Int. So the largest Int can't stand for "never".
-- Names are only for the report, and needn't be unique.
+- Names are only for the report, and needn't be unique. A timetable holds none, so `report` accepts it with any shop that gives the same times, such as one that differs only in its names.

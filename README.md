@@ -52,7 +52,7 @@ Times are whole numbers in any one unit, and the clock starts at 0. Jobs, stages
 | `replay(shop, order)` | Returns the timetable for exactly that order. |
 | `timetable.order()`, `.finish`, `.rows` | The job numbers, the finish, and when each job arrives at, starts, ends and leaves each stage. |
 | `timetable.delays()` | Each span in which a job waits for a stage or blocks one. |
-| `report(shop, timetable)` | The timetable as text. |
+| `report(shop, timetable)` | The timetable as text. It fails with a `ReportError` unless the timetable is exactly what this shop gives for its order, so another shop's, or one that you've edited, is refused. |
 
 A plain two-stage shop has no changeovers or setups, no job that can't wait, and room for all jobs but one. It gets Johnson's rule, and `is_optimal` is true. Any other gets an order that's built by best insertion and improved by removing and reinserting jobs, which is good but may not be the best.
 

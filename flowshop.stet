@@ -21,6 +21,7 @@ pub type Visit = timetables.Visit
 pub type Delay = timetables.Delay
 pub type DelayKind = timetables.DelayKind
 pub type OrderError = replays.OrderError
+pub type ReportError = reports.ReportError
 
 pub data Options {
   // How many times the search may take a job out and put it back. Each takes time in proportion to
@@ -79,9 +80,13 @@ pub fn replay(shop: Shop, order: [Int]) -> Timetable fails OrderError {
   replays.replay(shop, order)
 }
 
-// Lays out when each job is worked on and where jobs wait or block, with the shop's names. The
-// timetable has to be one that was made for this shop.
-pub fn report(shop: Shop, timetable: Timetable) -> Text { reports.report(shop, timetable) }
+// Lays out when each job is worked on and where jobs wait or block, with the shop's names. It
+// refuses a timetable that isn't exactly what replaying its order in this shop gives.
+pub fn report(shop: Shop, timetable: Timetable) -> Text fails ReportError {
+  claim succeeds == is_replay(shop, timetable)
+
+  reports.report(shop, timetable)
+}
 
 // Improves whichever is better of the supplied order and one that's built afresh.
 fn search(shop: Shop, supplied: Timetable, options: Options) -> List<Int> {
@@ -95,8 +100,13 @@ fn search(shop: Shop, supplied: Timetable, options: Options) -> List<Int> {
 
 // What every plan promises.
 pub spec fn is_sound(shop: Shop, chosen: Plan) -> Bool fails OrderError {
-  has_each_job_once(chosen.timetable.order(), shop.jobs.size)
+  is_replay(shop, chosen.timetable)
     and keeps_rules(shop, chosen.timetable)
-    and chosen.timetable == replay(shop, chosen.timetable.order())
     and chosen.timetable.finish <= chosen.supplied_finish
+}
+
+// The timetable has each of the shop's jobs once, and is exactly what replaying its order gives.
+pub spec fn is_replay(shop: Shop, timetable: Timetable) -> Bool fails OrderError {
+  has_each_job_once(timetable.order(), shop.jobs.size)
+    and timetable == replay(shop, timetable.order())
 }

@@ -1,10 +1,21 @@
 // A timetable as text for a person to read.
 
 import unicode
+import ./replay { replay }
 import ./shop { Shop }
 import ./timetable { Delay, Row, Timetable }
 
-pub fn report(shop: Shop, timetable: Timetable) -> Text {
+pub type ReportError = not_this_shops_timetable
+
+ReportError is Shown {
+  fn text(self) -> Text { "the timetable isn't what this shop gives for its order" }
+}
+
+pub fn report(shop: Shop, timetable: Timetable) -> Text fails ReportError {
+  // A timetable only has numbers, so another shop's would be printed under the wrong names.
+  replayed = replay(shop, timetable.order()) catch _ { fail :not_this_shops_timetable }
+  if replayed != timetable { fail :not_this_shops_timetable }
+
   var work: List<List<Text>> = [["Job"] + shop.stages.map(stage => stage.name)]
   for row in timetable.rows { work.push(work_cells(shop, row)) }
 

@@ -1,4 +1,4 @@
-import flowshop { Delay, replay, report }
+import flowshop { Delay, Options, ReportError, Shop, plan, replay, report }
 import ./samples { JobCount, mixed_shop, shop_of, shuffled }
 
 test "a report shows the work, and then who waits and who blocks" {
@@ -30,6 +30,48 @@ test "a report says so if nothing is delayed" {
     Finished at 3.
     """
 }
+
+test "a timetable of a shop with other jobs or stages is refused" {
+  timetable = replay(shop_of([[1, 5], [2, 3]]), [1, 0])
+  other = each(
+    shop_of([[1, 5]]),
+    shop_of([[1, 5], [2, 3], [4, 4]]),
+    shop_of([[1], [2]]),
+    shop_of([[1, 5, 0], [2, 3, 0]]),
+    shop_of([[1, 5], [2, 3]], 0),
+  )
+  expect report(other, timetable) fails :not_this_shops_timetable
+}
+
+test "a timetable isn't printed under the names of the same jobs, listed in another order" {
+  shop = shop_of([[1, 5], [2, 3]])
+  relisted = Shop(shop.stages, shop.jobs.reversed())
+  expect report(relisted, replay(shop, [0, 1])) fails :not_this_shops_timetable
+}
+
+test "a timetable that was edited is refused" {
+  shop = shop_of([[1, 5], [2, 3]])
+  var timetable = replay(shop, [0, 1])
+  match each(0..4) {
+    0 => timetable.finish -= 1
+    1 => timetable.rows[0].job = -1
+    2 => timetable.rows[1].visits.clear()
+    else => timetable.rows.truncate(1)
+  }
+
+  expect report(shop, timetable) fails :not_this_shops_timetable
+}
+
+test "a plan can be reported, even by a shop that's described again" (
+  seed: Int,
+  job_count: JobCount,
+) {
+  timetable = plan(mixed_shop(seed, job_count), Options { moves: 20 }).timetable
+  expect report(mixed_shop(seed, job_count), timetable).ends_with("at {timetable.finish}.")
+}
+
+expect "{ReportError.not_this_shops_timetable}"
+  == "the timetable isn't what this shop gives for its order"
 
 test "a job's delays are all of its time in the shop that isn't work" (
   seed: Int,
