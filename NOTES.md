@@ -19,6 +19,7 @@
 - `changeovers[a][a]` counts, so a stage can need cleaning between two jobs of one kind.
 - A job in a room keeps its place until it starts, even while the stage is changed over for it. Another job can take that place at the same moment.
 - A finished job that has nowhere to go is reported as blocking, whether or not another job needs its stage yet.
+- Delays that begin at the same moment are listed in the order that their jobs run.
 - Time before a job's first stage isn't a wait, even for a job that's held back because it can't wait.
 - A shop is refused as `too_long` if all its times, plus the longest changeover or setup before each job at each stage, don't fit in an Int. So the largest Int can't stand for "never".
 - Names are only for the report, and needn't be unique. A timetable holds none, so `report` accepts it with any shop that gives the same times, such as one that differs only in its names.

@@ -36,9 +36,26 @@ pub data Delay { job: Int, stage: Int, kind: DelayKind, from: Int, to: Int }
 
 // Every span in which a job stands still, in the order that they begin.
 pub fn Timetable.delays(self) -> List<Delay> {
+  // A span is listed once for each row that has it, so none is left out, repeated or made up.
+  claim every delay: Delay {
+    result.count_of(delay) == @rows.count(row => has_delay(row, delay))
+  }
+
+  claim every at in 1..result.size { result[at - 1].from <= result[at].from }
+
   var delays = List<Delay>()
-  for row in @rows {
+  for at, row in @rows {
+    invariant every delay: Delay {
+      delays.count_of(delay) == @rows[..at].count(done => has_delay(done, delay))
+    }
+
+    spec earlier = delays
     for stage, visit in row.visits {
+      invariant every delay: Delay {
+        delays.count_of(delay)
+          == earlier.count_of(delay) + Int(delay.stage < stage and has_delay(row, delay))
+      }
+
       if visit.arrive < visit.start {
         delays.push(Delay {
           job: row.job,
@@ -57,4 +74,13 @@ pub fn Timetable.delays(self) -> List<Delay> {
 
   delays.sort_by_int(delay => delay.from)
   delays
+}
+
+// The delay is all of the time that this job spends waiting for that stage, or blocking it.
+pub spec fn has_delay(row: Row, delay: Delay) -> Bool {
+  visit = row.visits.get(delay.stage) else return false
+  delay.job == row.job and delay.from < delay.to and match delay.kind {
+    :waits => delay.from == visit.arrive and delay.to == visit.start
+    :blocks => delay.from == visit.end and delay.to == visit.leave
+  }
 }

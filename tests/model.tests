@@ -1,7 +1,7 @@
 // A slow model of a shop, which moves each job on one tick at a time and counts who is in each
 // room. It calls none of the package's code.
 
-import flowshop { Row, Shop, Timetable, Visit }
+import flowshop { Delay, DelayKind, Row, Shop, Timetable, Visit }
 
 pub fn run(shop: Shop, order: [Int]) -> Timetable {
   var rows = List<Row>(), finish = 0
@@ -29,6 +29,33 @@ fn best_finish_after(shop: Shop, order: List<Int>) -> Int {
   }
 
   best
+}
+
+// Looks at where each job is at each tick, and joins the ticks in which it stands still into spans.
+pub fn delays(timetable: Timetable) -> List<Delay> {
+  var spans = List<Delay>()
+  for now in 0..timetable.finish {
+    for row in timetable.rows {
+      (stage, kind) = standstill(row, now) else continue
+      same = spans.find_where(span => (span.job, span.stage, span.kind) == (row.job, stage, kind))
+      if same is some(at) {
+        spans[at].to += 1
+      } else {
+        spans.push(Delay { job: row.job, stage, kind, from: now, to: now + 1 })
+      }
+    }
+  }
+
+  spans
+}
+
+// A job that's in the shop, and isn't being worked on, is either still on the last stage that it
+// started or in the room before the next.
+fn standstill(row: Row, now: Int) -> (Int, DelayKind)? {
+  stage = try row.visits.find_last_where(visit => visit.start <= now)
+  if now < row.visits[stage].end { return none }
+  if now < row.visits[stage].leave { return (stage, :blocks) }
+  if stage + 1 == row.visits.size { none } else { (stage + 1, :waits) }
 }
 
 fn walk(shop: Shop, ahead: [Row], job: Int, release: Int) -> List<Visit> {

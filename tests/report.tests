@@ -1,4 +1,5 @@
 import flowshop { Delay, Options, ReportError, Shop, plan, replay, report }
+import ./model
 import ./samples { JobCount, mixed_shop, shop_of, shuffled }
 
 test "a report shows the work, and then who waits and who blocks" {
@@ -86,4 +87,38 @@ test "a job's delays are all of its time in the shop that isn't work" (
     delayed = delays.filter(delay => delay.job == row.job).sum(delay => delay.to - delay.from)
     expect in_shop == shop.jobs[row.job].times.sum() + delayed
   }
+}
+
+test "each delay's stage, kind and times are what watching each tick shows" (
+  seed: Int,
+  job_count: JobCount,
+) {
+  shop = mixed_shop(seed, job_count)
+  order = shuffled(seed, job_count)
+  expect replay(shop, order).delays() == model.delays(model.run(shop, order))
+}
+
+test "a report has a line for each job's work, and one for each delay" (
+  seed: Int,
+  job_count: JobCount,
+) {
+  shop = mixed_shop(seed, job_count)
+  order = shuffled(seed, job_count)
+  timetable = model.run(shop, order)
+  var expected: List<Text> = ["Job " + shop.stages.map(stage => stage.name).join(" ")]
+  for row in timetable.rows {
+    spans = row.visits.map(visit => "{visit.start}-{visit.end}")
+    expected.push("job {row.job} " + spans.join(" "))
+  }
+
+  expected.push("")
+  delays = model.delays(timetable)
+  if delays.is_empty() { expected.push("No job waits or blocks.") }
+  for delay in delays {
+    verb = if delay.kind is :waits { "waits for" } else { "blocks" }
+    expected.push("{delay.from}-{delay.to} job {delay.job} {verb} stage {delay.stage}")
+  }
+
+  expected += ["", "Finished at {timetable.finish}."]
+  expect report(shop, timetable).lines().map(line => line.words().list().join(" ")) == expected
 }
