@@ -5,7 +5,7 @@ pub module
 
 import ./core/replay as replays
 import ./core/report as reports
-import ./core/rules { has_each_job_once, keeps_rules }
+import ./core/rules { has_each_job_once, is_earliest, keeps_rules }
 import ./core/shop as shops
 import ./core/timetable as timetables
 import ./search/greedy { Candidate }
@@ -76,6 +76,7 @@ pub fn plan_from(shop: Shop, order: [Int], options: Options = Options {}) -> Pla
 pub fn replay(shop: Shop, order: [Int]) -> Timetable fails OrderError {
   claim succeeds == has_each_job_once(order, shop.jobs.size)
   claim if succeeds { result.order() == order and keeps_rules(shop, result) }
+  claim if succeeds { is_earliest(shop, result) }
 
   replays.replay(shop, order)
 }
@@ -102,6 +103,7 @@ fn search(shop: Shop, supplied: Timetable, options: Options) -> List<Int> {
 pub spec fn is_sound(shop: Shop, chosen: Plan) -> Bool fails OrderError {
   is_replay(shop, chosen.timetable)
     and keeps_rules(shop, chosen.timetable)
+    and is_earliest(shop, chosen.timetable)
     and chosen.timetable.finish <= chosen.supplied_finish
 }
 

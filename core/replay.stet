@@ -1,13 +1,15 @@
 // Turns an order into a timetable, in which everything happens as early as the shop allows.
 
-part replay_proofs
+part earliest_proofs, replay_proofs
 
 import ./rules {
-  changeover_needed, does_its_work, has_each_job_once, has_stages_to_itself, holds_one_at_a_time,
-  is_waiting, keeps_rules, no_room_overflows, room_fits, waiting_count, waits_only_if_it_can,
+  does_its_work, has_each_job_once, has_stages_to_itself, holds_one_at_a_time, have_same_order,
+  is_earliest, is_no_later, is_waiting, keeps_rules, no_room_overflows, room_fits, waiting_count,
+  waits_only_if_it_can,
 }
 import ./shop { Shop }
 import ./timetable { Row, Timetable, Visit }
+import ./timing { are_prompt, exit_at, is_prompt, moves_at_once, place_at, ready_at }
 
 pub type OrderError = unknown_job(job: Int) | repeated_job(job: Int) | missing_job(job: Int)
 
@@ -24,6 +26,7 @@ OrderError is Shown {
 pub fn replay(shop: Shop, order: [Int]) -> Timetable fails OrderError {
   claim succeeds == has_each_job_once(order, shop.jobs.size)
   claim if succeeds { result.order() == order and keeps_rules(shop, result) }
+  claim if succeeds { is_earliest(shop, result) }
 
   check_order(order, shop.jobs.size)
   var rows = List<Row>()
@@ -32,6 +35,7 @@ pub fn replay(shop: Shop, order: [Int]) -> Timetable fails OrderError {
 
     // The rows so far keep the rules, and each new row is shown to keep them too.
     invariant are_sound(shop, rows) and no_room_overflows(shop, rows)
+    invariant are_prompt(shop, rows)
     invariant every done in rows { waits_only_if_it_can(shop, done) }
     invariant every done in rows {
       done.visits[shop.stages.size - 1].leave == done.visits[shop.stages.size - 1].end
@@ -44,7 +48,9 @@ pub fn replay(shop: Shop, order: [Int]) -> Timetable fails OrderError {
 
   proof all_are_gone(shop, rows)
   finish = if rows.last() is some(row) { row.visits[shop.stages.size - 1].end } else { 0 }
-  Timetable { rows, finish }
+  timetable = Timetable { rows, finish }
+  proof nothing_is_sooner(shop, timetable)
+  timetable
 }
 
 fn check_order(order: [Int], job_count: Size) fails OrderError {
@@ -68,6 +74,7 @@ fn next_row(shop: Shop, rows: [Row], job: Int) -> Row {
   claim result.job == job and does_its_work(shop, result) and waits_only_if_it_can(shop, result)
   claim has_stages_to_itself(shop, rows, result)
   claim finds_places(shop, rows, result)
+  claim is_prompt(shop, rows, result)
   claim result.visits[shop.stages.size - 1].leave == result.visits[shop.stages.size - 1].end
 
   var visits = List<Visit>(), arrive = release_time(shop, rows, job)
@@ -75,6 +82,11 @@ fn next_row(shop: Shop, rows: [Row], job: Int) -> Row {
   for stage, time in shop.jobs[job].times {
     invariant arrive == if stage == 0 { release } else { visits[stage - 1].leave }
     invariant shop.jobs[job].can_wait or arrive == release + shop.jobs[job].times[..stage].sum()
+    invariant every done, visit in visits { moves_at_once(shop, rows, job, done, visit) }
+    invariant stage == 0 or visits[0].start == release
+    invariant shop.jobs[job].can_wait
+      or every done, visit in visits { visit.start == release + shop.jobs[job].times[..done].sum() }
+
     invariant stage == shop.stages.size or arrive >= place_at(shop, rows, job, stage)
     invariant if stage == shop.stages.size { visits[stage - 1].leave == visits[stage - 1].end }
 
@@ -98,6 +110,14 @@ fn release_time(shop: Shop, rows: [Row], job: Int) -> Int {
     result + shop.jobs[job].times[..stage].sum() >= ready_at(shop, rows, job, stage)
   }
 
+  claim if shop.jobs[job].can_wait {
+    result == ready_at(shop, rows, job, 0)
+  } else {
+    any stage in 0..shop.stages.size {
+      result + shop.jobs[job].times[..stage].sum() == ready_at(shop, rows, job, stage)
+    }
+  }
+
   if shop.jobs[job].can_wait { return ready_time(shop, rows, job, 0) }
 
   var release = 0, lead = 0
@@ -105,6 +125,14 @@ fn release_time(shop: Shop, rows: [Row], job: Int) -> Int {
     invariant lead == shop.jobs[job].times[..stage].sum()
     invariant every done in 0..stage {
       release + shop.jobs[job].times[..done].sum() >= ready_at(shop, rows, job, done)
+    }
+
+    invariant if stage == 0 {
+      release == 0
+    } else {
+      any done in 0..stage {
+        release + shop.jobs[job].times[..done].sum() == ready_at(shop, rows, job, done)
+      }
     }
 
     release = max(release, ready_time(shop, rows, job, stage) - lead)
@@ -124,8 +152,7 @@ fn ready_time(shop: Shop, rows: [Row], job: Int, stage: Int) -> Int {
 
 // When a job has somewhere to go after a stage.
 fn exit_time(shop: Shop, rows: [Row], job: Int, stage: Int) -> Int {
-  claim result
-    == if stage + 1 == shop.stages.size { 0 } else { place_at(shop, rows, job, stage + 1) }
+  claim result == exit_at(shop, rows, job, stage)
 
   next = stage + 1
   if next == shop.stages.size { return 0 }

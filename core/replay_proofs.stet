@@ -15,17 +15,6 @@ spec fn finds_places(shop: Shop, ahead: [Row], row: Row) -> Bool {
   }
 }
 
-spec fn ready_at(shop: Shop, rows: [Row], job: Int, stage: Int) -> Int {
-  free = if rows.last() is some(previous) { previous.visits[stage].leave } else { 0 }
-  free + changeover_needed(shop, stage, rows, job)
-}
-
-spec fn place_at(shop: Shop, rows: [Row], job: Int, stage: Int) -> Int {
-  places = shop.stages[stage].room_before else return 0
-  if places == 0 { return ready_at(shop, rows, job, stage) }
-  if places > rows.size { 0 } else { rows[rows.size - places].visits[stage].start }
-}
-
 spec fn are_sound(shop: Shop, rows: [Row]) -> Bool {
   (every row in rows { does_its_work(shop, row) }) and holds_one_at_a_time(shop, rows)
 }

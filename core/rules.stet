@@ -11,6 +11,30 @@ pub spec fn keeps_rules(shop: Shop, timetable: Timetable) -> Bool {
     and is_last_moment(timetable.finish, timetable.rows)
 }
 
+// There's no needless idle time: no timetable that keeps the rules, and has the jobs in the same
+// order, does anything sooner.
+pub spec fn is_earliest(shop: Shop, timetable: Timetable) -> Bool {
+  every other: Timetable {
+    if keeps_rules(shop, other) and have_same_order(timetable.rows, other.rows) {
+      timetable.finish <= other.finish
+        and every at, row in timetable.rows { is_no_later(row, other.rows[at]) }
+    }
+  }
+}
+
+pub spec fn have_same_order(rows: [Row], others: [Row]) -> Bool {
+  rows.size == others.size and every at, row in rows { row.job == others[at].job }
+}
+
+pub spec fn is_no_later(row: Row, other: Row) -> Bool {
+  row.visits.size == other.visits.size and every stage, visit in row.visits {
+    visit.arrive <= other.visits[stage].arrive
+      and visit.start <= other.visits[stage].start
+      and visit.end <= other.visits[stage].end
+      and visit.leave <= other.visits[stage].leave
+  }
+}
+
 pub spec fn has_each_job_once(order: [Int], job_count: Int) -> Bool {
   (every job in order { 0 <= job < job_count })
     and every job in 0..job_count { order.count_of(job) == 1 }
