@@ -5,7 +5,9 @@ pub module
 
 import ./core/replay as replays
 import ./core/report as reports
-import ./core/rules { has_each_job_once, is_earliest, keeps_rules }
+import ./core/rules {
+  has_each_job_once, is_earliest, is_plain_two_stage, is_unbeatable, jobs_of, keeps_rules,
+}
 import ./core/shop as shops
 import ./core/timetable as timetables
 import ./search/greedy { Candidate }
@@ -67,6 +69,11 @@ pub fn plan_from(shop: Shop, order: [Int], options: Options = Options {}) -> Pla
   is_optimal = exact is not none
   proposal = exact else search(shop, supplied, options)
   proposed = replay(shop, proposal) catch e { panic("the search lost track of its jobs: {e}") }
+  prove jobs_of(proposed.rows) == proposal
+  prove if is_optimal { is_unbeatable(shop, proposed.finish) } by {
+    johnson.no_order_is_better(shop, proposed)
+  }
+
   supplied_finish = supplied.finish
   timetable = if proposed.finish < supplied_finish { proposed } else { supplied }
   Plan { timetable, supplied_finish, is_optimal }
@@ -105,6 +112,8 @@ pub spec fn is_sound(shop: Shop, chosen: Plan) -> Bool fails OrderError {
     and keeps_rules(shop, chosen.timetable)
     and is_earliest(shop, chosen.timetable)
     and chosen.timetable.finish <= chosen.supplied_finish
+    and chosen.is_optimal == is_plain_two_stage(shop)
+    and if chosen.is_optimal { is_unbeatable(shop, chosen.timetable.finish) }
 }
 
 // The timetable has each of the shop's jobs once, and is exactly what replaying its order gives.

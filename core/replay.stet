@@ -26,7 +26,7 @@ OrderError is Shown {
 pub fn replay(shop: Shop, order: [Int]) -> Timetable fails OrderError {
   claim succeeds == has_each_job_once(order, shop.jobs.size)
   claim if succeeds { result.order() == order and keeps_rules(shop, result) }
-  claim if succeeds { is_earliest(shop, result) }
+  claim if succeeds { is_earliest(shop, result) and are_prompt(shop, result.rows) }
 
   check_order(order, shop.jobs.size)
   var rows = List<Row>()

@@ -1,7 +1,7 @@
 // What a timetable must be like, in the terms of NOTES.md. These are only used in claims, and call
 // none of the code that they judge.
 
-import ./shop { Shop }
+import ./shop { Shop, Stage }
 import ./timetable { Row, Timetable }
 
 pub spec fn keeps_rules(shop: Shop, timetable: Timetable) -> Bool {
@@ -34,6 +34,31 @@ pub spec fn is_no_later(row: Row, other: Row) -> Bool {
       and visit.leave <= other.visits[stage].leave
   }
 }
+
+// No timetable that keeps the rules finishes sooner, whatever the order of its jobs.
+pub spec fn is_unbeatable(shop: Shop, finish: Int) -> Bool {
+  every other: Timetable {
+    if keeps_rules(shop, other) and has_each_job_once(jobs_of(other.rows), shop.jobs.size) {
+      finish <= other.finish
+    }
+  }
+}
+
+// Two stages, no changeovers or setups, no job that can't wait, and room for all jobs but one.
+pub spec fn is_plain_two_stage(shop: Shop) -> Bool {
+  shop.stages.size == 2
+    and (every stage in shop.stages { needs_no_changeovers(stage) })
+    and (every job in shop.jobs { job.can_wait })
+    and if shop.stages[1].room_before is some(places) { places >= shop.jobs.size - 1 }
+}
+
+pub spec fn needs_no_changeovers(stage: Stage) -> Bool {
+  (every time in stage.setups { time == 0 }) and every row in stage.changeovers {
+    every time in row { time == 0 }
+  }
+}
+
+pub spec fn jobs_of(rows: [Row]) -> [Int] { rows.map(row => row.job) }
 
 pub spec fn has_each_job_once(order: [Int], job_count: Int) -> Bool {
   (every job in order { 0 <= job < job_count })

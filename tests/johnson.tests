@@ -1,7 +1,7 @@
-import flowshop { Job, Options, Shop, Stage, plan }
+import flowshop { Job, Options, Shop, Stage, plan, plan_from }
 import random
 import ./model
-import ./samples { draw, shop_of }
+import ./samples { JobCount, draw, shop_of, shuffled }
 
 const no_search = Options { moves: 0 }
 const textbook: List<List<Int>> = [[4, 5], [4, 1], [30, 4], [6, 30], [2, 3]]
@@ -28,6 +28,30 @@ test "no order beats Johnson's, even if the room is only just large enough" (
   shop = shop_of(times, if is_limited { job_count - 1 } else { none })
   chosen = plan(shop, no_search)
   expect chosen.is_optimal and chosen.timetable.finish == model.best_finish(shop)
+}
+
+// The best finish of any order. For each set of jobs, it finds how soon the second stage can be
+// done with them, by trying each of them last.
+fn best_by_sets(times: [List<Int>]) -> Int {
+  var best: List<Int> = [0]
+  for set in 1..1 << times.size {
+    members = List.filled_by(times.size, job => Int(job)).filter(job => (set >> job) & 1 == 1)
+    first_stage = members.sum(job => times[job][0])
+    ends = members.map(last => max(first_stage, best[set - (1 << last)]) + times[last][1])
+    best.push(ends.min() else panic("the set has a job"))
+  }
+
+  best[best.size - 1]
+}
+
+test "no order of up to 12 jobs beats the plan, whichever order was supplied" (
+  seed: Int,
+  job_count: JobCount,
+) {
+  var rng = random.new(seed)
+  times = List.filled_by(max(job_count, 1), _ => draw(edit rng, 2, 30))
+  chosen = plan_from(shop_of(times), shuffled(seed, times.size), no_search)
+  expect chosen.is_optimal and chosen.timetable.finish == best_by_sets(times)
 }
 
 test "only a plain two-stage plan is called optimal" {

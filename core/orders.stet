@@ -1,0 +1,27 @@
+// Lemmas about lists of job numbers.
+
+import ./rules { has_each_job_once }
+
+pub proof fn listed_order_is_complete(job_count: Int) {
+  require job_count >= 0
+  claim has_each_job_once(range_list(0, job_count), job_count)
+
+  if job_count > 0 {
+    listed_order_is_complete(job_count - 1)
+    prove range_list(0, job_count) == range_list(0, job_count - 1) + [job_count - 1]
+  }
+}
+
+pub proof fn complete_orders_match(order: [Int], other: [Int], job_count: Int) {
+  require has_each_job_once(order, job_count), has_each_job_once(other, job_count)
+  claim is_permutation(order, other)
+}
+
+pub proof fn complete_order_size(order: [Int], job_count: Int) {
+  require job_count >= 0, has_each_job_once(order, job_count)
+  claim order.size == job_count
+
+  listed_order_is_complete(job_count)
+  complete_orders_match(order, range_list(0, job_count), job_count)
+  permutation_size(order, range_list(0, job_count))
+}
