@@ -2,6 +2,8 @@
 //
 // Times are whole numbers in any one unit. Jobs, stages and kinds are numbered from 0.
 
+import ./budget { allowance, longest_before, stage_total, total_covers_part, total_time }
+
 pub data Stage {
   name: Text,
 
@@ -31,6 +33,7 @@ pub data Job {
 
 pub type Shop { pub readonly stages: List<Stage>, pub readonly jobs: List<Job> }
   claim is_well_formed(@stages, @jobs)
+  claim total_time(@stages, @jobs) <= Int.max_value()
 
 pub type ShopError =
   | no_stages
@@ -62,6 +65,11 @@ ShopError is Shown {
 pub fn Shop.new(take stages: List<Stage>, take jobs: List<Job>) -> Shop fails ShopError {
   claim if succeeds { result.stages == old stages and result.jobs == old jobs }
   claim if is_well_formed(old stages, old jobs) { succeeds or fails :too_long }
+  claim succeeds
+    == (is_well_formed(old stages, old jobs)
+      and total_time(old stages, old jobs) <= Int.max_value())
+  claim never panics
+  claim terminates
 
   first = stages.first() else fail :no_stages
 
@@ -130,13 +138,22 @@ fn Job.is_missing_from(self, table_size: Int) -> Bool {
 // No order takes longer than doing one thing at a time, with the longest changeover before each.
 // So if that total fits in an Int, then so does every time in a timetable or a search.
 fn check_total(stages: [Stage], jobs: [Job]) fails ShopError {
+  proved require is_well_formed(stages, jobs)
   claim succeeds or fails :too_long
+  claim succeeds == (total_time(stages, jobs) <= Int.max_value())
 
   var total = 0
   for at, stage in stages {
+    invariant total == range_list(0, at).sum(done => stage_total(stages, jobs, done))
+
     longest = longest_changeovers(stage)
-    for job in jobs {
+    spec before = total
+    for index, job in jobs {
+      invariant total == before + stage_total(stages, jobs[..index], at)
+
+      proof total_covers_part(stages, jobs, at, index + 1)
       changeover = if longest.is_empty() { 0 } else { longest[job.known_kind()] }
+      prove changeover + job.times[at] == allowance(stages, job, at)
       total = total.checked_add(changeover) else fail :too_long
       total = total.checked_add(job.times[at]) else fail :too_long
     }
@@ -145,10 +162,28 @@ fn check_total(stages: [Stage], jobs: [Job]) fails ShopError {
 
 // For each kind, the longest changeover or setup that can come before it.
 fn longest_changeovers(stage: Stage) -> List<Int> {
+  proved require is_sound_stage(stage)
+  claim result.size == max(stage.setups.size, stage.changeovers.size)
+  claim every kind, time in result {
+    time == longest_before(stage.setups, stage.changeovers, kind)
+  }
+
   var longest = copy stage.setups
   longest.grow_to(max(longest.size, stage.changeovers.size), 0)
-  for row in stage.changeovers {
-    for kind, time in row { longest[kind] = max(longest[kind], time) }
+  for at, row in stage.changeovers {
+    invariant longest.size == max(stage.setups.size, stage.changeovers.size)
+    invariant every kind, time in longest {
+      time == longest_before(stage.setups, stage.changeovers[..at], kind)
+    }
+
+    spec before = longest
+    for kind, time in row {
+      invariant longest.size == before.size and every other in 0..longest.size {
+        longest[other] == if other < kind { max(before[other], row[other]) } else { before[other] }
+      }
+
+      longest[kind] = max(longest[kind], time)
+    }
   }
 
   longest
