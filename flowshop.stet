@@ -84,6 +84,8 @@ pub fn replay(shop: Shop, order: [Int]) -> Timetable fails OrderError {
   claim succeeds == has_each_job_once(order, shop.jobs.size)
   claim if succeeds { result.order() == order and keeps_rules(shop, result) }
   claim if succeeds { is_earliest(shop, result) }
+  claim never panics
+  claim terminates
 
   replays.replay(shop, order)
 }

@@ -1,6 +1,7 @@
 // How much time a shop's jobs could ever need. Proofs use this to show that no sum overflows.
 
-import ./shop { Job, Stage }
+import ./orders { has_no_job_twice }
+import ./shop { Job, Shop, Stage }
 
 // How long it would take to do one thing at a time, with the longest changeover before each.
 pub spec fn total_time(stages: [Stage], jobs: [Job]) -> Int {
@@ -44,4 +45,94 @@ pub proof fn total_covers_part(stages: [Stage], jobs: [Job], at: Int, count: Int
   prove stage_total(stages, jobs[..count], at) <= stage_total(stages, jobs, at)
   prove range_list(0, stages.size) == range_list(0, at) + [at] + range_list(at + 1, stages.size)
   prove range_list(at + 1, stages.size).sum(done => stage_total(stages, jobs, done)) >= 0
+}
+
+// Nothing that happens to these jobs is later than this, if they're the first to run.
+pub spec fn budget(shop: Shop, jobs: [Int]) -> Int {
+  claim result >= 0
+
+  jobs.sum(job => work_budget(shop, job) + changeover_budget(shop, job))
+}
+
+pub spec fn work_budget(shop: Shop, job: Int) -> Int {
+  claim result >= 0
+
+  known = shop.jobs.get(job) else return 0
+  known.times.sum()
+}
+
+// The job's longest changeover at each stage, added up.
+pub spec fn changeover_budget(shop: Shop, job: Int) -> Int {
+  claim result >= 0
+
+  known = shop.jobs.get(job) else return 0
+  range_list(0, shop.stages.size).sum(at => longest_changeover(shop.stages, known, at))
+}
+
+pub proof fn changeover_is_budgeted(shop: Shop, stage: Int, job: Int) {
+  require 0 <= stage < shop.stages.size, 0 <= job < shop.jobs.size
+  claim longest_changeover(shop.stages, shop.jobs[job], stage) <= changeover_budget(shop, job)
+
+  count = shop.stages.size
+  prove range_list(0, count) == range_list(0, stage) + [stage] + range_list(stage + 1, count)
+  prove range_list(0, stage).sum(at => longest_changeover(shop.stages, shop.jobs[job], at)) >= 0
+  prove range_list(stage + 1, count).sum(at => longest_changeover(shop.stages, shop.jobs[job], at))
+    >= 0
+}
+
+pub proof fn budget_fits(shop: Shop, jobs: [Int]) {
+  require has_no_job_twice(jobs, shop.jobs.size)
+  claim budget(shop, jobs) <= Int.max_value()
+
+  lower_jobs_fit(shop, jobs, shop.jobs.size)
+  prove jobs.filter(job => job < shop.jobs.size) == jobs
+  prove shop.jobs[..shop.jobs.size] == shop.jobs
+  sum_by_rows_or_columns(
+    range_list(0, shop.stages.size),
+    shop.jobs,
+    (at, job) => allowance(shop.stages, job, at),
+    at => stage_total(shop.stages, shop.jobs, at),
+    job => job_total(shop.stages, job),
+  )
+}
+
+spec fn job_total(stages: [Stage], job: Job) -> Int {
+  range_list(0, stages.size).sum(at => allowance(stages, job, at))
+}
+
+proof fn lower_jobs_fit(shop: Shop, jobs: [Int], count: Int) {
+  require has_no_job_twice(jobs, shop.jobs.size), 0 <= count <= shop.jobs.size
+  claim budget(shop, jobs.filter(job => job < count))
+    <= shop.jobs[..count].sum(job => job_total(shop.stages, job))
+
+  if count > 0 {
+    last = count - 1
+    lower_jobs_fit(shop, jobs, last)
+    one_more_job(shop, jobs, last)
+    totals_agree(shop, last, shop.stages.size)
+    prove job_total(shop.stages, shop.jobs[last]) == budget(shop, [last])
+    prove jobs.count_of(last) <= 1
+  } else {
+    prove jobs.filter(job => job < count) == []
+  }
+}
+
+proof fn one_more_job(shop: Shop, jobs: [Int], last: Int) {
+  require jobs.count_of(last) <= 1
+  claim budget(shop, jobs.filter(job => job < last + 1))
+    == budget(shop, jobs.filter(job => job < last))
+      + if jobs.count_of(last) == 0 { 0 } else { budget(shop, [last]) }
+
+  if jobs.size > 0 { one_more_job(shop, jobs[..jobs.size - 1], last) }
+}
+
+proof fn totals_agree(shop: Shop, job: Int, count: Int) {
+  require 0 <= job < shop.jobs.size, 0 <= count <= shop.stages.size
+
+  spec known = shop.jobs[job]
+  claim range_list(0, count).sum(at => allowance(shop.stages, known, at))
+    == known.times[..count].sum()
+      + range_list(0, count).sum(at => longest_changeover(shop.stages, known, at))
+
+  if count > 0 { totals_agree(shop, job, count - 1) }
 }

@@ -2,6 +2,11 @@
 
 import ./rules { has_each_job_once }
 
+pub spec fn has_no_job_twice(jobs: [Int], job_count: Int) -> Bool {
+  (every job in jobs { 0 <= job < job_count })
+    and every job in 0..job_count { jobs.count_of(job) <= 1 }
+}
+
 pub proof fn listed_order_is_complete(job_count: Int) {
   require job_count >= 0
   claim has_each_job_once(range_list(0, job_count), job_count)

@@ -2,10 +2,11 @@
 
 part earliest_proofs, replay_proofs
 
+import ./budget { budget, budget_fits, changeover_budget, work_budget }
 import ./rules {
   does_its_work, has_each_job_once, has_stages_to_itself, holds_one_at_a_time, have_same_order,
-  is_earliest, is_no_later, is_waiting, keeps_rules, no_room_overflows, room_fits, waiting_count,
-  waits_only_if_it_can,
+  is_earliest, is_no_later, is_waiting, jobs_of, keeps_rules, no_room_overflows, room_fits,
+  waiting_count, waits_only_if_it_can,
 }
 import ./shop { Shop }
 import ./timetable { Row, Timetable, Visit }
@@ -27,8 +28,11 @@ pub fn replay(shop: Shop, order: [Int]) -> Timetable fails OrderError {
   claim succeeds == has_each_job_once(order, shop.jobs.size)
   claim if succeeds { result.order() == order and keeps_rules(shop, result) }
   claim if succeeds { is_earliest(shop, result) and are_prompt(shop, result.rows) }
+  claim never panics
+  claim terminates
 
   check_order(order, shop.jobs.size)
+  proof budget_fits(shop, order)
   var rows = List<Row>()
   for at, job in order {
     invariant rows.size == at and every i in 0..at { rows[i].job == order[i] }
@@ -41,6 +45,11 @@ pub fn replay(shop: Shop, order: [Int]) -> Timetable fails OrderError {
       done.visits[shop.stages.size - 1].leave == done.visits[shop.stages.size - 1].end
     }
 
+    invariant are_gone_by(rows, budget(shop, order[..at]))
+
+    prove jobs_of(rows) == order[..at]
+    prove budget(shop, order[..at + 1]) <= budget(shop, order)
+    prove budget(shop, order[..at + 1]) == budget(shop, order[..at]) + budget(shop, [job])
     row = next_row(shop, rows, job)
     proof rooms_hold(shop, rows, row)
     rows.push(row)
@@ -70,12 +79,17 @@ fn check_order(order: [Int], job_count: Size) fails OrderError {
 
 // Runs a job through the shop, behind the jobs in `rows`.
 fn next_row(shop: Shop, rows: [Row], job: Int) -> Row {
-  proved require are_sound(shop, rows)
+  proved require can_run_next(shop, rows, job)
   claim result.job == job and does_its_work(shop, result) and waits_only_if_it_can(shop, result)
   claim has_stages_to_itself(shop, rows, result)
   claim finds_places(shop, rows, result)
   claim is_prompt(shop, rows, result)
   claim result.visits[shop.stages.size - 1].leave == result.visits[shop.stages.size - 1].end
+  claim every visit in result.visits {
+    visit.leave <= ready_by(shop, rows, job) + work_budget(shop, job)
+  }
+
+  claim never panics
 
   var visits = List<Visit>(), arrive = release_time(shop, rows, job)
   spec release = arrive
@@ -90,6 +104,10 @@ fn next_row(shop: Shop, rows: [Row], job: Int) -> Row {
     invariant stage == shop.stages.size or arrive >= place_at(shop, rows, job, stage)
     invariant if stage == shop.stages.size { visits[stage - 1].leave == visits[stage - 1].end }
 
+    invariant arrive <= ready_by(shop, rows, job) + shop.jobs[job].times[..stage].sum()
+    invariant every visit in visits { visit.leave <= arrive }
+
+    prove shop.jobs[job].times[..stage + 1].sum() <= work_budget(shop, job)
     start = max(arrive, ready_time(shop, rows, job, stage))
     end = start + time
     leave = max(end, exit_time(shop, rows, job, stage))
@@ -104,8 +122,9 @@ fn next_row(shop: Shop, rows: [Row], job: Int) -> Row {
 // When a job starts its first stage. One that can't wait is held back until every stage will be
 // ready by the time that it gets there.
 fn release_time(shop: Shop, rows: [Row], job: Int) -> Int {
-  proved require are_sound(shop, rows)
-  claim result >= ready_at(shop, rows, job, 0)
+  proved require can_run_next(shop, rows, job)
+  claim ready_at(shop, rows, job, 0) <= result <= ready_by(shop, rows, job)
+  claim never panics
   claim shop.jobs[job].can_wait or every stage in 0..shop.stages.size {
     result + shop.jobs[job].times[..stage].sum() >= ready_at(shop, rows, job, stage)
   }
@@ -135,6 +154,9 @@ fn release_time(shop: Shop, rows: [Row], job: Int) -> Int {
       }
     }
 
+    invariant release <= ready_by(shop, rows, job)
+
+    prove shop.jobs[job].times[..stage + 1].sum() <= work_budget(shop, job)
     release = max(release, ready_time(shop, rows, job, stage) - lead)
     lead += time
   }
@@ -144,7 +166,9 @@ fn release_time(shop: Shop, rows: [Row], job: Int) -> Int {
 
 // When a stage is empty and has been changed over for a job.
 fn ready_time(shop: Shop, rows: [Row], job: Int, stage: Int) -> Int {
-  claim result == ready_at(shop, rows, job, stage)
+  proved require can_run_next(shop, rows, job), 0 <= stage < shop.stages.size
+  claim result == ready_at(shop, rows, job, stage) and 0 <= result <= ready_by(shop, rows, job)
+  claim never panics
 
   previous = rows.last() else return shop.changeover(stage, none, job)
   previous.visits[stage].leave + shop.changeover(stage, previous.job, job)
@@ -152,7 +176,9 @@ fn ready_time(shop: Shop, rows: [Row], job: Int, stage: Int) -> Int {
 
 // When a job has somewhere to go after a stage.
 fn exit_time(shop: Shop, rows: [Row], job: Int, stage: Int) -> Int {
-  claim result == exit_at(shop, rows, job, stage)
+  proved require can_run_next(shop, rows, job), 0 <= stage < shop.stages.size
+  claim result == exit_at(shop, rows, job, stage) and result <= ready_by(shop, rows, job)
+  claim never panics
 
   next = stage + 1
   if next == shop.stages.size { return 0 }

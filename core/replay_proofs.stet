@@ -19,6 +19,25 @@ spec fn are_sound(shop: Shop, rows: [Row]) -> Bool {
   (every row in rows { does_its_work(shop, row) }) and holds_one_at_a_time(shop, rows)
 }
 
+// The job can be timed behind these rows, and none of its times will overflow.
+spec fn can_run_next(shop: Shop, rows: [Row], job: Int) -> Bool {
+  are_sound(shop, rows)
+    and 0 <= job < shop.jobs.size
+    and are_gone_by(rows, budget(shop, jobs_of(rows)))
+    and ready_by(shop, rows, job) + work_budget(shop, job) <= Int.max_value()
+}
+
+// Every stage is ready for the job by this time.
+spec fn ready_by(shop: Shop, rows: [Row], job: Int) -> Int {
+  budget(shop, jobs_of(rows)) + changeover_budget(shop, job)
+}
+
+spec fn are_gone_by(rows: [Row], time: Int) -> Bool {
+  every row in rows {
+    every visit in row.visits { visit.leave <= time }
+  }
+}
+
 // Only the last `places - 1` of the jobs ahead can still be in a room when a job arrives there.
 proof fn room_holds(shop: Shop, rows: [Row], row: Row, stage: Int, time: Int) {
   require are_sound(shop, rows), does_its_work(shop, row), finds_places(shop, rows, row)

@@ -2,7 +2,10 @@
 //
 // Times are whole numbers in any one unit. Jobs, stages and kinds are numbered from 0.
 
-import ./budget { allowance, longest_before, stage_total, total_covers_part, total_time }
+import ./budget {
+  allowance, changeover_budget, changeover_is_budgeted, longest_before, stage_total,
+  total_covers_part, total_time,
+}
 
 pub data Stage {
   name: Text,
@@ -93,8 +96,10 @@ pub fn Shop.listed_order(self) -> List<Int> {
 pub fn Shop.changeover(self, stage: Int, previous: Int?, job: Int) -> Int {
   require 0 <= stage < @stages.size, 0 <= job < @jobs.size
   require if previous is some(other) { 0 <= other < @jobs.size }
-  claim result >= 0
+  claim 0 <= result <= changeover_budget(self, job)
+  claim never panics
 
+  proof changeover_is_budgeted(self, stage, job)
   tables = @stages[stage]
   before = previous else {
     return if tables.setups.is_empty() { 0 } else { tables.setups[@jobs[job].known_kind()] }
