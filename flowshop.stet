@@ -100,6 +100,9 @@ pub fn report(shop: Shop, timetable: Timetable) -> Text fails ReportError {
 
 // Improves whichever is better of the supplied order and one that's built afresh.
 fn search(shop: Shop, supplied: Timetable, options: Options) -> List<Int> {
+  proved require has_each_job_once(supplied.order(), shop.jobs.size)
+  claim has_each_job_once(result, shop.jobs.size)
+
   var start = greedy.build(shop)
   if supplied.finish <= start.finish {
     start = Candidate { order: supplied.order(), finish: supplied.finish }

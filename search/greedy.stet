@@ -1,6 +1,8 @@
 // The search for a good order. Nothing that it says is trusted: its answer is replayed.
 
 import random
+import ../core/orders
+import ../core/rules { has_each_job_once }
 import ../core/shop { Shop }
 import ./sequence { Sequence }
 
@@ -14,11 +16,18 @@ pub data Candidate { order: List<Int>, finish: Int }
 
 // Builds an order by best insertion, longest job first (Nawaz, Enscore and Ham).
 pub fn build(shop: Shop) -> Candidate {
+  claim has_each_job_once(result.order, shop.jobs.size)
+
   var jobs = shop.listed_order()
+  proof orders.listed_order_is_complete(shop.jobs.size)
   jobs.sort_by_int(job => -shop.jobs[job].times.sum())
 
   var sequence = Sequence(shop), finish = 0
-  for job in jobs { finish = sequence.insert_best(job) }
+  for at, job in jobs {
+    invariant is_permutation(sequence.order, jobs[..at])
+
+    finish = sequence.insert_best(job)
+  }
 
   Candidate { order: sequence.order, finish }
 }
@@ -26,6 +35,9 @@ pub fn build(shop: Shop) -> Candidate {
 // Improves an order by iterated greedy search (Ruiz and Stützle). Each round takes a few jobs out,
 // puts each back in its best place, and then moves single jobs until that stops helping.
 pub fn improve(shop: Shop, start: Candidate, moves: Size, seed: Int) -> Candidate {
+  proved require has_each_job_once(start.order, shop.jobs.size)
+  claim has_each_job_once(result.order, shop.jobs.size)
+
   if shop.jobs.size < 2 { return start }
 
   var search = Search {
@@ -43,6 +55,8 @@ pub fn improve(shop: Shop, start: Candidate, moves: Size, seed: Int) -> Candidat
   removals = min(jobs_per_round, shop.jobs.size)
   while search.moves_left >= removals {
     decreases search.moves_left
+    invariant is_permutation(search.sequence.order, start.order)
+    invariant is_permutation(current.order, start.order) and is_permutation(best.order, start.order)
 
     search.rebuild(removals)
     search.move_single_jobs()
@@ -67,27 +81,38 @@ fn Search.candidate(self) -> Candidate { Candidate { order: @sequence.order, fin
 
 fn Search.rebuild(edit self, removals: Size) {
   claim @moves_left == old @moves_left - removals
+  claim is_permutation(@sequence.order, old @sequence.order)
 
   var removed = List<Int>()
   for _ in 0..removals {
+    invariant is_permutation(@sequence.order + removed, old @sequence.order)
+
     removed.push(@sequence.remove_at(@rng.below(@sequence.order.size)))
   }
 
-  for job in removed { @reinsert(job) }
+  for at, job in removed {
+    invariant is_permutation(@sequence.order + removed[at..], old @sequence.order)
+
+    @reinsert(job)
+  }
 }
 
 // A job's old place is among those that are tried, so this never makes the finish later.
 fn Search.move_single_jobs(edit self) {
   require not @sequence.order.is_empty()
   claim @moves_left <= old @moves_left
+  claim is_permutation(@sequence.order, old @sequence.order)
 
   var jobs = copy @sequence.order
   loop {
     decreases @moves_left
+    invariant is_permutation(@sequence.order, old @sequence.order)
 
     before = @finish
     @rng.shuffle(edit jobs)
     for job in jobs {
+      invariant is_permutation(@sequence.order, old @sequence.order)
+
       if @moves_left == 0 { return }
       position = @sequence.order.find(job) else panic("each job is in the order")
       @reinsert(@sequence.remove_at(position))

@@ -25,6 +25,8 @@ pub type Sequence {
 type Side { line: Line, starts: List<Int>, leaves: List<Int>, known: Size }
 
 pub fn Sequence.new(shop: Shop) -> Sequence {
+  claim result.order.is_empty()
+
   Sequence {
     order: [],
     front: Side(shop, :forward),
@@ -36,6 +38,8 @@ pub fn Sequence.new(shop: Shop) -> Sequence {
 
 // Puts a job in the first of the places that give the earliest finish, and returns that finish.
 pub fn Sequence.insert_best(edit self, job: Int) -> Int {
+  claim is_permutation(@order, old @order + [job])
+
   place = @best_place(job)
   @forget_beyond(place.position, @order.size - place.position)
   @order.insert(place.position, job)
@@ -43,11 +47,15 @@ pub fn Sequence.insert_best(edit self, job: Int) -> Int {
 }
 
 pub fn Sequence.remove_at(edit self, position: Size) -> Int {
+  claim result == (old @order)[position] and @order == (old @order).without(position)
+
   @forget_beyond(position, @order.size - 1 - position)
   @order.remove(position)
 }
 
 pub fn Sequence.set_order(edit self, order: [Int]) {
+  claim @order == order
+
   @forget_beyond(0, 0)
   @order.clear()
   @order.extend(order)
