@@ -30,3 +30,18 @@ pub proof fn complete_order_size(order: [Int], job_count: Int) {
   complete_orders_match(order, range_list(0, job_count), job_count)
   permutation_size(order, range_list(0, job_count))
 }
+
+pub proof fn partial_order_size(jobs: [Int], job_count: Int) {
+  require job_count >= 0, has_no_job_twice(jobs, job_count)
+  claim jobs.size <= job_count
+
+  prove every later in 0..jobs.size {
+    every earlier in 0..later { jobs[earlier] != jobs[later] }
+  } by {
+    prove jobs[..later].count_of(jobs[earlier]) >= 1
+    prove jobs[later..].count_of(jobs[later]) >= 1
+    count_of_concat(jobs[..later], jobs[later..], jobs[later])
+  }
+
+  pigeonhole_in_range(jobs, job => job, 0, job_count)
+}

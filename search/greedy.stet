@@ -16,7 +16,7 @@ pub data Candidate { order: List<Int>, finish: Int }
 
 // Builds an order by best insertion, longest job first (Nawaz, Enscore and Ham).
 pub fn build(shop: Shop) -> Candidate {
-  claim has_each_job_once(result.order, shop.jobs.size)
+  claim has_each_job_once(result.order, shop.jobs.size) and result.finish >= 0
 
   var jobs = shop.listed_order()
   proof orders.listed_order_is_complete(shop.jobs.size)
@@ -24,7 +24,7 @@ pub fn build(shop: Shop) -> Candidate {
 
   var sequence = Sequence(shop), finish = 0
   for at, job in jobs {
-    invariant is_permutation(sequence.order, jobs[..at])
+    invariant sequence.shop == shop and is_permutation(sequence.order, jobs[..at])
 
     finish = sequence.insert_best(job)
   }
@@ -47,6 +47,7 @@ pub fn improve(shop: Shop, start: Candidate, moves: Size, seed: Int) -> Candidat
     moves_left: moves,
   }
 
+  proof orders.complete_order_size(start.order, shop.jobs.size)
   search.sequence.set_order(start.order)
   search.move_single_jobs()
 
@@ -55,9 +56,10 @@ pub fn improve(shop: Shop, start: Candidate, moves: Size, seed: Int) -> Candidat
   removals = min(jobs_per_round, shop.jobs.size)
   while search.moves_left >= removals {
     decreases search.moves_left
-    invariant is_permutation(search.sequence.order, start.order)
+    invariant search.sequence.shop == shop and is_permutation(search.sequence.order, start.order)
     invariant is_permutation(current.order, start.order) and is_permutation(best.order, start.order)
 
+    proof permutation_size(search.sequence.order, start.order)
     search.rebuild(removals)
     search.move_single_jobs()
     if search.finish < best.finish { best = search.candidate() }
@@ -80,18 +82,22 @@ type Search { sequence: Sequence, finish: Int, rng: random.Rng, moves_left: Size
 fn Search.candidate(self) -> Candidate { Candidate { order: @sequence.order, finish: @finish } }
 
 fn Search.rebuild(edit self, removals: Size) {
+  proved require removals <= @sequence.order.size, removals <= @moves_left
   claim @moves_left == old @moves_left - removals
-  claim is_permutation(@sequence.order, old @sequence.order)
+  claim @sequence.shop == old @sequence.shop
+    and is_permutation(@sequence.order, old @sequence.order)
 
   var removed = List<Int>()
   for _ in 0..removals {
-    invariant is_permutation(@sequence.order + removed, old @sequence.order)
+    invariant @sequence.shop == old @sequence.shop
+      and is_permutation(@sequence.order + removed, old @sequence.order)
 
     removed.push(@sequence.remove_at(@rng.below(@sequence.order.size)))
   }
 
   for at, job in removed {
-    invariant is_permutation(@sequence.order + removed[at..], old @sequence.order)
+    invariant @sequence.shop == old @sequence.shop
+      and is_permutation(@sequence.order + removed[at..], old @sequence.order)
 
     @reinsert(job)
   }
@@ -101,17 +107,20 @@ fn Search.rebuild(edit self, removals: Size) {
 fn Search.move_single_jobs(edit self) {
   require not @sequence.order.is_empty()
   claim @moves_left <= old @moves_left
-  claim is_permutation(@sequence.order, old @sequence.order)
+  claim @sequence.shop == old @sequence.shop
+    and is_permutation(@sequence.order, old @sequence.order)
 
   var jobs = copy @sequence.order
   loop {
     decreases @moves_left
-    invariant is_permutation(@sequence.order, old @sequence.order)
+    invariant @sequence.shop == old @sequence.shop
+      and is_permutation(@sequence.order, old @sequence.order)
 
     before = @finish
     @rng.shuffle(edit jobs)
     for job in jobs {
-      invariant is_permutation(@sequence.order, old @sequence.order)
+      invariant @sequence.shop == old @sequence.shop
+        and is_permutation(@sequence.order, old @sequence.order)
 
       if @moves_left == 0 { return }
       position = @sequence.order.find(job) else panic("each job is in the order")
@@ -123,6 +132,8 @@ fn Search.move_single_jobs(edit self) {
 }
 
 fn Search.reinsert(edit self, job: Int) {
+  proved require 0 <= job < @sequence.shop.jobs.size, not @sequence.order.has(job), @moves_left > 0
+
   @finish = @sequence.insert_best(job)
   @moves_left -= 1
 }

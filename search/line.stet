@@ -3,6 +3,9 @@
 // A shop's rules read the same backward. So if its stages and its order are both reversed, the same
 // step that says how early each thing can happen says how long it takes from there to the finish.
 
+part line_proofs
+
+import ../core/budget { changeover_budget, work_budget }
 import ../core/shop { Shop }
 
 pub type Direction = forward | backward
@@ -11,6 +14,8 @@ pub type Direction = forward | backward
 const unlimited = Int.max_value()
 
 pub type Line {
+  pub readonly shop: ProofOnly<Shop>,
+  pub readonly direction: Direction,
   pub readonly stage_count: Size,
   pub readonly rooms_after: List<Int>,
   can_wait: List<Bool>,
@@ -23,22 +28,25 @@ pub type Line {
   // The stages that have no changeovers share column 0, which is all zeros.
   changeovers: List<Int>,
   pub readonly columns: List<Int>,
-  column_count: Size,
+  pub readonly column_count: Size,
   kinds: List<Int>,
   kind_count: Size,
 }
+  claim @stage_count == @shop.stages.size == @rooms_after.size == @columns.size
+  claim @can_wait.size == @shop.jobs.size == @kinds.size
+  claim @rooms_after.last() == unlimited and every places in @rooms_after { places >= 0 }
+  claim every column in @columns { 0 <= column < @column_count }
+  claim every kind in @kinds { 0 <= kind < @kind_count }
+  claim has_times(@shop, @times, @shop.jobs.size)
+  claim has_setups(@shop, @direction, @setups, @shop.jobs.size)
+  claim has_changeovers(@shop, @direction, @changeovers, @kinds, @kind_count, @column_count)
 
 pub fn Line.new(shop: Shop, direction: Direction) -> Line {
+  claim result.shop == shop and result.direction == direction
+  claim never panics
+
   var stages = List.filled_by(shop.stages.size, stage => Int(stage))
   if direction is :backward { stages.reverse() }
-
-  var times = List<Int>(), setups = List<Int>()
-  for index, job in shop.jobs {
-    for stage in stages {
-      times.push(job.times[stage])
-      setups.push(if direction is :forward { shop.changeover(stage, none, index) } else { 0 })
-    }
-  }
 
   var rooms_after = List.filled(stages.size, unlimited)
   for at in 1..stages.size {
@@ -47,21 +55,16 @@ pub fn Line.new(shop: Shop, direction: Direction) -> Line {
 
   changing = stages.filter(stage => not shop.stages[stage].changeovers.is_empty())
   (kinds, examples) = number_kinds(shop, not changing.is_empty())
-  var changeovers = List<Int>()
-  for first in examples {
-    for second in examples {
-      (previous, job) = if direction is :forward { (first, second) } else { (second, first) }
-      changeovers.push(0)
-      for stage in changing { changeovers.push(shop.changeover(stage, previous, job)) }
-    }
-  }
-
+  changeovers = flat_changeovers(shop, direction, changing, examples)
+  proof examples_stand_for_kinds(shop, direction, changing.size + 1, changeovers, kinds, examples)
   Line {
+    shop: proof_only(shop),
+    direction,
     stage_count: stages.size,
     rooms_after,
     can_wait: shop.jobs.map(job => job.can_wait),
-    times,
-    setups,
+    times: flat_times(shop, stages),
+    setups: flat_setups(shop, direction, stages),
     changeovers,
     columns: stages.map(stage => if changing.find(stage) is some(at) { at + 1 } else { 0 }),
     column_count: changing.size + 1,
@@ -70,10 +73,102 @@ pub fn Line.new(shop: Shop, direction: Direction) -> Line {
   }
 }
 
+fn flat_times(shop: Shop, stages: [Int]) -> List<Int> {
+  proved require is_permutation(stages, range_list(0, shop.stages.size))
+  proved require stages.size == shop.stages.size, are_all_below(stages, shop.stages.size)
+  claim has_times(shop, result, shop.jobs.size)
+  claim never panics
+
+  var times = List<Int>()
+  for index, job in shop.jobs {
+    invariant has_times(shop, times, index)
+
+    spec before = times
+    for at, stage in stages {
+      invariant times == before + stages[..at].map(done => job.times.get(done) else 0)
+
+      times.push(job.times[stage])
+    }
+
+    proof row_is_added(before, times, stages.size, index)
+    proof times_add_up(job.times, stages)
+  }
+
+  times
+}
+
+fn flat_setups(shop: Shop, direction: Direction, stages: [Int]) -> List<Int> {
+  proved require stages.size == shop.stages.size, are_all_below(stages, shop.stages.size)
+  claim has_setups(shop, direction, result, shop.jobs.size)
+  claim never panics
+
+  var setups = List<Int>()
+  for job in 0..shop.jobs.size {
+    invariant has_setups(shop, direction, setups, job)
+
+    spec before = setups
+    for at, stage in stages {
+      invariant setups.size == before.size + at and before.is_prefix_of(setups)
+      invariant are_within(setups[before.size..], gap_budget(shop, direction, none, job))
+
+      setups.push(if direction is :forward { shop.changeover(stage, none, job) } else { 0 })
+    }
+
+    proof row_is_added(before, setups, stages.size, job)
+  }
+
+  setups
+}
+
+// A row for each pair of examples, with a 0 and then the changeover at each of the changing stages.
+fn flat_changeovers(
+  shop: Shop,
+  direction: Direction,
+  changing: [Int],
+  examples: [Int],
+) -> List<Int> {
+  proved require are_all_below(changing, shop.stages.size), are_all_below(examples, shop.jobs.size)
+  spec width = changing.size + 1
+  claim has_pairs(shop, direction, result, width, examples, examples.size, 0)
+  claim never panics
+
+  var changeovers = List<Int>()
+  for row, first in examples {
+    invariant has_pairs(shop, direction, changeovers, width, examples, row, 0)
+
+    for column, second in examples {
+      invariant has_pairs(shop, direction, changeovers, width, examples, row, column)
+
+      (previous, job) = if direction is :forward { (first, second) } else { (second, first) }
+      spec before = changeovers
+      changeovers.push(0)
+      for at, stage in changing {
+        invariant changeovers.size == before.size + at + 1 and before.is_prefix_of(changeovers)
+        invariant changeovers[before.size] == 0
+        invariant are_within(changeovers[before.size..], changeover_budget(shop, job))
+
+        changeovers.push(shop.changeover(stage, previous, job))
+      }
+
+      proof pair_is_added(shop, direction, before, changeovers, width, examples, row, column)
+    }
+  }
+
+  changeovers
+}
+
 // Numbers just the kinds that are in use. Returns each job's number, and a job of each kind.
 fn number_kinds(shop: Shop, kinds_matter: Bool) -> (List<Int>, List<Int>) {
+  claim result.0.size == shop.jobs.size and are_numbered(shop, kinds_matter, result.0, result.1)
+  claim never panics
+
   var numbers = Map<Int?, Int>(), kinds = List<Int>(), examples = List<Int>()
   for index, job in shop.jobs {
+    invariant kinds.size == index and are_numbered(shop, kinds_matter, kinds, examples)
+    invariant every kind, number in numbers {
+      0 <= number < examples.size and (not kinds_matter or shop.jobs[examples[number]].kind == kind)
+    }
+
     number = numbers.get_or_insert(if kinds_matter { job.kind } else { none }, examples.size)
     if number == examples.size { examples.push(index) }
     kinds.push(number)
@@ -84,12 +179,24 @@ fn number_kinds(shop: Shop, kinds_matter: Bool) -> (List<Int>, List<Int>) {
 
 // The changeovers between two jobs, to be read through `columns`.
 pub fn Line.changeovers_between(self, previous: Int, job: Int) -> [Int] {
+  proved require 0 <= previous < @shop.jobs.size, 0 <= job < @shop.jobs.size
+  claim result.size == @column_count
+  claim are_within(result, gap_budget(@shop, @direction, previous, job))
+  claim never panics
+
+  proof row_fits(@kinds[previous], @kind_count, @kind_count)
+  proof row_fits(
+    @kinds[previous] * @kind_count + @kinds[job],
+    @kind_count * @kind_count,
+    @column_count,
+  )
+  proof row_fits(0, @column_count, @kind_count * @kind_count)
   at = (@kinds[previous] * @kind_count + @kinds[job]) * @column_count
   @changeovers[at..at + @column_count]
 }
 
 // Works out when a job starts and leaves each stage. `starts` and `leaves` have a row for each of
-// the jobs ahead of it, the last of which is `previous`.
+// the jobs ahead of it, the last of which is `previous`. All of them are gone by `limit`.
 pub fn Line.time_job(
   self,
   job: Int,
@@ -97,27 +204,51 @@ pub fn Line.time_job(
   position: Size,
   starts: [Int],
   leaves: [Int],
+  limit: ProofOnly<Int>,
   edit start: [Int],
   edit leave: [Int],
 ) {
   require start.size == @stage_count, leave.size == @stage_count
+  spec ready_by = limit + gap_budget(@shop, @direction, previous, job)
+  spec done_by = ready_by + work_budget(@shop, job)
+  proved require 0 <= job < @shop.jobs.size, limit >= 0, done_by <= Int.max_value()
+  proved require if previous is some(other) { 0 <= other < @shop.jobs.size and position > 0 }
+  proved require begins_within(starts, position * @stage_count, limit)
+  proved require begins_within(leaves, position * @stage_count, limit)
+  claim are_within(start, done_by) and are_within(leave, done_by)
+  claim never panics
 
   width = @stage_count
+  proof row_fits(job, @shop.jobs.size, width)
   times = @times[job * width..][..width]
+  prove times == row_at(@times, width, job)
   rooms = @rooms_after[..width]
 
   // Until a stage is reached below, `start` holds the time at which it's ready.
   if previous is some(other) {
     changeovers = @changeovers_between(other, job)
+    proof row_fits(position - 1, position, width)
     free = leaves[(position - 1) * width..][..width]
     columns = @columns[..width]
-    for stage in 0..width { start[stage] = free[stage] + changeovers[columns[stage]] }
+    for stage in 0..width {
+      invariant every done in 0..stage { 0 <= start[done] <= ready_by }
+
+      start[stage] = free[stage] + changeovers[columns[stage]]
+    }
   } else {
     start.copy_from(@setups[job * width..][..width])
+    prove start == row_at(@setups, width, job)
   }
+
+  prove are_within(start, ready_by)
 
   var now = if @can_wait[job] { 0 } else { release_time(start, times) }
   for stage in 0..width {
+    invariant 0 <= now <= ready_by + times[..stage].sum()
+    invariant every done in 0..stage { 0 <= start[done] <= done_by and 0 <= leave[done] <= done_by }
+    invariant every later in stage..width { 0 <= start[later] <= ready_by }
+
+    prove 0 <= times[..stage].sum() <= times[..stage + 1].sum() <= work_budget(@shop, job)
     now = max(now, start[stage])
     start[stage] = now
     now += times[stage]
@@ -125,6 +256,7 @@ pub fn Line.time_job(
     if places == 0 {
       now = max(now, start[stage + 1])
     } else if places <= position {
+      proof row_fits(position - places, position, width)
       now = max(now, starts[(position - places) * width + stage + 1])
     }
 
@@ -135,9 +267,16 @@ pub fn Line.time_job(
 // The first time from which a job would find every stage ready.
 fn release_time(ready: [Int], times: [Int]) -> Int {
   require ready.size == times.size
+  proved require every time in ready + times { time >= 0 }
+  proved require times.sum() <= Int.max_value()
+  claim result == 0 or (result > 0 and any time in ready { result <= time })
+  claim never panics
 
   var release = 0, lead = 0
   for stage, time in times {
+    invariant lead == times[..stage].sum()
+
+    prove 0 <= times[..stage].sum() <= times[..stage + 1].sum() <= times.sum()
     release = max(release, ready[stage] - lead)
     lead += time
   }

@@ -4,12 +4,17 @@
 // ahead of a place are timed forward and those behind it backward, so trying the place only means
 // timing the new job and joining the two sides.
 
+part sequence_proofs
+
+import ../core/budget { budget, budget_fits, changeover_budget, work_budget }
+import ../core/orders { has_no_job_twice }
 import ../core/shop { Shop }
-import ./line { Direction, Line }
+import ./line { Direction, Line, are_within, begins_within, gap_budget, row_fits }
 
 pub data Place { position: Size, finish: Int }
 
 pub type Sequence {
+  pub readonly shop: ProofOnly<Shop>,
   pub readonly order: List<Int>,
   front: Side,
   back: Side,
@@ -18,16 +23,24 @@ pub type Sequence {
   start: List<Int>,
   leave: List<Int>,
 }
+  claim has_no_job_twice(@order, @shop.jobs.size)
+  claim @front.line.shop == @shop and @front.line.direction is :forward
+  claim @back.line.shop == @shop and @back.line.direction is :backward
+  claim @start.size == @shop.stages.size == @leave.size
+  claim is_within_budget(@front, @order) and is_within_budget(@back, @order)
 
 // The order's times as seen from one end, with a row for each job. The first `known` are up to
 // date. From the back, a job's `starts` say how long it is from its leaving a stage to the finish,
 // and its `leaves` how long from its starting one.
 type Side { line: Line, starts: List<Int>, leaves: List<Int>, known: Size }
+  claim @starts.size == @line.shop.jobs.size * @line.stage_count == @leaves.size
 
 pub fn Sequence.new(shop: Shop) -> Sequence {
-  claim result.order.is_empty()
+  claim result.shop == shop and result.order.is_empty()
+  claim never panics
 
   Sequence {
+    shop: proof_only(shop),
     order: [],
     front: Side(shop, :forward),
     back: Side(shop, :backward),
@@ -38,23 +51,33 @@ pub fn Sequence.new(shop: Shop) -> Sequence {
 
 // Puts a job in the first of the places that give the earliest finish, and returns that finish.
 pub fn Sequence.insert_best(edit self, job: Int) -> Int {
-  claim is_permutation(@order, old @order + [job])
+  proved require 0 <= job < @shop.jobs.size, not @order.has(job)
+  claim @shop == old @shop and is_permutation(@order, old @order + [job]) and result >= 0
+  claim never panics
 
   place = @best_place(job)
   @forget_beyond(place.position, @order.size - place.position)
+  spec before = @order
   @order.insert(place.position, job)
+  proof ends_are_kept(@front, @back, before, @order)
   place.finish
 }
 
 pub fn Sequence.remove_at(edit self, position: Size) -> Int {
+  proved require position < @order.size
+  claim @shop == old @shop
   claim result == (old @order)[position] and @order == (old @order).without(position)
+  claim never panics
 
   @forget_beyond(position, @order.size - 1 - position)
+  proof ends_are_kept(@front, @back, @order, @order.without(position))
   @order.remove(position)
 }
 
 pub fn Sequence.set_order(edit self, order: [Int]) {
-  claim @order == order
+  proved require has_no_job_twice(order, @shop.jobs.size)
+  claim @shop == old @shop and @order == order
+  claim never panics
 
   @forget_beyond(0, 0)
   @order.clear()
@@ -68,11 +91,20 @@ fn Sequence.forget_beyond(edit self, ahead: Size, behind: Size) {
 }
 
 fn Sequence.best_place(edit self, job: Int) -> Place {
-  @front.catch_up(position => @order[position], @order.size)
-  @back.catch_up(position => @order[@order.size - 1 - position], @order.size)
+  proved require 0 <= job < @shop.jobs.size, not @order.has(job)
+  claim @shop == old @shop and @order == old @order
+  claim result.position <= @order.size and result.finish >= 0
+  claim never panics
+
+  @front.catch_up(@order)
+  @back.catch_up(@order)
+  proof budget_fits(@shop, @order + [job])
 
   var best = Place { position: 0, finish: Int.max_value() }
   for position in 0..=@order.size {
+    invariant @start.size == @shop.stages.size == @leave.size
+
+    proof splits_at(@front, @back, @order, position)
     previous = @order.get(position - 1)
     @front.line.time_job(
       job,
@@ -80,6 +112,7 @@ fn Sequence.best_place(edit self, job: Int) -> Place {
       position,
       @front.starts,
       @front.leaves,
+      proof_only(budget(@shop, @order[..position])),
       edit @start,
       edit @leave,
     )
@@ -96,10 +129,15 @@ fn Sequence.best_place(edit self, job: Int) -> Place {
 
 // The earliest finish, given that the next job can't start a stage until the tried job has left it.
 fn Sequence.finish_by_stages(self, job: Int, position: Size) -> Int {
+  proved require 0 <= job < @shop.jobs.size, is_tried_at(self, job, position)
+  claim result >= 0
+  claim never panics
+
   width = @leave.size
   next = @order.get(position) else return @leave[width - 1]
   changeovers = @front.line.changeovers_between(job, next)
   columns = @front.line.columns[..width]
+  proof row_fits(@order.size - 1 - position, @order.size - position, width)
   remaining = @back.leaves[(@order.size - 1 - position) * width..][..width]
 
   var finish = 0
@@ -113,6 +151,9 @@ fn Sequence.finish_by_stages(self, job: Int, position: Size) -> Int {
 // The earliest finish, given that each job behind the tried one needs a place in each room. It gets
 // that when a job further ahead starts the next stage. This stops early once it reaches `limit`.
 fn Sequence.finish_by_rooms(self, position: Size, limit: Int) -> Int {
+  proved require any job: Int { is_tried_at(self, job, position) }
+  claim never panics
+
   width = @start.size
   var finish = 0
   for stage, places in @front.line.rooms_after {
@@ -123,9 +164,11 @@ fn Sequence.finish_by_rooms(self, position: Size, limit: Int) -> Int {
       start = if ahead == position {
         @start[stage + 1]
       } else {
+        proof row_fits(ahead, position, width)
         @front.starts[ahead * width + stage + 1]
       }
 
+      proof row_fits(@order.size - ahead - places, @order.size - position, width)
       remaining = @back.starts[(@order.size - ahead - places) * width + width - 1 - stage]
       finish = max(finish, start + remaining)
       if finish >= limit { return finish }
@@ -136,25 +179,51 @@ fn Sequence.finish_by_rooms(self, position: Size, limit: Int) -> Int {
 }
 
 fn Side.new(shop: Shop, direction: Direction) -> Side {
+  claim result.line.shop == shop and result.line.direction == direction and result.known == 0
+  claim never panics
+
+  line = Line(shop, direction)
   cells = List.filled(shop.jobs.size * shop.stages.size, 0)
-  Side { line: Line(shop, direction), starts: cells, leaves: cells, known: 0 }
+  Side { line, starts: cells, leaves: cells, known: 0 }
 }
 
-fn Side.catch_up(edit self, job_at: fn(Int) -> Int, job_count: Size) {
-  for position in @known..job_count {
-    previous = if position == 0 { none } else { some(job_at(position - 1)) }
+fn Side.catch_up(edit self, order: [Int]) {
+  proved require has_no_job_twice(order, @line.shop.jobs.size), is_within_budget(self, order)
+  claim @line == old @line and @known == order.size and is_within_budget(self, order)
+  claim never panics
+
+  proof orders.partial_order_size(order, @line.shop.jobs.size)
+  for position in @known..order.size {
+    invariant @starts.size == old @starts.size == @leaves.size
+    invariant rows_are_within(@line, @starts, order, position)
+    invariant rows_are_within(@line, @leaves, order, position)
+
+    previous = if position == 0 { none } else { some(job_at(@line.direction, order, position - 1)) }
+    proof limit_grows(@line, order, position)
+    proof row_fits(position, @line.shop.jobs.size, @line.stage_count)
+    spec starts_before = @starts
+    spec leaves_before = @leaves
     from = position * @line.stage_count
     to = from + @line.stage_count
     @line.time_job(
-      job_at(position),
+      job_at(@line.direction, order, position),
       previous,
       position,
       @starts[..from],
       @leaves[..from],
+      proof_only(limit_after(@line, order, position)),
       edit @starts[from..to],
       edit @leaves[from..to],
     )
+
+    proof row_is_timed(@line, starts_before, @starts, order, position)
+    proof row_is_timed(@line, leaves_before, @leaves, order, position)
   }
 
-  @known = job_count
+  @known = order.size
+}
+
+// The job that's this far from the end at which a side begins.
+fn job_at(direction: Direction, order: [Int], position: Int) -> Int {
+  order[if direction is :forward { position } else { order.size - 1 - position }]
 }
