@@ -3,6 +3,10 @@
 
 pub module
 
+// This covers each call, including any that's added later, and all the code that it reaches.
+must not panic
+
+import ./core/orders
 import ./core/replay as replays
 import ./core/report as reports
 import ./core/rules {
@@ -49,7 +53,10 @@ pub data Plan {
 pub fn plan(shop: Shop, options: Options = Options {}) -> Plan {
   claim is_sound(shop, result)
   claim result.supplied_finish == replay(shop, shop.listed_order()).finish
+  claim never panics
+  claim terminates
 
+  proof orders.listed_order_is_complete(shop.jobs.size)
   plan_from(shop, shop.listed_order(), options) catch _ {
     panic("the listed order has each job once")
   }
@@ -63,6 +70,9 @@ pub fn plan_from(shop: Shop, order: [Int], options: Options = Options {}) -> Pla
   claim if succeeds and result.timetable.finish == result.supplied_finish {
     result.timetable.order() == order
   }
+
+  claim never panics
+  claim terminates
 
   supplied = replay(shop, order)
   exact = johnson.best_order(shop)
@@ -94,13 +104,15 @@ pub fn replay(shop: Shop, order: [Int]) -> Timetable fails OrderError {
 // refuses a timetable that isn't exactly what replaying its order in this shop gives.
 pub fn report(shop: Shop, timetable: Timetable) -> Text fails ReportError {
   claim succeeds == is_replay(shop, timetable)
+  claim never panics
+  claim terminates
 
   reports.report(shop, timetable)
 }
 
 // Improves whichever is better of the supplied order and one that's built afresh.
 fn search(shop: Shop, supplied: Timetable, options: Options) -> List<Int> {
-  proved require has_each_job_once(supplied.order(), shop.jobs.size)
+  proved require has_each_job_once(supplied.order(), shop.jobs.size), supplied.finish >= 0
   claim has_each_job_once(result, shop.jobs.size)
 
   var start = greedy.build(shop)

@@ -36,6 +36,8 @@ fn work_cells(shop: Shop, row: Row) -> List<Text> {
 }
 
 fn delay_cells(shop: Shop, delay: Delay) -> List<Text> {
+  proved require 0 <= delay.job < shop.jobs.size, 0 <= delay.stage < shop.stages.size
+
   verb = match delay.kind {
     :waits => "waits for"
     :blocks => "blocks"

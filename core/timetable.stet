@@ -42,6 +42,8 @@ pub fn Timetable.delays(self) -> List<Delay> {
   }
 
   claim every at in 1..result.size { result[at - 1].from <= result[at].from }
+  claim never panics
+  claim terminates
 
   var delays = List<Delay>()
   for at, row in @rows {

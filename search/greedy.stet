@@ -1,6 +1,7 @@
 // The search for a good order. Nothing that it says is trusted: its answer is replayed.
 
 import random
+import ../core/budget { budget_fits, work_budget }
 import ../core/orders
 import ../core/rules { has_each_job_once }
 import ../core/shop { Shop }
@@ -17,9 +18,15 @@ pub data Candidate { order: List<Int>, finish: Int }
 // Builds an order by best insertion, longest job first (Nawaz, Enscore and Ham).
 pub fn build(shop: Shop) -> Candidate {
   claim has_each_job_once(result.order, shop.jobs.size) and result.finish >= 0
+  claim never panics
+  claim terminates
 
   var jobs = shop.listed_order()
   proof orders.listed_order_is_complete(shop.jobs.size)
+  prove every job in 0..shop.jobs.size { work_budget(shop, job) <= Int.max_value() } by {
+    budget_fits(shop, [job])
+  }
+
   jobs.sort_by_int(job => -shop.jobs[job].times.sum())
 
   var sequence = Sequence(shop), finish = 0
@@ -35,8 +42,10 @@ pub fn build(shop: Shop) -> Candidate {
 // Improves an order by iterated greedy search (Ruiz and Stützle). Each round takes a few jobs out,
 // puts each back in its best place, and then moves single jobs until that stops helping.
 pub fn improve(shop: Shop, start: Candidate, moves: Size, seed: Int) -> Candidate {
-  proved require has_each_job_once(start.order, shop.jobs.size)
+  proved require has_each_job_once(start.order, shop.jobs.size), start.finish >= 0
   claim has_each_job_once(result.order, shop.jobs.size)
+  claim never panics
+  claim terminates
 
   if shop.jobs.size < 2 { return start }
 
@@ -58,6 +67,7 @@ pub fn improve(shop: Shop, start: Candidate, moves: Size, seed: Int) -> Candidat
     decreases search.moves_left
     invariant search.sequence.shop == shop and is_permutation(search.sequence.order, start.order)
     invariant is_permutation(current.order, start.order) and is_permutation(best.order, start.order)
+    invariant current.finish >= 0
 
     proof permutation_size(search.sequence.order, start.order)
     search.rebuild(removals)
@@ -78,6 +88,7 @@ pub fn improve(shop: Shop, start: Candidate, moves: Size, seed: Int) -> Candidat
 }
 
 type Search { sequence: Sequence, finish: Int, rng: random.Rng, moves_left: Size }
+  claim @finish >= 0
 
 fn Search.candidate(self) -> Candidate { Candidate { order: @sequence.order, finish: @finish } }
 
@@ -113,6 +124,7 @@ fn Search.move_single_jobs(edit self) {
   var jobs = copy @sequence.order
   loop {
     decreases @moves_left
+    invariant is_permutation(jobs, old @sequence.order)
     invariant @sequence.shop == old @sequence.shop
       and is_permutation(@sequence.order, old @sequence.order)
 
@@ -123,6 +135,8 @@ fn Search.move_single_jobs(edit self) {
         and is_permutation(@sequence.order, old @sequence.order)
 
       if @moves_left == 0 { return }
+      prove @sequence.order.count_of(job) == jobs.count_of(job) and jobs.count_of(job) > 0
+      prove @sequence.order.has(job)
       position = @sequence.order.find(job) else panic("each job is in the order")
       @reinsert(@sequence.remove_at(position))
     }
