@@ -56,7 +56,6 @@ pub fn plan(shop: Shop, options: Options = Options {}) -> Plan {
   claim never panics
   claim terminates
 
-  proof orders.listed_order_is_complete(shop.jobs.size)
   plan_from(shop, shop.listed_order(), options) catch _ {
     panic("the listed order has each job once")
   }

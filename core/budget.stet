@@ -43,8 +43,6 @@ pub proof fn total_covers_part(stages: [Stage], jobs: [Job], at: Int, count: Int
     <= total_time(stages, jobs)
 
   prove stage_total(stages, jobs[..count], at) <= stage_total(stages, jobs, at)
-  prove range_list(0, stages.size) == range_list(0, at) + [at] + range_list(at + 1, stages.size)
-  prove range_list(at + 1, stages.size).sum(done => stage_total(stages, jobs, done)) >= 0
 }
 
 // Nothing that happens to these jobs is later than this, if they're the first to run.
@@ -75,9 +73,6 @@ pub proof fn changeover_is_budgeted(shop: Shop, stage: Int, job: Int) {
 
   count = shop.stages.size
   prove range_list(0, count) == range_list(0, stage) + [stage] + range_list(stage + 1, count)
-  prove range_list(0, stage).sum(at => longest_changeover(shop.stages, shop.jobs[job], at)) >= 0
-  prove range_list(stage + 1, count).sum(at => longest_changeover(shop.stages, shop.jobs[job], at))
-    >= 0
 }
 
 pub proof fn budget_fits(shop: Shop, jobs: [Int]) {
@@ -85,8 +80,6 @@ pub proof fn budget_fits(shop: Shop, jobs: [Int]) {
   claim budget(shop, jobs) <= Int.max_value()
 
   lower_jobs_fit(shop, jobs, shop.jobs.size)
-  prove jobs.filter(job => job < shop.jobs.size) == jobs
-  prove shop.jobs[..shop.jobs.size] == shop.jobs
   sum_by_rows_or_columns(
     range_list(0, shop.stages.size),
     shop.jobs,
@@ -110,10 +103,6 @@ proof fn lower_jobs_fit(shop: Shop, jobs: [Int], count: Int) {
     lower_jobs_fit(shop, jobs, last)
     one_more_job(shop, jobs, last)
     totals_agree(shop, last, shop.stages.size)
-    prove job_total(shop.stages, shop.jobs[last]) == budget(shop, [last])
-    prove jobs.count_of(last) <= 1
-  } else {
-    prove jobs.filter(job => job < count) == []
   }
 }
 

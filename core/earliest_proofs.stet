@@ -28,7 +28,6 @@ proof fn rows_are_no_later(shop: Shop, timetable: Timetable, other: Timetable, c
     prove every stage in 0..shop.stages.size {
       is_in_time(shop, timetable.rows[..at], other.rows[at], stage)
     } by {
-      prove holds_one_at_a_time(shop, other.rows)
       arrives_at_a_place(shop, other.rows, at, stage)
       cannot_be_early(shop, timetable.rows[..at], other.rows[..at], other.rows[at], stage)
     }
@@ -51,18 +50,17 @@ proof fn arrives_at_a_place(shop: Shop, rows: [Row], at: Int, stage: Int) {
   claim rows[at].visits[stage].arrive >= place_at(shop, rows[..at], rows[at].job, stage)
 
   time = rows[at].visits[stage].arrive
-  prove room_fits(shop, rows, stage, time)
   if shop.stages[stage].room_before is some(places)
       and places <= at
       and time < rows[at - places].visits[stage].start {
     crowd = rows[at - places..at + 1]
     prove every i in at - places..at + 1 { is_waiting(rows[i], stage, time) } by {
-      stay_in_order(shop, rows, at - places, i, stage)
       stay_in_order(shop, rows, i, at, stage)
     }
 
     prove waiting_count(crowd, stage, time) == places + 1
-    prove rows == rows[..at - places] + crowd + rows[at + 1..]
+
+    // The room would overflow, so this case can't arise.
     prove waiting_count(rows, stage, time) > places
   }
 }
@@ -97,7 +95,6 @@ proof fn row_is_no_later(shop: Shop, ahead: [Row], row: Row, other: Row) {
     }
   }
 
-  prove row.visits[0].start <= other.visits[0].start
   prove every stage in 0..shop.stages.size {
     row.visits[stage].start <= other.visits[stage].start
       and row.visits[stage].leave <= other.visits[stage].leave

@@ -11,10 +11,7 @@ pub proof fn listed_order_is_complete(job_count: Int) {
   require job_count >= 0
   claim has_each_job_once(range_list(0, job_count), job_count)
 
-  if job_count > 0 {
-    listed_order_is_complete(job_count - 1)
-    prove range_list(0, job_count) == range_list(0, job_count - 1) + [job_count - 1]
-  }
+  if job_count > 0 { listed_order_is_complete(job_count - 1) }
 }
 
 pub proof fn complete_orders_match(order: [Int], other: [Int], job_count: Int) {
@@ -26,9 +23,7 @@ pub proof fn complete_order_size(order: [Int], job_count: Int) {
   require job_count >= 0, has_each_job_once(order, job_count)
   claim order.size == job_count
 
-  listed_order_is_complete(job_count)
   complete_orders_match(order, range_list(0, job_count), job_count)
-  permutation_size(order, range_list(0, job_count))
 }
 
 pub proof fn partial_order_size(jobs: [Int], job_count: Int) {
@@ -39,8 +34,6 @@ pub proof fn partial_order_size(jobs: [Int], job_count: Int) {
     every earlier in 0..later { jobs[earlier] != jobs[later] }
   } by {
     prove jobs[..later].count_of(jobs[earlier]) >= 1
-    prove jobs[later..].count_of(jobs[later]) >= 1
-    count_of_concat(jobs[..later], jobs[later..], jobs[later])
   }
 
   pigeonhole_in_range(jobs, job => job, 0, job_count)

@@ -40,16 +40,10 @@ pub fn replay(shop: Shop, order: [Int]) -> Timetable fails OrderError {
     // The rows so far keep the rules, and each new row is shown to keep them too.
     invariant are_sound(shop, rows) and no_room_overflows(shop, rows)
     invariant are_prompt(shop, rows)
-    invariant every done in rows { waits_only_if_it_can(shop, done) }
-    invariant every done in rows {
-      done.visits[shop.stages.size - 1].leave == done.visits[shop.stages.size - 1].end
-    }
 
+    // This is why no time overflows.
     invariant are_gone_by(rows, budget(shop, order[..at]))
 
-    prove jobs_of(rows) == order[..at]
-    prove budget(shop, order[..at + 1]) <= budget(shop, order)
-    prove budget(shop, order[..at + 1]) == budget(shop, order[..at]) + budget(shop, [job])
     row = next_row(shop, rows, job)
     proof rooms_hold(shop, rows, row)
     rows.push(row)
@@ -105,7 +99,6 @@ fn next_row(shop: Shop, rows: [Row], job: Int) -> Row {
     invariant if stage == shop.stages.size { visits[stage - 1].leave == visits[stage - 1].end }
 
     invariant arrive <= ready_by(shop, rows, job) + shop.jobs[job].times[..stage].sum()
-    invariant every visit in visits { visit.leave <= arrive }
 
     prove shop.jobs[job].times[..stage + 1].sum() <= work_budget(shop, job)
     start = max(arrive, ready_time(shop, rows, job, stage))
@@ -153,8 +146,6 @@ fn release_time(shop: Shop, rows: [Row], job: Int) -> Int {
         release + shop.jobs[job].times[..done].sum() == ready_at(shop, rows, job, done)
       }
     }
-
-    invariant release <= ready_by(shop, rows, job)
 
     prove shop.jobs[job].times[..stage + 1].sum() <= work_budget(shop, job)
     release = max(release, ready_time(shop, rows, job, stage) - lead)

@@ -175,20 +175,8 @@ fn longest_changeovers(stage: Stage) -> List<Int> {
 
   var longest = copy stage.setups
   longest.grow_to(max(longest.size, stage.changeovers.size), 0)
-  for at, row in stage.changeovers {
-    invariant longest.size == max(stage.setups.size, stage.changeovers.size)
-    invariant every kind, time in longest {
-      time == longest_before(stage.setups, stage.changeovers[..at], kind)
-    }
-
-    spec before = longest
-    for kind, time in row {
-      invariant longest.size == before.size and every other in 0..longest.size {
-        longest[other] == if other < kind { max(before[other], row[other]) } else { before[other] }
-      }
-
-      longest[kind] = max(longest[kind], time)
-    }
+  for row in stage.changeovers {
+    for kind, time in row { longest[kind] = max(longest[kind], time) }
   }
 
   longest

@@ -46,11 +46,7 @@ pub fn Timetable.delays(self) -> List<Delay> {
   claim terminates
 
   var delays = List<Delay>()
-  for at, row in @rows {
-    invariant every delay: Delay {
-      delays.count_of(delay) == @rows[..at].count(done => has_delay(done, delay))
-    }
-
+  for row in @rows {
     spec earlier = delays
     for stage, visit in row.visits {
       invariant every delay: Delay {

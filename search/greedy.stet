@@ -67,9 +67,7 @@ pub fn improve(shop: Shop, start: Candidate, moves: Size, seed: Int) -> Candidat
     decreases search.moves_left
     invariant search.sequence.shop == shop and is_permutation(search.sequence.order, start.order)
     invariant is_permutation(current.order, start.order) and is_permutation(best.order, start.order)
-    invariant current.finish >= 0
 
-    proof permutation_size(search.sequence.order, start.order)
     search.rebuild(removals)
     search.move_single_jobs()
     if search.finish < best.finish { best = search.candidate() }
@@ -136,7 +134,6 @@ fn Search.move_single_jobs(edit self) {
 
       if @moves_left == 0 { return }
       prove @sequence.order.count_of(job) == jobs.count_of(job) and jobs.count_of(job) > 0
-      prove @sequence.order.has(job)
       position = @sequence.order.find(job) else panic("each job is in the order")
       @reinsert(@sequence.remove_at(position))
     }

@@ -60,12 +60,12 @@ proof fn is_no_better(shop: Shop, timetable: Timetable, other: Timetable) {
 
   order = jobs_of(timetable.rows)
   rival = jobs_of(other.rows)
-  orders.complete_orders_match(order, rival, shop.jobs.size)
   orders.complete_order_size(order, shop.jobs.size)
-  orders.complete_order_size(rival, shop.jobs.size)
   if order.size > 0 {
     at = last_unhindered(timetable.rows, order.size - 1)
     finish_is_a_path(shop, timetable, order.size - 1)
+
+    // The rest shows that the rival has a path as long as this one, and has to take that long.
     prove timetable.finish == path(shop, order, at)
     if goes_early(shop, order[at]) {
       early_path_is_matched(shop, order, rival, at)
@@ -102,14 +102,10 @@ proof fn finish_is_a_path(shop: Shop, timetable: Timetable, at: Int) {
   ahead = timetable.rows[..at]
   prove is_prompt(shop, ahead, row)
   prove changeover_needed(shop, 0, ahead, row.job) == 0
-  prove changeover_needed(shop, 1, ahead, row.job) == 0
   if at > 0 {
     finish_is_a_path(shop, timetable, at - 1)
     prove is_prompt(shop, timetable.rows[..0], timetable.rows[0])
     prove is_prompt(shop, timetable.rows[..at - 1], timetable.rows[at - 1])
-    prove changeover_needed(shop, 1, timetable.rows[..0], timetable.rows[0].job) == 0
-    prove timetable.rows[0].visits[1].start == timetable.rows[0].visits[0].leave
-    prove timetable.rows[0].visits[0].leave <= row.visits[0].start
   }
 
   prove row.visits[0].leave == row.visits[0].end
@@ -125,7 +121,6 @@ proof fn path_takes_its_time(shop: Shop, timetable: Timetable, turn: Int, at: In
 
   if turn < at {
     path_takes_its_time(shop, timetable, turn, at - 1)
-    prove timetable.rows[at - 1].visits[1].end <= timetable.rows[at].visits[1].start
   } else {
     first_stage_takes_its_time(shop, timetable, at)
   }
@@ -135,10 +130,7 @@ proof fn first_stage_takes_its_time(shop: Shop, timetable: Timetable, at: Int) {
   require keeps_rules(shop, timetable), 0 <= at < timetable.rows.size
   claim timetable.rows[at].visits[0].end >= work(shop, jobs_of(timetable.rows)[..at + 1], 0)
 
-  if at > 0 {
-    first_stage_takes_its_time(shop, timetable, at - 1)
-    prove timetable.rows[at - 1].visits[0].end <= timetable.rows[at].visits[0].start
-  }
+  if at > 0 { first_stage_takes_its_time(shop, timetable, at - 1) }
 }
 
 // How much shorter a path is if this job is ahead of its turn than if it's behind.

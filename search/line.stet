@@ -104,8 +104,6 @@ fn flat_setups(shop: Shop, direction: Direction, stages: [Int]) -> List<Int> {
 
   var setups = List<Int>()
   for job in 0..shop.jobs.size {
-    invariant has_setups(shop, direction, setups, job)
-
     spec before = setups
     for at, stage in stages {
       invariant setups.size == before.size + at and before.is_prefix_of(setups)
@@ -113,8 +111,6 @@ fn flat_setups(shop: Shop, direction: Direction, stages: [Int]) -> List<Int> {
 
       setups.push(if direction is :forward { shop.changeover(stage, none, job) } else { 0 })
     }
-
-    proof row_is_added(before, setups, stages.size, job)
   }
 
   setups
@@ -134,21 +130,11 @@ fn flat_changeovers(
 
   var changeovers = List<Int>()
   for row, first in examples {
-    invariant has_pairs(shop, direction, changeovers, width, examples, row, 0)
-
     for column, second in examples {
-      invariant has_pairs(shop, direction, changeovers, width, examples, row, column)
-
       (previous, job) = if direction is :forward { (first, second) } else { (second, first) }
       spec before = changeovers
       changeovers.push(0)
-      for at, stage in changing {
-        invariant changeovers.size == before.size + at + 1 and before.is_prefix_of(changeovers)
-        invariant changeovers[before.size] == 0
-        invariant are_within(changeovers[before.size..], changeover_budget(shop, job))
-
-        changeovers.push(shop.changeover(stage, previous, job))
-      }
+      for stage in changing { changeovers.push(shop.changeover(stage, previous, job)) }
 
       proof pair_is_added(shop, direction, before, changeovers, width, examples, row, column)
     }
@@ -184,7 +170,6 @@ pub fn Line.changeovers_between(self, previous: Int, job: Int) -> [Int] {
   claim are_within(result, gap_budget(@shop, @direction, previous, job))
   claim never panics
 
-  proof row_fits(@kinds[previous], @kind_count, @kind_count)
   proof row_fits(
     @kinds[previous] * @kind_count + @kinds[job],
     @kind_count * @kind_count,
@@ -219,7 +204,6 @@ pub fn Line.time_job(
   claim never panics
 
   width = @stage_count
-  proof row_fits(job, @shop.jobs.size, width)
   times = @times[job * width..][..width]
   prove times == row_at(@times, width, job)
   rooms = @rooms_after[..width]
@@ -227,7 +211,6 @@ pub fn Line.time_job(
   // Until a stage is reached below, `start` holds the time at which it's ready.
   if previous is some(other) {
     changeovers = @changeovers_between(other, job)
-    proof row_fits(position - 1, position, width)
     free = leaves[(position - 1) * width..][..width]
     columns = @columns[..width]
     for stage in 0..width {
@@ -237,10 +220,7 @@ pub fn Line.time_job(
     }
   } else {
     start.copy_from(@setups[job * width..][..width])
-    prove start == row_at(@setups, width, job)
   }
-
-  prove are_within(start, ready_by)
 
   var now = if @can_wait[job] { 0 } else { release_time(start, times) }
   for stage in 0..width {
@@ -276,7 +256,6 @@ fn release_time(ready: [Int], times: [Int]) -> Int {
   for stage, time in times {
     invariant lead == times[..stage].sum()
 
-    prove 0 <= times[..stage].sum() <= times[..stage + 1].sum() <= times.sum()
     release = max(release, ready[stage] - lead)
     lead += time
   }

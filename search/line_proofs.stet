@@ -37,9 +37,7 @@ proof fn row_is_added(before: [Int], after: [Int], width: Int, count: Int) {
   require width >= 0, count >= 0, before.size == count * width
   require before.is_prefix_of(after), after.size == before.size + width
   claim after.size == (count + 1) * width and row_at(after, width, count) == after[before.size..]
-  claim every at in 0..count { row_at(after, width, at) == row_at(before, width, at) } by {
-    row_fits(at, count, width)
-  }
+  claim every at in 0..count { row_at(after, width, at) == row_at(before, width, at) }
 }
 
 spec fn has_times(shop: Shop, times: [Int], job_count: Int) -> Bool {
@@ -55,9 +53,6 @@ spec fn is_shared_out(times: [Int], total: Int) -> Bool {
 proof fn times_add_up(times: [Int], stages: [Int]) {
   require is_permutation(stages, range_list(0, times.size)), every time in times { time >= 0 }
   claim is_shared_out(stages.map(stage => times.get(stage) else 0), times.sum())
-
-  permutation_sum(stages, range_list(0, times.size), stage => times.get(stage) else 0)
-  prove range_list(0, times.size).map(stage => times.get(stage) else 0) == times
 }
 
 spec fn has_setups(shop: Shop, direction: Direction, setups: [Int], job_count: Int) -> Bool {
@@ -128,11 +123,6 @@ proof fn pair_is_added(
   claim has_pairs(shop, direction, after, width, examples, row, column + 1)
 
   row_is_added(before, after, width, row * examples.size + column)
-  prove every first in 0..row {
-    0 <= first * examples.size and first * examples.size + examples.size <= row * examples.size
-  } by {
-    row_fits(first, row, examples.size)
-  }
 }
 
 spec fn are_numbered(shop: Shop, kinds_matter: Bool, kinds: [Int], examples: [Int]) -> Bool {
@@ -157,11 +147,7 @@ proof fn examples_stand_for_kinds(
   require has_pairs(shop, direction, changeovers, width, examples, examples.size, 0)
   claim has_changeovers(shop, direction, changeovers, kinds, examples.size, width)
 
-  if width > 1 {
-    prove every job in 0..kinds.size {
-      changeover_budget(shop, examples[kinds[job]]) == changeover_budget(shop, job)
-    }
-  } else {
+  if width == 1 {
     prove every previous in 0..kinds.size {
       every job in 0..kinds.size {
         row_at(changeovers, width, kinds[previous] * examples.size + kinds[job]) == [0]
@@ -172,7 +158,6 @@ proof fn examples_stand_for_kinds(
         row,
         gap_budget(shop, direction, examples[kinds[previous]], examples[kinds[job]]),
       )
-      prove row.size == 1
     }
   }
 }

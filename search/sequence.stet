@@ -70,7 +70,6 @@ pub fn Sequence.remove_at(edit self, position: Size) -> Int {
   claim never panics
 
   @forget_beyond(position, @order.size - 1 - position)
-  proof ends_are_kept(@front, @back, @order, @order.without(position))
   @order.remove(position)
 }
 
@@ -194,15 +193,8 @@ fn Side.catch_up(edit self, order: [Int]) {
 
   proof orders.partial_order_size(order, @line.shop.jobs.size)
   for position in @known..order.size {
-    invariant @starts.size == old @starts.size == @leaves.size
-    invariant rows_are_within(@line, @starts, order, position)
-    invariant rows_are_within(@line, @leaves, order, position)
-
     previous = if position == 0 { none } else { some(job_at(@line.direction, order, position - 1)) }
     proof limit_grows(@line, order, position)
-    proof row_fits(position, @line.shop.jobs.size, @line.stage_count)
-    spec starts_before = @starts
-    spec leaves_before = @leaves
     from = position * @line.stage_count
     to = from + @line.stage_count
     @line.time_job(
@@ -215,9 +207,6 @@ fn Side.catch_up(edit self, order: [Int]) {
       edit @starts[from..to],
       edit @leaves[from..to],
     )
-
-    proof row_is_timed(@line, starts_before, @starts, order, position)
-    proof row_is_timed(@line, leaves_before, @leaves, order, position)
   }
 
   @known = order.size

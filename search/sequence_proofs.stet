@@ -43,30 +43,6 @@ proof fn limit_grows(line: Line, order: [Int], position: Int) {
       + budget(line.shop, order[at + 1..])
 }
 
-proof fn row_is_timed(line: Line, before: [Int], after: [Int], order: [Int], position: Int) {
-  spec from = position * line.stage_count
-
-  require position >= 0, 0 <= from, from + line.stage_count <= before.size == after.size
-  require rows_are_within(line, before, order, position), before[..from] == after[..from]
-  require limit_after(line, order, position) <= limit_after(line, order, position + 1)
-  require are_within(after[from..from + line.stage_count], limit_after(line, order, position + 1))
-
-  claim rows_are_within(line, after, order, position + 1)
-
-  prove every count in 0..=position {
-    begins_within(after, count * line.stage_count, limit_after(line, order, count))
-  } by {
-    mul_monotonic(count, position, line.stage_count)
-  }
-
-  prove begins_within(after, from, limit_after(line, order, position))
-  prove begins_within(
-    after,
-    (position + 1) * line.stage_count,
-    limit_after(line, order, position + 1),
-  )
-}
-
 // The known times still hold for an order that has the same jobs at each end.
 proof fn ends_are_kept(front: Side, back: Side, before: [Int], after: [Int]) {
   require front.line.direction is :forward, is_within_budget(front, before)
@@ -75,18 +51,6 @@ proof fn ends_are_kept(front: Side, back: Side, before: [Int], after: [Int]) {
   require back.known <= after.size,
     after[after.size - back.known..] == before[before.size - back.known..]
   claim is_within_budget(front, after) and is_within_budget(back, after)
-
-  prove every count in 0..=front.known {
-    limit_after(front.line, after, count) == limit_after(front.line, before, count)
-  } by {
-    prove after[..count] == before[..count]
-  }
-
-  prove every count in 0..=back.known {
-    limit_after(back.line, after, count) == limit_after(back.line, before, count)
-  } by {
-    prove after[after.size - count..] == before[before.size - count..]
-  }
 }
 
 proof fn splits_at(front: Side, back: Side, order: [Int], position: Int) {
