@@ -53,6 +53,10 @@ pub data Plan {
 pub fn plan(shop: Shop, options: Options = Options {}) -> Plan {
   claim is_sound(shop, result)
   claim result.supplied_finish == replay(shop, shop.listed_order()).finish
+  claim if result.timetable.finish == result.supplied_finish {
+    result.timetable.order() == shop.listed_order()
+  }
+
   claim never panics
   claim terminates
 

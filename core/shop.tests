@@ -49,4 +49,32 @@ test "a changeover is looked up from the previous job's kind to the next one's" 
   expect shop.changeover(1, none, 0) == 6 and shop.changeover(0, 0, 1) == 0
 }
 
+test "changeovers alone can make the total too long" {
+  stage = Stage { ..plain, changeovers: [[Int.max_value() / 2 + 1]] }
+  idle = Job { name: "idle", times: [0], kind: 0 }
+  expect Shop([stage], [idle]).jobs.size == 1
+  expect Shop([stage], [idle, idle]) fails :too_long
+}
+
+test "a refusal names the job or the stage that's at fault" {
+  at = each(1..4)
+  stages = List.filled(4, plain)
+  jobs = List.filled(5, Job { name: "job", times: [1, 2, 3, 4], kind: 0 })
+
+  var bad_stages = copy stages
+  bad_stages[at] = Stage { ..plain, room_before: -1 }
+  expect Shop(bad_stages, jobs) fails :negative_room(stage) and stage == at
+
+  var bad_jobs = copy jobs
+  bad_jobs[at + 1].times[0] = -1
+  expect Shop(stages, bad_jobs) fails :negative_time(job) and job == at + 1
+
+  bad_stages[at] = Stage { ..plain, setups: [0] }
+  bad_jobs[at + 1] = Job { ..jobs[0], kind: 1 }
+  expect Shop(bad_stages, bad_jobs) fails :unknown_kind(job, stage)
+    and job == at + 1
+    and stage == at
+}
+
 expect "{ShopError.negative_time(3)}" == "job 3 has a negative time"
+expect "{ShopError.unknown_kind(3, 1)}" == "job 3 needs a kind that stage 1's tables cover"

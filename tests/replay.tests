@@ -1,4 +1,4 @@
-import flowshop { Job, Shop, Stage, Timetable, replay }
+import flowshop { Job, OrderError, Shop, Stage, Timetable, replay }
 import ./model
 import ./samples { JobCount, mixed_shop, shop_of, shuffled }
 
@@ -67,6 +67,10 @@ test "an order has each job once" {
   expect replay(shop, [0, 1, 1]) fails :repeated_job(1)
   expect replay(shop, [2, 0]) fails :missing_job(1)
 }
+
+expect "{OrderError.unknown_job(3)}" == "the order has job 3, but the shop doesn't"
+expect "{OrderError.repeated_job(1)}" == "the order has job 1 more than once"
+expect "{OrderError.missing_job(2)}" == "the order leaves out job 2"
 
 test "a replay matches a model that runs tick by tick" (seed: Int, job_count: JobCount) {
   shop = mixed_shop(seed, job_count)
