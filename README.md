@@ -60,18 +60,30 @@ A plain two-stage shop has no changeovers or setups, no job that can't wait, and
 
 ## What's proved
 These hold for every timetable that `plan`, `plan_from` or `replay` returns. core/rules.stet has the exact wording.
+- It has each job exactly once, and each gets its full time at each stage, in turn.
 - No stage holds two jobs at once, and each has the time for its changeover before each job.
 - No waiting room ever holds more jobs than it has places.
 - A job that can't wait never waits or blocks.
-- Each job gets its full time at each stage, in turn.
 - The finish is when the last piece of work ends.
+- Nothing happens later than it has to. In no timetable that keeps the rules above, with the jobs in the same order, does a job arrive at, start, end or leave a stage sooner.
 
-A plan's timetable, with its finish, is exactly what replaying its order gives. That finish is never later than the supplied order's, and the supplied order is kept on a tie. A supplied order is accepted exactly when it has each job once.
+These hold for every plan:
+- Its timetable, with its finish, is exactly what replaying its order gives.
+- That finish is never later than the supplied order's, and the supplied order is kept on a tie.
+- `is_optimal` is true exactly when the shop is a plain two-stage one. No timetable that keeps the rules then finishes sooner, in any order.
 
-## What's checked or only tested
-That the search's order has each job once is checked on every call. So are indexes and sums, and it's only tested that none of those checks ever fails. These are only tested too:
-- Nothing in a timetable happens later than it has to. Replays are compared with a model that runs tick by tick.
-- Best insertion finds the best place, compared with trying each place in that model.
-- Johnson's rule gives the best order, and `is_optimal` is right, compared with trying every order.
+And these hold for the calls:
+- A shop is accepted exactly when it's well formed and its total time fits in an Int (NOTES.md has that limit). An order is accepted exactly when it has each job once.
+- `delays` lists each span in which a job waits or blocks, once, with its job, stage, kind and times. It lists nothing else, and they're in the order that they begin.
+- `report` accepts a timetable exactly when it's what that shop gives for its order. It checks that on every call. A timetable holds no names, so a shop that differs only in its names is accepted, and its own names are printed.
+- No call panics, whatever it's given, so no index or sum fails. `Shop`, `plan`, `plan_from`, `replay`, `delays` and `report` always end. The exception is `shop.changeover`, which requires a stage and jobs that the shop has.
+
+The proofs take Stet's own libraries on trust. They don't cover running out of memory, or how long a call takes.
+
+## What's only tested
+Outside plain two-stage shops, nothing is proved about how good an order is, except that it's no worse than the supplied one.
+- Best insertion finds the best place, compared with trying each place in a model that runs tick by tick.
 - The search finds good orders. It reaches the optimum of small shops, and of Taillard's first benchmark.
-- `delays` and `report`.
+- The same input gives the same plan.
+- The text of a report, and the order of delays that begin together, compared with that model.
+- Which fault an error names, and its job or stage.

@@ -1,4 +1,5 @@
-// The search for a good order. Nothing that it says is trusted: its answer is replayed.
+// The search for a good order. It's proved to keep each job once, but the finishes that it works
+// out aren't trusted: its answer is replayed.
 
 import random
 import ../core/budget { budget_fits, work_budget }
