@@ -78,7 +78,7 @@ And these hold for the calls:
 - `report` accepts a timetable exactly when it's what that shop gives for its order. It checks that on every call. A timetable holds no names, so a shop that differs only in its names is accepted, and its own names are printed.
 - No call panics, whatever it's given, so no index or sum fails. `Shop`, `plan`, `plan_from`, `replay`, `delays` and `report` always end. The exception is `shop.changeover`, which requires a stage and jobs that the shop has.
 
-The proofs take Stet's own libraries on trust. They don't cover running out of memory, or how long a call takes.
+The proofs take Stet's own libraries on trust. They don't cover running out of memory, or how long a call takes. Stet proves some of them again for a program that imports the package, which adds about 15 s to its first release.
 
 ## What's only tested
 Outside plain two-stage shops, nothing is proved about how good an order is, except that it's no worse than the supplied one.
