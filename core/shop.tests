@@ -78,3 +78,10 @@ test "a refusal names the job or the stage that's at fault" {
 
 expect "{ShopError.negative_time(3)}" == "job 3 has a negative time"
 expect "{ShopError.unknown_kind(3, 1)}" == "job 3 needs a kind that stage 1's tables cover"
+
+test "there's no changeover for a stage or job that the shop doesn't have" {
+  shop = one_job(plain, card)
+  (stage, previous, job) = each((2, 0, 0), (-1, 0, 0), (1, 1, 0), (1, -1, 0), (1, 0, 1), (1, 0, -1))
+  time: Int? = shop.changeover(stage, previous, job)
+  expect time is none
+}
