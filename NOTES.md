@@ -16,7 +16,7 @@
 8. For its order, nothing in a timetable happens later than it has to.
 9. The delays are exactly the spans in which jobs wait or block.
 10. A report never shows a timetable that its shop wouldn't give.
-11. Bad input is refused with an error, and planning or reporting never stops the caller's program.
+11. Bad input is refused, and no call ever stops the caller's program.
 
 ## Other rules
 - A room on the first stage is refused, since it most likely means that every room is one stage off.

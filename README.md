@@ -47,6 +47,7 @@ Times are whole numbers in any one unit, and the clock starts at 0. Jobs, stages
 | Call | What it does |
 |-|-|
 | `Shop(stages, jobs)` | Checks the description. A `ShopError` says what's wrong with it. |
+| `shop.changeover(stage, previous, job)` | The time that a stage needs between two jobs, or its setup if `previous` is none. It returns none for a stage or job that the shop doesn't have. |
 | `plan(shop, options)` | Returns a `Plan`, with the chosen `timetable`, the `supplied_finish` of the jobs as listed, and `is_optimal`. |
 | `plan_from(shop, order, options)` | The same, for an order that you supply as job numbers, such as an earlier plan's. An `OrderError` names a job that's unknown, repeated or missing. |
 | `replay(shop, order)` | Returns the timetable for exactly that order. |
@@ -76,7 +77,7 @@ And these hold for the calls:
 - A shop is accepted exactly when it's well formed and its total time fits in an Int (NOTES.md has that limit). An order is accepted exactly when it has each job once.
 - `delays` lists each span in which a job waits or blocks, once, with its job, stage, kind and times. It lists nothing else, and they're in the order that they begin.
 - `report` accepts a timetable exactly when it's what that shop gives for its order. It checks that on every call. A timetable holds no names, so a shop that differs only in its names is accepted, and its own names are printed.
-- No call panics, whatever it's given, so no index or sum fails. `Shop`, `plan`, `plan_from`, `replay`, `delays` and `report` always end. The exception is `shop.changeover`, which requires a stage and jobs that the shop has.
+- No call panics, whatever it's given, so no index or sum fails. `Shop`, `plan`, `plan_from`, `replay`, `delays` and `report` always end.
 
 The proofs take Stet's own libraries on trust. They don't cover running out of memory, or how long a call takes. Stet proves some of them again for a program that imports the package, which adds about 15 s to its first release.
 

@@ -3,7 +3,8 @@
 
 pub module
 
-// This covers each call, including any that's added later, and all the code that it reaches.
+// This covers each call, including any that's added later, and all the code that it reaches. It
+// takes a `require` as given, so test/no_requires.sh checks that no public call has one.
 must not panic
 
 import ./core/orders

@@ -8,7 +8,7 @@ import ./rules {
   is_earliest, is_no_later, is_waiting, jobs_of, keeps_rules, no_room_overflows, room_fits,
   waiting_count, waits_only_if_it_can,
 }
-import ./shop { Shop }
+import ./shop { Shop, changeover_time }
 import ./timetable { Row, Timetable, Visit }
 import ./timing { are_prompt, exit_at, is_prompt, moves_at_once, place_at, ready_at }
 
@@ -104,7 +104,7 @@ fn next_row(shop: Shop, rows: [Row], job: Int) -> Row {
     start = max(arrive, ready_time(shop, rows, job, stage))
     end = start + time
     leave = max(end, exit_time(shop, rows, job, stage))
-    changeover = shop.changeover(stage, rows.last()?.job, job)
+    changeover = changeover_time(shop, stage, rows.last()?.job, job)
     visits.push(Visit { changeover, arrive, start, end, leave })
     arrive = leave
   }
@@ -161,8 +161,8 @@ fn ready_time(shop: Shop, rows: [Row], job: Int, stage: Int) -> Int {
   claim result == ready_at(shop, rows, job, stage) and 0 <= result <= ready_by(shop, rows, job)
   claim never panics
 
-  previous = rows.last() else return shop.changeover(stage, none, job)
-  previous.visits[stage].leave + shop.changeover(stage, previous.job, job)
+  previous = rows.last() else return changeover_time(shop, stage, none, job)
+  previous.visits[stage].leave + changeover_time(shop, stage, previous.job, job)
 }
 
 // When a job has somewhere to go after a stage.

@@ -92,21 +92,34 @@ pub fn Shop.listed_order(self) -> List<Int> {
   List.filled_by(@jobs.size, job => Int(job))
 }
 
-// The time that a stage needs before a job. With no previous job, that's its setup.
-pub fn Shop.changeover(self, stage: Int, previous: Int?, job: Int) -> Int {
-  require 0 <= stage < @stages.size, 0 <= job < @jobs.size
-  require if previous is some(other) { 0 <= other < @jobs.size }
-  claim 0 <= result <= changeover_budget(self, job)
+// The time that a stage needs before a job. With no previous job, that's its setup. Returns none if
+// the shop doesn't have that stage or those jobs.
+pub fn Shop.changeover(self, stage: Int, previous: Int?, job: Int) -> Int? {
+  claim (result is not none)
+    == (0 <= stage < @stages.size
+      and 0 <= job < @jobs.size
+      and if previous is some(other) { 0 <= other < @jobs.size })
+
+  if @stages.get(stage) is none or @jobs.get(job) is none { return none }
+  if previous is some(other) and @jobs.get(other) is none { return none }
+  changeover_time(self, stage, previous, job)
+}
+
+// This isn't a method, since importers can call those.
+pub fn changeover_time(shop: Shop, stage: Int, previous: Int?, job: Int) -> Int {
+  require 0 <= stage < shop.stages.size, 0 <= job < shop.jobs.size
+  require if previous is some(other) { 0 <= other < shop.jobs.size }
+  claim 0 <= result <= changeover_budget(shop, job)
   claim never panics
 
-  proof changeover_is_budgeted(self, stage, job)
-  tables = @stages[stage]
+  proof changeover_is_budgeted(shop, stage, job)
+  tables = shop.stages[stage]
   before = previous else {
-    return if tables.setups.is_empty() { 0 } else { tables.setups[@jobs[job].known_kind()] }
+    return if tables.setups.is_empty() { 0 } else { tables.setups[shop.jobs[job].known_kind()] }
   }
 
   if tables.changeovers.is_empty() { return 0 }
-  tables.changeovers[@jobs[before].known_kind()][@jobs[job].known_kind()]
+  tables.changeovers[shop.jobs[before].known_kind()][shop.jobs[job].known_kind()]
 }
 
 fn Job.known_kind(self) -> Int {

@@ -82,6 +82,5 @@ expect "{ShopError.unknown_kind(3, 1)}" == "job 3 needs a kind that stage 1's ta
 test "there's no changeover for a stage or job that the shop doesn't have" {
   shop = one_job(plain, card)
   (stage, previous, job) = each((2, 0, 0), (-1, 0, 0), (1, 1, 0), (1, -1, 0), (1, 0, 1), (1, 0, -1))
-  time: Int? = shop.changeover(stage, previous, job)
-  expect time is none
+  expect shop.changeover(stage, previous, job) is none
 }

@@ -6,7 +6,7 @@
 part line_proofs
 
 import ../core/budget { changeover_budget, work_budget }
-import ../core/shop { Shop }
+import ../core/shop { Shop, changeover_time }
 
 pub type Direction = forward | backward
 
@@ -109,7 +109,7 @@ fn flat_setups(shop: Shop, direction: Direction, stages: [Int]) -> List<Int> {
       invariant setups.size == before.size + at and before.is_prefix_of(setups)
       invariant are_within(setups[before.size..], gap_budget(shop, direction, none, job))
 
-      setups.push(if direction is :forward { shop.changeover(stage, none, job) } else { 0 })
+      setups.push(if direction is :forward { changeover_time(shop, stage, none, job) } else { 0 })
     }
   }
 
@@ -134,7 +134,9 @@ fn flat_changeovers(
       (previous, job) = if direction is :forward { (first, second) } else { (second, first) }
       spec before = changeovers
       changeovers.push(0)
-      for stage in changing { changeovers.push(shop.changeover(stage, previous, job)) }
+      for stage in changing {
+        changeovers.push(changeover_time(shop, stage, previous, job))
+      }
 
       proof pair_is_added(shop, direction, before, changeovers, width, examples, row, column)
     }
