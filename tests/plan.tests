@@ -55,6 +55,11 @@ test "small shops get the best of all their orders" {
   }
 }
 
+test "a best order is found even if best insertion can never build it" {
+  timetable = plan(shop_of([[1, 9, 5, 5], [4, 9, 7, 8], [8, 1, 7, 7]])).timetable
+  expect timetable.finish == 37
+}
+
 // All of a shop's times and changeovers, with each job's longest changeover at each stage.
 fn total_time(shop: Shop) -> Int {
   shop.jobs.sum(job => {
