@@ -1,6 +1,6 @@
-import flowshop { Job, Options, Shop, Stage, plan, plan_from }
+import flowshop { Job, Options, Shop, Stage, plan, plan_from, replay }
 import ./model
-import ./samples { JobCount, mixed_shop, shop_of, shuffled, taillard_shop }
+import ./samples { JobCount, misleading_shop, mixed_shop, shop_of, shuffled, taillard_shop }
 
 test "a better order is found" {
   chosen = plan(shop_of([[9, 1, 1], [1, 1, 9], [1, 9, 1]]))
@@ -58,6 +58,19 @@ test "small shops get the best of all their orders" {
 test "a best order is found even if best insertion can never build it" {
   timetable = plan(shop_of([[1, 9, 5, 5], [4, 9, 7, 8], [8, 1, 7, 7]])).timetable
   expect timetable.finish == 37
+}
+
+// The earliest finish of any order that begins with these jobs.
+fn best_replay(shop: Shop, first: List<Int> = []) -> Int {
+  rest = shop.listed_order().filter(job => not first.has(job))
+  rest.map(job => best_replay(shop, first + [job])).min() else replay(shop, first).finish
+}
+
+test "no order of a few jobs beats the plan, however misleading their changeovers are" {
+  for seed in 0..1000 {
+    shop = misleading_shop(seed, 2 + seed % 4)
+    expect plan(shop, Options { moves: 500 }).timetable.finish == best_replay(shop)
+  }
 }
 
 // All of a shop's times and changeovers, with each job's longest changeover at each stage.

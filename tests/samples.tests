@@ -38,6 +38,26 @@ pub fn mixed_shop(seed: Int, job_count: Size) -> Shop {
   Shop(stages, jobs) catch e { panic("{e}") }
 }
 
+// Each pair of jobs has its own changeovers, which outweigh the work. So the best order of some of
+// the jobs is a poor guide to the best order of them all.
+pub fn misleading_shop(seed: Int, job_count: Size) -> Shop {
+  var rng = random.new(seed)
+  stages = List.filled_by(3, at => Stage {
+    name: "stage {at}",
+    room_before: if at == 0 { none } else { rng.below(3) },
+    changeovers: List.filled_by(job_count, _ => draw(edit rng, job_count, 99)),
+  })
+
+  jobs = List.filled_by(job_count, at => Job {
+    name: "job {at}",
+    times: draw(edit rng, 3, 3),
+    kind: at,
+    can_wait: rng.chance(0.7),
+  })
+
+  Shop(stages, jobs) catch e { panic("{e}") }
+}
+
 // A shop whose jobs are given by their times, with the same room between all of its stages.
 pub fn shop_of(times: List<List<Int>>, room: Int? = none) -> Shop {
   stages = List.filled_by(times[0].size, at => Stage {
