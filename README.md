@@ -55,7 +55,7 @@ Times are whole numbers in any one unit, and the clock starts at 0. Jobs, stages
 | `timetable.delays()` | Each span in which a job waits for a stage or blocks one. |
 | `report(shop, timetable)` | The timetable as text. It fails with a `ReportError` unless the timetable is exactly what this shop gives for its order, so another shop's, or one that you've edited, is refused. |
 
-A plain two-stage shop has no changeovers or setups, no job that can't wait, and room for all jobs but one. It gets Johnson's rule, and `is_optimal` is true. Any other gets an order that's built by best insertion and improved by removing and reinserting jobs, which is good but may not be the best.
+A plain two-stage shop has no changeovers or setups, no job that can't wait, and room for all jobs but one. It gets Johnson's rule, and `is_optimal` is true. Any other gets an order that's built by best insertion and improved by removing and reinserting jobs, which is good but may not be the best. If there are enough moves, as there are by default for up to 9 jobs, one job is reinserted in every order of the others, which does find the best.
 
 `options` can be left out. `Options { moves: 50_000, seed: 0 }` is the default, where a move is one reinsertion. The same input always gives the same plan. A plan takes time in proportion to (jobs + moves) × jobs × stages. With the defaults, bench/main.stet took about 0.1 s for 20 jobs on 5 stages, 8 s for 500 on 20, and 75 s for 5,000 on 20. Johnson's rule took 1 s for a million jobs.
 
@@ -84,7 +84,8 @@ The proofs take Stet's own libraries on trust. They don't cover running out of m
 ## What's only tested
 Outside plain two-stage shops, nothing is proved about how good an order is, except that it's no worse than the supplied one.
 - Best insertion finds the best place, compared with trying each place in a model that runs tick by tick.
-- The search finds good orders. It reaches the optimum of small shops, and of Taillard's first benchmark.
+- A shop of up to 9 jobs gets its best order by default. Plans for up to 5 are compared with every order, and `is_optimal` stays false.
+- The search finds good orders for more jobs. It reaches the optimum of Taillard's first benchmark.
 - The same input gives the same plan.
 - The text of a report, and the order of delays that begin together, compared with that model.
 - Which fault an error names, and its job or stage.

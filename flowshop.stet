@@ -15,6 +15,7 @@ import ./core/rules {
 }
 import ./core/shop as shops
 import ./core/timetable as timetables
+import ./search/every_order
 import ./search/greedy { Candidate }
 import ./search/johnson
 
@@ -114,10 +115,13 @@ pub fn report(shop: Shop, timetable: Timetable) -> Text fails ReportError {
   reports.report(shop, timetable)
 }
 
-// Improves whichever is better of the supplied order and one that's built afresh.
+// Tries every order if there are enough moves. Otherwise it improves whichever is better of the
+// supplied order and one that's built afresh.
 fn search(shop: Shop, supplied: Timetable, options: Options) -> List<Int> {
   proved require has_each_job_once(supplied.order(), shop.jobs.size), supplied.finish >= 0
   claim has_each_job_once(result, shop.jobs.size)
+
+  if every_order.best_order(shop, options.moves) is some(best) { return best }
 
   var start = greedy.build(shop)
   if supplied.finish <= start.finish {

@@ -5,6 +5,13 @@ test "best insertion gives the published finish for Taillard's first shop" {
   expect build(taillard_shop(873_654_221, 20, 5)).finish == 1286
 }
 
+test "the search reaches the best order of most small shops, such as these" {
+  for seed in 0..60 {
+    shop = mixed_shop(seed, seed % 6)
+    expect improve(shop, build(shop), 1000, 0).finish == model.best_finish(shop)
+  }
+}
+
 test "the search knows its order's true finish, and never loses ground" (
   seed: Int,
   job_count: JobCount,

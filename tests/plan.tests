@@ -1,4 +1,5 @@
 import flowshop { Job, Options, Shop, Stage, plan, plan_from, replay }
+import ../search/every_order
 import ./model
 import ./samples { JobCount, misleading_shop, mixed_shop, shop_of, shuffled, taillard_shop }
 
@@ -71,6 +72,11 @@ test "no order of a few jobs beats the plan, however misleading their changeover
     shop = misleading_shop(seed, 2 + seed % 4)
     expect plan(shop, Options { moves: 500 }).timetable.finish == best_replay(shop)
   }
+}
+
+test "the default moves are enough to try every order of nine jobs" {
+  shop = misleading_shop(1, 9)
+  expect plan(shop).timetable.order() == every_order.best_order(shop, Options {}.moves)
 }
 
 // All of a shop's times and changeovers, with each job's longest changeover at each stage.

@@ -1,0 +1,59 @@
+// For a few jobs, there are enough moves to try every order. The greedy search can't stand in for
+// this, since it may never reach an order whose parts look poor by themselves.
+
+import ../core/orders
+import ../core/rules { has_each_job_once }
+import ../core/shop { Shop }
+import ./sequence { Sequence }
+
+// Reinserts the last job in each order of the others, at one move for each. Returns none if there
+// aren't enough moves.
+pub fn best_order(shop: Shop, moves: Size) -> List<Int>? {
+  claim if result is some(order) { has_each_job_once(order, shop.jobs.size) }
+  claim never panics
+  claim terminates
+
+  if shop.jobs.is_empty() { return none }
+  last = shop.jobs.size - 1
+  count = try count_orders(last)
+  if count > moves { return none }
+
+  proof orders.listed_order_is_complete(shop.jobs.size)
+  var sequence = Sequence(shop), best = shop.listed_order(), best_finish = Int.max_value()
+  for number in 0..count {
+    invariant sequence.shop == shop and has_each_job_once(best, shop.jobs.size)
+
+    sequence.set_order(numbered_order(last, number))
+    finish = sequence.insert_best(last)
+    if finish < best_finish { (best, best_finish) = (sequence.order, finish) }
+  }
+
+  best
+}
+
+// Returns none if there are more than an Int holds.
+fn count_orders(job_count: Size) -> Int? {
+  var count = 1
+  for places in 1..=job_count { count = try count.checked_mul(places) }
+
+  count
+}
+
+// Each number below `count_orders(job_count)` gives a different order. Its digits say where each
+// job goes among those before it.
+fn numbered_order(job_count: Size, number: Int) -> List<Int> {
+  proved require number >= 0
+  claim has_each_job_once(result, job_count)
+  claim never panics
+
+  var order = List<Int>(), rest = number
+  for job in 0..job_count {
+    invariant rest >= 0 and order.size == job and is_permutation(order, range_list(0, job))
+
+    order.insert(job - rest % (job + 1), job)
+    rest /= job + 1
+  }
+
+  proof orders.listed_order_is_complete(job_count)
+  order
+}
