@@ -1,15 +1,15 @@
 import random
+import ../core/replay { replay }
 import ../tests/model
-import ../tests/samples { JobCount, mixed_shop, shop_of, shuffled }
+import ../tests/samples { JobCount, batched_shop, mixed_shop, shop_of, shuffled }
+
+fn places_for(job: Int, order: [Int]) -> List<List<Int>> {
+  List.filled_by(order.size + 1, position => order[..position] + [job] + order[position..])
+}
 
 // Tries each place by running the whole order through the model.
 fn plain_insert(shop: Shop, order: [Int], job: Int) -> (List<Int>, Int) {
-  tries = List.filled_by(order.size + 1, position => {
-    var longer = copy order
-    longer.insert(position, job)
-    (longer, model.run(shop, longer).finish)
-  })
-
+  tries = places_for(job, order).map(longer => (longer, model.run(shop, longer).finish))
   tries.min_by(((_, finish)) => finish) else panic("there's always a place")
 }
 
@@ -34,6 +34,21 @@ test "no stale time is used after jobs are removed" (seed: Int, job_count: JobCo
       expected = plain_insert(shop, sequence.order, job)
       finish = sequence.insert_best(job)
       expect (sequence.order, finish) == expected
+    }
+  }
+}
+
+// The model is too slow for these shops. A replay needs all of a shop's jobs, so they're moved.
+test "a job goes where replaying every place would put it, even if large rooms fill up" {
+  for seed in 0..400 {
+    shop = batched_shop(seed, 2 + seed % 60)
+    var sequence = Sequence(shop), rng = random.new(seed)
+    sequence.set_order(shop.listed_order().sorted_by(job => shop.jobs[job].kind else 0))
+    for _ in 0..10 {
+      job = sequence.remove_at(rng.below(shop.jobs.size))
+      tries = places_for(job, sequence.order).map(order => (order, replay(shop, order).finish))
+      finish = sequence.insert_best(job)
+      expect (sequence.order, finish) == tries.min_by(((_, tried)) => tried)
     }
   }
 }

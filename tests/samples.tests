@@ -58,6 +58,26 @@ pub fn misleading_shop(seed: Int, job_count: Size) -> Shop {
   Shop(stages, jobs) catch e { panic("{e}") }
 }
 
+// Two kinds of job, which are slow at alternate stages and take long to change between. So they run
+// in batches, and even a large room fills up.
+pub fn batched_shop(seed: Int, job_count: Size) -> Shop {
+  var rng = random.new(seed)
+  stages = List.filled_by(rng.between(2, 4), at => Stage {
+    name: "stage {at}",
+    room_before: if at == 0 { none } else { rng.between(0, job_count) / rng.between(1, 4) },
+    changeovers: [[0, rng.below(200)], [rng.below(200), 0]],
+    setups: draw(edit rng, 2, if rng.chance(0.5) { 0 } else { 500 }),
+  })
+
+  jobs = List.filled_by(job_count, at => {
+    kind = rng.below(2)
+    times = List.filled_by(stages.size, stage => rng.below(if stage % 2 == kind { 3 } else { 40 }))
+    Job { name: "job {at}", times, kind, can_wait: rng.chance(0.97) }
+  })
+
+  Shop(stages, jobs) catch e { panic("{e}") }
+}
+
 // A shop whose jobs are given by their times, with the same room between all of its stages.
 pub fn shop_of(times: List<List<Int>>, room: Int? = none) -> Shop {
   stages = List.filled_by(times[0].size, at => Stage {
