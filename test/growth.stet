@@ -1,0 +1,44 @@
+// A plan's time should depend on how many jobs, stages and moves there are, and on little else. So
+// this compares shops of one size, which doesn't depend on how fast the machine is.
+
+import flowshop { Job, Options, Shop, Stage }
+import random
+
+data TooSlow { what: Text }
+
+// Two batches, of which the first piles up before the second stage.
+fn batches(room: Int?) -> Shop {
+  var rng = random.new(1)
+  changeovers: List<List<Int>> = [[0, 1_000_000], [1_000_000, 0]]
+  stages = [
+    Stage { name: "first", changeovers },
+    Stage { name: "second", room_before: room, changeovers },
+  ]
+
+  jobs = List.filled_by(5000, at => {
+    (kind, first, second) = if at < 3750 { (0, 5, 30) } else { (1, 120, 5) }
+    Job { name: "job {at}", times: [first + rng.below(3), second + rng.below(3)], kind }
+  })
+
+  Shop(stages, jobs)
+}
+
+fn time_to_plan(shop: Shop) -> Duration {
+  began = Clock.monotonic()
+  _ = flowshop.plan(shop, Options { moves: 1000 })
+  Clock.monotonic() - began
+}
+
+// A busy machine can slow down any one run, so there are three tries.
+fn compare(what: Str, shop: Shop, simpler: Shop) {
+  for _ in 0..3 {
+    usual = time_to_plan(simpler)
+    time = time_to_plan(shop)
+    Console.print("{what}: {time}, and {usual} without")
+    if time <= usual * 4 { return }
+  }
+
+  fail TooSlow { what }
+}
+
+fn main() { compare("a room for 2000", batches(2000), batches(none)) }
