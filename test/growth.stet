@@ -23,6 +23,19 @@ fn batches(room: Int?) -> Shop {
   Shop(stages, jobs)
 }
 
+fn long_line(changeovers: List<List<Int>>) -> Shop {
+  stage_count = 150_000
+  stage = Stage { name: "stage", changeovers }
+  job = Job { name: "job", times: List.filled(stage_count, 1), kind: 0 }
+  Shop(List.filled(stage_count, stage), [job, job])
+}
+
+fn many_kinds(kinds: Size) -> Shop {
+  stage = Stage { name: "stage", changeovers: List.filled(kinds, List.filled(kinds, 1)) }
+  jobs = List.filled_by(1000, at => Job { name: "job {at}", times: [1, 2, 3], kind: at % kinds })
+  Shop([stage, stage, stage], jobs)
+}
+
 fn time_to_plan(shop: Shop) -> Duration {
   began = Clock.monotonic()
   _ = flowshop.plan(shop, Options { moves: 1000 })
@@ -41,4 +54,8 @@ fn compare(what: Str, shop: Shop, simpler: Shop) {
   fail TooSlow { what }
 }
 
-fn main() { compare("a room for 2000", batches(2000), batches(none)) }
+fn main() {
+  compare("changeovers at every stage", long_line([[1]]), long_line([]))
+  compare("a kind for each job", many_kinds(1000), many_kinds(1))
+  for room in [0, 1, 50, 500, 2000] { compare("a room for {room}", batches(room), batches(none)) }
+}
