@@ -54,6 +54,13 @@ pub fn Line.new(shop: Shop, direction: Direction) -> Line {
   }
 
   changing = stages.filter(stage => not shop.stages[stage].changeovers.is_empty())
+  var columns = List.filled(stages.size, 0)
+  for at, stage in changing {
+    invariant are_within(columns, changing.size)
+
+    columns[stage] = at + 1
+  }
+
   (kinds, examples) = number_kinds(shop, not changing.is_empty())
   changeovers = flat_changeovers(shop, direction, changing, examples)
   proof examples_stand_for_kinds(shop, direction, changing.size + 1, changeovers, kinds, examples)
@@ -66,7 +73,7 @@ pub fn Line.new(shop: Shop, direction: Direction) -> Line {
     times: flat_times(shop, stages),
     setups: flat_setups(shop, direction, stages),
     changeovers,
-    columns: stages.map(stage => if changing.find(stage) is some(at) { at + 1 } else { 0 }),
+    columns: stages.map(stage => columns[stage]),
     column_count: changing.size + 1,
     kinds,
     kind_count: examples.size,

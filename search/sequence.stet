@@ -10,6 +10,7 @@ import ../core/budget { budget, budget_fits, changeover_budget, work_budget }
 import ../core/orders { has_no_job_twice }
 import ../core/shop { Shop }
 import ./line { Direction, Line, are_within, begins_within, gap_budget, row_fits }
+import ./window { Window }
 
 pub data Place { position: Size, finish: Int }
 
@@ -22,11 +23,14 @@ pub type Sequence {
   // The times of the job that's being tried.
   start: List<Int>,
   leave: List<Int>,
+
+  // For the room after each stage, the finishes that are forced by the jobs ahead of the tried one.
+  windows: List<Window>,
 }
   claim has_no_job_twice(@order, @shop.jobs.size)
   claim @front.line.shop == @shop and @front.line.direction is :forward
   claim @back.line.shop == @shop and @back.line.direction is :backward
-  claim @start.size == @shop.stages.size == @leave.size
+  claim @start.size == @shop.stages.size == @leave.size == @windows.size
   claim is_within_budget(@front, @order) and is_within_budget(@back, @order)
 
 // The order's times as seen from one end, with a row for each job. The first `known` are up to
@@ -46,6 +50,7 @@ pub fn Sequence.new(shop: Shop) -> Sequence {
     back: Side(shop, :backward),
     start: List.filled(shop.stages.size, 0),
     leave: List.filled(shop.stages.size, 0),
+    windows: List.filled(shop.stages.size, Window()),
   }
 }
 
@@ -97,6 +102,8 @@ fn Sequence.best_place(edit self, job: Int) -> Place {
 
   @front.catch_up(@order)
   @back.catch_up(@order)
+  for edit window in @windows { window.clear() }
+
   proof budget_fits(@shop, @order + [job])
 
   var best = Place { position: 0, finish: Int.max_value() }
@@ -149,7 +156,9 @@ fn Sequence.finish_by_stages(self, job: Int, position: Size) -> Int {
 
 // The earliest finish, given that each job behind the tried one needs a place in each room. It gets
 // that when a job further ahead starts the next stage. This stops early once it reaches `limit`.
-fn Sequence.finish_by_rooms(self, position: Size, limit: Int) -> Int {
+// Positions have to be tried in order, since the windows only slide forward.
+fn Sequence.finish_by_rooms(edit self, position: Size, limit: Int) -> Int {
+  proved require are_caught_up(@front, @back, @order)
   proved require any job: Int { is_tried_at(self, job, position) }
   claim never panics
 
@@ -159,22 +168,47 @@ fn Sequence.finish_by_rooms(self, position: Size, limit: Int) -> Int {
     if places == 0 or places > @order.size { continue }
 
     // Counting the tried job, the one at `ahead` makes way for the one at `ahead + places`.
-    for ahead in max(position + 1 - places, 0)..=min(position, @order.size - places) {
-      start = if ahead == position {
-        @start[stage + 1]
-      } else {
-        proof row_fits(ahead, position, width)
-        @front.starts[ahead * width + stage + 1]
-      }
+    last = @order.size - places
+    first = max(position + 1 - places, 0)
+    forced = @windows[stage].slide(first, min(position, last + 1), ahead => {
+      finish_across(@front, @back, @order, stage, ahead, places)
+    })
 
-      proof row_fits(@order.size - ahead - places, @order.size - position, width)
-      remaining = @back.starts[(@order.size - ahead - places) * width + width - 1 - stage]
-      finish = max(finish, start + remaining)
-      if finish >= limit { return finish }
+    finish = max(finish, forced)
+
+    // The tried job makes way for one too.
+    if position <= last {
+      proof row_fits(last - position, @order.size - position, width)
+      remaining = @back.starts[(last - position) * width + width - 1 - stage]
+      finish = max(finish, @start[stage + 1] + remaining)
     }
+
+    if finish >= limit { return finish }
   }
 
   finish
+}
+
+// The earliest finish, if the job at `ahead` has to start the next stage before the one that's
+// `places` behind it can leave this one. That counts a tried job, anywhere between the two.
+fn finish_across(
+  front: Side,
+  back: Side,
+  order: [Int],
+  stage: Int,
+  ahead: Int,
+  places: Int,
+) -> Int {
+  proved require are_caught_up(front, back, order), 0 <= stage < front.line.stage_count - 1
+  proved require 0 <= ahead <= order.size - places, places >= 2
+  claim never panics
+
+  width = front.line.stage_count
+  behind = order.size - places - ahead
+  proof splits_at(front, back, order, ahead + 1)
+  proof budget_fits(front.line.shop, order)
+  proof row_fits(behind, order.size - ahead - 1, width)
+  front.starts[ahead * width + stage + 1] + back.starts[behind * width + width - 1 - stage]
 }
 
 fn Side.new(shop: Shop, direction: Direction) -> Side {

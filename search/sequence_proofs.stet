@@ -53,11 +53,18 @@ proof fn ends_are_kept(front: Side, back: Side, before: [Int], after: [Int]) {
   claim is_within_budget(front, after) and is_within_budget(back, after)
 }
 
+spec fn are_caught_up(front: Side, back: Side, order: [Int]) -> Bool {
+  front.line.direction is :forward
+    and back.line.direction is :backward
+    and front.line.shop == back.line.shop
+    and has_no_job_twice(order, front.line.shop.jobs.size)
+    and front.known == order.size == back.known
+    and is_within_budget(front, order)
+    and is_within_budget(back, order)
+}
+
 proof fn splits_at(front: Side, back: Side, order: [Int], position: Int) {
-  require front.line.direction is :forward, is_within_budget(front, order)
-  require back.line.direction is :backward, is_within_budget(back, order)
-  require front.line.shop == back.line.shop, 0 <= position <= order.size
-  require front.known == order.size, back.known == order.size
+  require are_caught_up(front, back, order), 0 <= position <= order.size
   claim are_split(front, back, order, position)
 }
 
