@@ -65,9 +65,18 @@ test "a refusal names the job or the stage that's at fault" {
   bad_stages[at] = Stage { ..plain, room_before: -1 }
   expect Shop(bad_stages, jobs) fails :negative_room(stage) and stage == at
 
+  bad_stages[at] = Stage { ..plain, changeovers: [[0, 0]] }
+  expect Shop(bad_stages, jobs) fails :changeovers_not_square(stage) and stage == at
+
+  bad_stages[at] = each(Stage { ..plain, changeovers: [[-1]] }, Stage { ..plain, setups: [-1] })
+  expect Shop(bad_stages, jobs) fails :negative_changeover(stage) and stage == at
+
   var bad_jobs = copy jobs
   bad_jobs[at + 1].times[0] = -1
   expect Shop(stages, bad_jobs) fails :negative_time(job) and job == at + 1
+
+  bad_jobs[at + 1].times = [1]
+  expect Shop(stages, bad_jobs) fails :wrong_number_of_times(job) and job == at + 1
 
   bad_stages[at] = Stage { ..plain, setups: [0] }
   bad_jobs[at + 1] = Job { ..jobs[0], kind: 1 }

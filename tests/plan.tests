@@ -43,7 +43,22 @@ test "the search reaches the known optimum of Taillard's first shop, and a seed 
   expect plan(shop, Options { moves: 5000 }) == chosen
 }
 
-test "the search reaches that shop's known optimum when no job can wait" {
+test "another seed searches another way" {
+  shop = taillard_shop(873_654_221, 20, 20)
+  expect plan(shop, Options { moves: 200, seed: 1 }) != plan(shop, Options { moves: 200, seed: 2 })
+}
+
+test "a good order that's supplied is improved, and not just compared with a new one" {
+  shop = taillard_shop(873_654_221, 50, 20)
+  var order = plan(shop, Options { moves: 2000 }).timetable.order()
+  order.swap(24, 25)
+
+  few = Options { moves: 50 }
+  chosen = plan_from(shop, order, few)
+  expect chosen.timetable.finish < chosen.supplied_finish < plan(shop, few).timetable.finish
+}
+
+test "the search reaches the known optimum of Taillard's first shop when no job can wait" {
   shop = taillard_shop(873_654_221, 20, 5)
   hurried = Shop(shop.stages, shop.jobs.map(job => Job { ..job, can_wait: false }))
   expect plan(hurried).timetable.finish == 1486

@@ -1,4 +1,4 @@
-import flowshop { Delay, Options, ReportError, Shop, plan, replay, report }
+import flowshop { Delay, Job, Options, ReportError, Shop, Stage, plan, replay, report }
 import ./model
 import ./samples { JobCount, mixed_shop, shop_of, shuffled }
 
@@ -30,6 +30,13 @@ test "a report says so if nothing is delayed" {
 
     Finished at 3.
     """
+}
+
+test "a name can't add a line to a report, or put its columns out of line" {
+  jobs = [Job { name: "a\nb", times: [1] }, Job { name: "名刺", times: [2] }]
+  shop = Shop([Stage { name: "press" }], jobs)
+  text = report(shop, replay(shop, [0, 1]))
+  expect text.starts_with("Job   press\na\u{FFFD}b   0-1\n名刺  1-3\n")
 }
 
 test "a timetable of a shop with other jobs or stages is refused" {
