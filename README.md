@@ -57,7 +57,7 @@ Times are whole numbers in any one unit, and the clock starts at 0. Jobs, stages
 
 A plain two-stage shop has no changeovers or setups, no job that can't wait, and room for all jobs but one. It gets Johnson's rule, and `is_optimal` is true. Any other gets an order that's built by best insertion and improved by removing and reinserting jobs, which is good but may not be the best. If there are enough moves, as there are by default for up to 9 jobs, one job is reinserted in every order of the others, which does find the best.
 
-`options` can be left out. `Options { moves: 50_000, seed: 0 }` is the default, where a move is one reinsertion. The same input always gives the same plan. A plan takes time in proportion to (jobs + moves) × jobs × stages. With the defaults, bench/main.stet took about 0.1 s for 20 jobs on 5 stages, 8 s for 500 on 20, and 75 s for 5,000 on 20. Johnson's rule took 1 s for a million jobs.
+`options` can be left out. `Options { moves: 50_000, seed: 0 }` is the default, where a move is one reinsertion. `moves` is a `Size`, so check a number from outside with `Size.of`. The same input always gives the same plan. A plan takes time in proportion to (jobs + moves) × jobs × stages. With the defaults, bench/main.stet took about 0.1 s for 20 jobs on 5 stages, 8 s for 500 on 20, and 75 s for 5,000 on 20. Johnson's rule took 1 s for a million jobs.
 
 ## What's proved
 These hold for every timetable that `plan`, `plan_from` or `replay` returns. core/rules.stet has the exact wording.
@@ -77,15 +77,17 @@ And these hold for the calls:
 - A shop is accepted exactly when it's well formed and its total time fits in an Int (NOTES.md has that limit). An order is accepted exactly when it has each job once.
 - `delays` lists each span in which a job waits or blocks, once, with its job, stage, kind and times. It lists nothing else, and they're in the order that they begin.
 - `report` accepts a timetable exactly when it's what that shop gives for its order. It checks that on every call. A timetable holds no names, so a shop that differs only in its names is accepted, and its own names are printed.
-- No call panics, whatever it's given, so no index or sum fails. `Shop`, `plan`, `plan_from`, `replay`, `delays` and `report` always end.
+- No call panics, whatever it's given, so no index or sum fails. That relies on no public call having a `require`, which a script checks. `Shop`, `plan`, `plan_from`, `replay`, `delays` and `report` always end.
 
 The proofs take Stet's own libraries on trust. They don't cover running out of memory, or how long a call takes. Stet proves some of them again for a program that imports the package, which adds about 15 s to its first release.
 
 ## What's only tested
 Outside plain two-stage shops, nothing is proved about how good an order is, except that it's no worse than the supplied one.
-- Best insertion finds the best place, compared with trying each place in a model that runs tick by tick.
+- Best insertion finds the best place, compared with trying each place in a model that runs tick by tick, and in a replay where rooms are large.
 - A shop of up to 9 jobs gets its best order by default. Plans for up to 5 are compared with every order, and `is_optimal` stays false.
 - The search finds good orders for more jobs. It reaches the optimum of Taillard's first benchmark.
 - The same input gives the same plan.
+- A plan's time doesn't grow with the size of the rooms (test/growth.stet).
+- The time that `shop.changeover` returns. Those in a timetable are proved.
 - The text of a report, and the order of delays that begin together, compared with that model.
 - Which fault an error names, and its job or stage.

@@ -28,8 +28,8 @@ pub fn Timetable.order(self) -> List<Int> {
   @rows.map(row => row.job)
 }
 
-// A job waits in the room before a stage, or blocks a stage that it's done with, which keeps others
-// off it.
+// A job waits in the room before a stage, or blocks a stage that it's done with, whether or not
+// another job needs it yet.
 pub type DelayKind = waits | blocks
 
 pub data Delay { job: Int, stage: Int, kind: DelayKind, from: Int, to: Int }
