@@ -55,6 +55,7 @@ proof fn arrives_at_a_place(shop: Shop, rows: [Row], at: Int, stage: Int) {
       and time < rows[at - places].visits[stage].start {
     crowd = rows[at - places..at + 1]
     prove every i in at - places..at + 1 { is_waiting(rows[i], stage, time) } by {
+      // Jobs never overtake, so each of these has arrived and none has started.
       stay_in_order(shop, rows, i, at, stage)
     }
 
@@ -95,6 +96,7 @@ proof fn row_is_no_later(shop: Shop, ahead: [Row], row: Row, other: Row) {
     }
   }
 
+  // Each stage's times follow from those of the stage before.
   prove every stage in 0..shop.stages.size {
     row.visits[stage].start <= other.visits[stage].start
       and row.visits[stage].leave <= other.visits[stage].leave

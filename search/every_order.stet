@@ -21,8 +21,6 @@ pub fn best_order(shop: Shop, moves: Size) -> List<Int>? {
   proof orders.listed_order_is_complete(shop.jobs.size)
   var sequence = Sequence(shop), best = shop.listed_order(), best_finish = Int.max_value()
   for number in 0..count {
-    invariant sequence.shop == shop and has_each_job_once(best, shop.jobs.size)
-
     sequence.set_order(numbered_order(last, number))
     finish = sequence.insert_best(last)
     if finish < best_finish { (best, best_finish) = (sequence.order, finish) }
@@ -48,12 +46,9 @@ fn numbered_order(job_count: Size, number: Int) -> List<Int> {
 
   var order = List<Int>(), rest = number
   for job in 0..job_count {
-    invariant rest >= 0 and order.size == job and is_permutation(order, range_list(0, job))
-
     order.insert(job - rest % (job + 1), job)
     rest /= job + 1
   }
 
-  proof orders.listed_order_is_complete(job_count)
   order
 }

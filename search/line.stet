@@ -179,11 +179,6 @@ pub fn Line.changeovers_between(self, previous: Int, job: Int) -> [Int] {
   claim are_within(result, gap_budget(@shop, @direction, previous, job))
   claim never panics
 
-  proof row_fits(
-    @kinds[previous] * @kind_count + @kinds[job],
-    @kind_count * @kind_count,
-    @column_count,
-  )
   proof row_fits(0, @column_count, @kind_count * @kind_count)
   at = (@kinds[previous] * @kind_count + @kinds[job]) * @column_count
   @changeovers[at..at + @column_count]
@@ -263,8 +258,6 @@ fn release_time(ready: [Int], times: [Int]) -> Int {
 
   var release = 0, lead = 0
   for stage, time in times {
-    invariant lead == times[..stage].sum()
-
     release = max(release, ready[stage] - lead)
     lead += time
   }

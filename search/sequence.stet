@@ -108,8 +108,6 @@ fn Sequence.best_place(edit self, job: Int) -> Place {
 
   var best = Place { position: 0, finish: Int.max_value() }
   for position in 0..=@order.size {
-    invariant @start.size == @shop.stages.size == @leave.size
-
     proof splits_at(@front, @back, @order, position)
     previous = @order.get(position - 1)
     @front.line.time_job(
@@ -207,7 +205,6 @@ fn finish_across(
   behind = order.size - places - ahead
   proof splits_at(front, back, order, ahead + 1)
   proof budget_fits(front.line.shop, order)
-  proof row_fits(behind, order.size - ahead - 1, width)
   front.starts[ahead * width + stage + 1] + back.starts[behind * width + width - 1 - stage]
 }
 
