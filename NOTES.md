@@ -1,12 +1,7 @@
 # Notes
 
 ## Open questions about the spec
-- **May a changeover be done before its job arrives?** We assume so: it begins once the job before has left the stage, as when a press is washed while the next run is still being plated. A changeover that needs the job itself belongs in that job's time.
-- **Does a time of 0 mean that a job skips a stage?** We assume not, since all jobs pass through the same stages. The job still takes its turn there, and needs its changeover.
-- **May a job that can't wait be held back before the first stage?** We assume so, since otherwise only the first job could be one. Once it starts, it never stops.
-- **Does a job block a stage that nobody else needs yet?** We assume so: a finished job with nowhere to go is reported as blocking, even if it's the last. The spec says "block others", so it could be listed only while another job is held up, but the delays would then leave out some of the time that a job stands still.
-- **Is a two-stage shop plain if today's jobs need none of its changeovers?** We assume not, so one entry above 0 in a table sends it to the search, and `is_optimal` is false. Johnson's rule would be exact there, and take 1 ms for 5,000 jobs where the search takes 10 s.
-- **May a shop of a few jobs have every order tried?** We assume so, though the spec only names best insertion and reinsertion, since those alone can miss the best order of even three jobs.
+- **Should a negative ready, due or free time have an error of its own?** We assume not, since existing callers must need no edit, and a new case would break any that match on every `ShopError`. So a job's is `negative_time(job)`, and a stage's is `negative_changeover(stage)`, whose text now names the free time too.
 
 ## Rules that must always hold
 1. No stage holds two jobs at once, or holds a job during a changeover.
@@ -20,13 +15,28 @@
 9. The delays are exactly the spans in which jobs wait or block.
 10. A report never shows a timetable that its shop wouldn't give.
 11. Bad input is refused, and no call ever stops the caller's program.
+12. No job starts before it's ready, and no stage is used before it's free.
+13. A plan's total lateness is never more than that of the order I supplied.
+14. The lateness that I'm told is exactly what replaying the order gives.
+15. The changeover that I look up is the one that a timetable uses.
 
 ## Other rules
+- A changeover may be done before its job arrives or is ready. One that needs the job itself belongs in that job's time.
+- A time of 0 doesn't skip a stage. The job still takes its turn there, and needs its changeover.
+- A job that can't wait may be held back before the first stage. Once it starts, it never stops.
+- A finished job with nowhere to go blocks its stage, even if no other job needs that stage yet.
+- One changeover or setup above 0 means that a shop isn't plain, even if today's jobs don't need it. So does any due time, or any ready or free time above 0.
+- A shop of a few jobs has every order tried, if there are enough moves.
+- Among orders that finish no later than the supplied one, a plan seeks the least total lateness, and then the earliest finish. The supplied order is kept if it ties on both.
+- If any job has a due time, a plan is never worse by that aim than the supplied order sorted by due time, even with 0 moves.
+- A due time that can't be met is accepted, and shows as lateness.
+- A stage's room can be used before the stage is free. Its leftover work isn't in the timetable, so a shop with no jobs still finishes at 0.
+- If any job has a due time, a report lists the late jobs in running order and then their total, or says "No job is late."
 - A room on the first stage is refused, since it most likely means that every room is one stage off.
 - `changeovers[a][a]` counts, so a stage can need cleaning between two jobs of one kind.
 - A job in a room keeps its place until it starts, even while the stage is changed over for it. Another job can take that place at the same moment.
 - Delays that begin at the same moment are listed in the order that their jobs run.
-- Time before a job's first stage isn't a wait, even for a job that's held back because it can't wait.
-- A shop is refused as `too_long` if all its times, plus the longest changeover or setup before each job at each stage, don't fit in an Int. So the largest Int can't stand for "never".
+- Time before a job's first stage isn't a wait, even for a job that's held back because it can't wait or isn't ready.
+- A shop is refused as `too_long` if all its times, plus the longest changeover or setup before each job at each stage, plus the one latest ready or free time, don't fit in an Int. So the largest Int can't stand for "never" in those. That total, times the number of jobs with due times, has to fit too.
 - A control character in a name, such as a newline, is printed as U+FFFD, so that it can't break the report's lines.
-- Names are only for the report, and needn't be unique. A timetable holds none, so `report` accepts it with any shop that gives the same times, such as one that differs only in its names.
+- Names are only for the report, and needn't be unique. A timetable holds none, so `report` accepts it with any shop that gives the same times and lateness, such as one that differs only in its names.
