@@ -75,6 +75,7 @@ These hold for every plan:
 
 And these hold for the calls:
 - A shop is accepted exactly when it's well formed and its total time fits in an Int (NOTES.md has that limit). An order is accepted exactly when it has each job once.
+- `shop.changeover` returns the time that a timetable uses between those jobs at that stage, or before its first job.
 - `delays` lists each span in which a job waits or blocks, once, with its job, stage, kind and times. It lists nothing else, and they're in the order that they begin.
 - `report` accepts a timetable exactly when it's what that shop gives for its order. It checks that on every call. A timetable holds no names, so a shop that differs only in its names is accepted, and its own names are printed.
 - No call panics, whatever it's given, so no index or sum fails. That relies on no public call having a `require`, which a script checks. `Shop`, `plan`, `plan_from`, `replay`, `delays` and `report` always end.
@@ -88,6 +89,5 @@ Outside plain two-stage shops, nothing is proved about how good an order is, exc
 - The search finds good orders for more jobs. It reaches the optimum of Taillard's first benchmark.
 - The same input gives the same plan.
 - A plan's time doesn't grow with the size of the rooms (test/growth.stet).
-- The time that `shop.changeover` returns. Those in a timetable are proved.
 - The text of a report, and the order of delays that begin together, compared with that model.
 - Which fault an error names, and its job or stage.

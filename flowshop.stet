@@ -99,6 +99,16 @@ pub fn replay(shop: Shop, order: [Int]) -> Timetable fails OrderError {
   claim succeeds == has_each_job_once(order, shop.jobs.size)
   claim if succeeds { result.order() == order and keeps_rules(shop, result) }
   claim if succeeds { is_earliest(shop, result) }
+
+  // Each changeover is the one that a caller can look up.
+  claim if succeeds {
+    every at, row in result.rows {
+      every stage, visit in row.visits {
+        shop.changeover(stage, order.get(at - 1), row.job) == visit.changeover
+      }
+    }
+  }
+
   claim never panics
   claim terminates
 
