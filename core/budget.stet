@@ -3,9 +3,27 @@
 import ./orders { has_no_job_twice }
 import ./shop { Job, Shop, Stage }
 
-// How long it would take to do one thing at a time, with the longest changeover before each.
+// How long it would take to wait for every job and stage, and then do one thing at a time, with the
+// longest changeover before each.
 pub spec fn total_time(stages: [Stage], jobs: [Job]) -> Int {
-  range_list(0, stages.size).sum(at => stage_total(stages, jobs, at))
+  available_by(stages, jobs) + range_list(0, stages.size).sum(at => stage_total(stages, jobs, at))
+}
+
+// The one latest ready or free time.
+pub spec fn available_by(stages: [Stage], jobs: [Job]) -> Int {
+  claim result >= 0
+  claim every job in jobs { job.ready <= result }
+  claim every stage in stages { stage.free <= result }
+
+  max(latest(jobs.map(job => job.ready)), latest(stages.map(stage => stage.free)))
+}
+
+spec fn latest(times: [Int]) -> Int {
+  claim result >= 0 and every time in times { time <= result }
+  claim result == 0 or any time in times { time == result }
+
+  last = times.last() else return 0
+  max(latest(times[..times.size - 1]), last)
 }
 
 pub spec fn stage_total(stages: [Stage], jobs: [Job], at: Int) -> Int {
@@ -38,7 +56,8 @@ pub spec fn longest_before(setups: [Int], changeovers: [List<Int>], kind: Int) -
 
 pub proof fn total_covers_part(stages: [Stage], jobs: [Job], at: Int, count: Int) {
   require 0 <= at < stages.size, 0 <= count <= jobs.size
-  claim range_list(0, at).sum(done => stage_total(stages, jobs, done))
+  claim available_by(stages, jobs)
+      + range_list(0, at).sum(done => stage_total(stages, jobs, done))
       + stage_total(stages, jobs[..count], at)
     <= total_time(stages, jobs)
 
@@ -46,6 +65,10 @@ pub proof fn total_covers_part(stages: [Stage], jobs: [Job], at: Int, count: Int
 }
 
 // Nothing that happens to these jobs is later than this, if they're the first to run.
+pub spec fn horizon(shop: Shop, jobs: [Int]) -> Int {
+  available_by(shop.stages, shop.jobs) + budget(shop, jobs)
+}
+
 pub spec fn budget(shop: Shop, jobs: [Int]) -> Int {
   claim result >= 0
 
@@ -77,7 +100,7 @@ pub proof fn changeover_is_budgeted(shop: Shop, stage: Int, job: Int) {
 
 pub proof fn budget_fits(shop: Shop, jobs: [Int]) {
   require has_no_job_twice(jobs, shop.jobs.size)
-  claim budget(shop, jobs) <= Int.max_value()
+  claim horizon(shop, jobs) <= total_time(shop.stages, shop.jobs) <= Int.max_value()
 
   lower_jobs_fit(shop, jobs, shop.jobs.size)
   sum_by_rows_or_columns(

@@ -77,7 +77,7 @@ proof fn cannot_be_early(shop: Shop, ahead: [Row], later: [Row], row: Row, stage
   require every done in ahead { does_its_work(shop, done) }
   require have_same_order(ahead, later), every at, done in ahead { is_no_later(done, later[at]) }
   require does_its_work(shop, row), has_stages_to_itself(shop, later, row)
-  require 0 <= stage < shop.stages.size
+  require waits_until_available(shop, row), 0 <= stage < shop.stages.size
   require row.visits[stage].arrive >= place_at(shop, later, row.job, stage)
   claim is_in_time(shop, ahead, row, stage)
 }
@@ -86,6 +86,7 @@ proof fn row_is_no_later(shop: Shop, ahead: [Row], row: Row, other: Row) {
   require every done in ahead { does_its_work(shop, done) }
   require does_its_work(shop, row), waits_only_if_it_can(shop, row), is_prompt(shop, ahead, row)
   require does_its_work(shop, other), waits_only_if_it_can(shop, other), other.job == row.job
+  require waits_until_available(shop, other)
   require every stage in 0..shop.stages.size { is_in_time(shop, ahead, other, stage) }
   claim is_no_later(row, other)
 

@@ -2,11 +2,11 @@
 
 part earliest_proofs, replay_proofs
 
-import ./budget { budget, budget_fits, changeover_budget, work_budget }
+import ./budget { budget_fits, changeover_budget, horizon, work_budget }
 import ./rules {
   does_its_work, has_each_job_once, has_stages_to_itself, holds_one_at_a_time, have_same_order,
   is_earliest, is_no_later, is_waiting, jobs_of, keeps_rules, no_room_overflows, room_fits,
-  waiting_count, waits_only_if_it_can,
+  waiting_count, waits_only_if_it_can, waits_until_available,
 }
 import ./shop { Shop, changeover_time }
 import ./timetable { Row, Timetable, Visit }
@@ -42,7 +42,7 @@ pub fn replay(shop: Shop, order: [Int]) -> Timetable fails OrderError {
     invariant are_prompt(shop, rows)
 
     // This is why no time overflows.
-    invariant are_gone_by(rows, budget(shop, order[..at]))
+    invariant are_gone_by(rows, horizon(shop, order[..at]))
 
     row = next_row(shop, rows, job)
     proof rooms_hold(shop, rows, row)
@@ -75,7 +75,7 @@ fn check_order(order: [Int], job_count: Size) fails OrderError {
 fn next_row(shop: Shop, rows: [Row], job: Int) -> Row {
   proved require can_run_next(shop, rows, job)
   claim result.job == job and does_its_work(shop, result) and waits_only_if_it_can(shop, result)
-  claim has_stages_to_itself(shop, rows, result)
+  claim has_stages_to_itself(shop, rows, result) and waits_until_available(shop, result)
   claim finds_places(shop, rows, result)
   claim is_prompt(shop, rows, result)
   claim result.visits[shop.stages.size - 1].leave == result.visits[shop.stages.size - 1].end
@@ -117,34 +117,33 @@ fn next_row(shop: Shop, rows: [Row], job: Int) -> Row {
 fn release_time(shop: Shop, rows: [Row], job: Int) -> Int {
   proved require can_run_next(shop, rows, job)
   claim ready_at(shop, rows, job, 0) <= result <= ready_by(shop, rows, job)
+  claim result >= shop.jobs[job].ready
   claim never panics
   claim shop.jobs[job].can_wait or every stage in 0..shop.stages.size {
     result + shop.jobs[job].times[..stage].sum() >= ready_at(shop, rows, job, stage)
   }
 
   claim if shop.jobs[job].can_wait {
-    result == ready_at(shop, rows, job, 0)
+    result == max(shop.jobs[job].ready, ready_at(shop, rows, job, 0))
   } else {
-    any stage in 0..shop.stages.size {
+    result == shop.jobs[job].ready or any stage in 0..shop.stages.size {
       result + shop.jobs[job].times[..stage].sum() == ready_at(shop, rows, job, stage)
     }
   }
 
-  if shop.jobs[job].can_wait { return ready_time(shop, rows, job, 0) }
+  if shop.jobs[job].can_wait {
+    return max(shop.jobs[job].ready, ready_time(shop, rows, job, 0))
+  }
 
-  var release = 0, lead = 0
+  var release = shop.jobs[job].ready, lead = 0
   for stage, time in shop.jobs[job].times {
     invariant lead == shop.jobs[job].times[..stage].sum()
     invariant every done in 0..stage {
       release + shop.jobs[job].times[..done].sum() >= ready_at(shop, rows, job, done)
     }
 
-    invariant if stage == 0 {
-      release == 0
-    } else {
-      any done in 0..stage {
-        release + shop.jobs[job].times[..done].sum() == ready_at(shop, rows, job, done)
-      }
+    invariant release == shop.jobs[job].ready or any done in 0..stage {
+      release + shop.jobs[job].times[..done].sum() == ready_at(shop, rows, job, done)
     }
 
     prove shop.jobs[job].times[..stage + 1].sum() <= work_budget(shop, job)
@@ -161,7 +160,9 @@ fn ready_time(shop: Shop, rows: [Row], job: Int, stage: Int) -> Int {
   claim result == ready_at(shop, rows, job, stage) and 0 <= result <= ready_by(shop, rows, job)
   claim never panics
 
-  previous = rows.last() else return changeover_time(shop, stage, none, job)
+  previous =
+    rows.last() else return shop.stages[stage].free + changeover_time(shop, stage, none, job)
+
   previous.visits[stage].leave + changeover_time(shop, stage, previous.job, job)
 }
 

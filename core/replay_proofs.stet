@@ -23,13 +23,13 @@ spec fn are_sound(shop: Shop, rows: [Row]) -> Bool {
 spec fn can_run_next(shop: Shop, rows: [Row], job: Int) -> Bool {
   are_sound(shop, rows)
     and 0 <= job < shop.jobs.size
-    and are_gone_by(rows, budget(shop, jobs_of(rows)))
+    and are_gone_by(rows, horizon(shop, jobs_of(rows)))
     and ready_by(shop, rows, job) + work_budget(shop, job) <= Int.max_value()
 }
 
 // Every stage is ready for the job by this time.
 spec fn ready_by(shop: Shop, rows: [Row], job: Int) -> Int {
-  budget(shop, jobs_of(rows)) + changeover_budget(shop, job)
+  horizon(shop, jobs_of(rows)) + changeover_budget(shop, job)
 }
 
 spec fn are_gone_by(rows: [Row], time: Int) -> Bool {

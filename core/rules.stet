@@ -6,6 +6,7 @@ import ./timetable { Row, Timetable }
 
 pub spec fn keeps_rules(shop: Shop, timetable: Timetable) -> Bool {
   (every row in timetable.rows { does_its_work(shop, row) and waits_only_if_it_can(shop, row) })
+    and (every row in timetable.rows { waits_until_available(shop, row) })
     and holds_one_at_a_time(shop, timetable.rows)
     and no_room_overflows(shop, timetable.rows)
     and is_last_moment(timetable.finish, timetable.rows)
@@ -45,10 +46,11 @@ pub spec fn is_unbeatable(shop: Shop, finish: Int) -> Bool {
 }
 
 // Two stages, no changeovers or setups, no job that can't wait, and room for all jobs but one.
+// Everything is available at 0.
 pub spec fn is_plain_two_stage(shop: Shop) -> Bool {
   shop.stages.size == 2
-    and (every stage in shop.stages { needs_no_changeovers(stage) })
-    and (every job in shop.jobs { job.can_wait })
+    and (every stage in shop.stages { needs_no_changeovers(stage) and stage.free == 0 })
+    and (every job in shop.jobs { job.can_wait and job.ready == 0 })
     and if shop.stages[1].room_before is some(places) { places >= shop.jobs.size - 1 }
 }
 
@@ -79,6 +81,14 @@ pub spec fn does_its_work(shop: Shop, row: Row) -> Bool {
 pub spec fn waits_only_if_it_can(shop: Shop, row: Row) -> Bool {
   shop.jobs[row.job].can_wait
     or every visit in row.visits { visit.arrive == visit.start and visit.end == visit.leave }
+}
+
+// The job doesn't start before it's ready. Neither it nor its changeover uses a stage before that's
+// free.
+pub spec fn waits_until_available(shop: Shop, row: Row) -> Bool {
+  shop.jobs[row.job].ready <= row.visits[0].start and every stage, visit in row.visits {
+    shop.stages[stage].free + visit.changeover <= visit.start
+  }
 }
 
 pub spec fn holds_one_at_a_time(shop: Shop, rows: [Row]) -> Bool {

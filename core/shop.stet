@@ -3,7 +3,7 @@
 // Times are whole numbers in any one unit. Jobs, stages and kinds are numbered from 0.
 
 import ./budget {
-  allowance, changeover_budget, changeover_is_budgeted, longest_before, stage_total,
+  allowance, available_by, changeover_budget, changeover_is_budgeted, longest_before, stage_total,
   total_covers_part, total_time,
 }
 
@@ -19,6 +19,9 @@ pub data Stage {
 
   // setups[b] is the time before the very first job, if that's of kind b. Empty if none is needed.
   setups: List<Int> = [],
+
+  // When the stage is done with earlier work. Neither its setup nor a job begins there sooner.
+  free: Int = 0,
 }
 
 pub data Job {
@@ -32,12 +35,17 @@ pub data Job {
 
   // If this is false, the job goes straight from each stage to the next.
   can_wait: Bool = true,
+
+  // The job can't start its first stage sooner than this.
+  ready: Int = 0,
 }
 
 pub type Shop { pub readonly stages: List<Stage>, pub readonly jobs: List<Job> }
   claim is_well_formed(@stages, @jobs)
   claim total_time(@stages, @jobs) <= Int.max_value()
 
+// Callers may match on every case, so a new one would break them. That's why `negative_changeover`
+// covers all of a stage's times, and `negative_time` all of a job's.
 pub type ShopError =
   | no_stages
   | room_before_first_stage
@@ -55,7 +63,7 @@ ShopError is Shown {
       :no_stages => "a shop needs at least one stage"
       :room_before_first_stage => "rooms are between stages, so stage 0 can't have one before it"
       :negative_room(stage) => "the room before stage {stage} has a negative size"
-      :negative_changeover(stage) => "stage {stage} has a negative changeover or setup"
+      :negative_changeover(stage) => "stage {stage} has a negative changeover, setup or free time"
       :changeovers_not_square(stage) => "stage {stage}'s changeovers aren't a square table"
       :wrong_number_of_times(job) => "job {job} needs exactly one time for each stage"
       :negative_time(job) => "job {job} has a negative time"
@@ -130,7 +138,7 @@ fn check_stage(stage: Stage, index: Int) fails ShopError {
   claim succeeds == is_sound_stage(stage)
 
   if stage.room_before is some(places) and places < 0 { fail :negative_room(index) }
-  if stage.setups.any(time => time < 0) { fail :negative_changeover(index) }
+  if stage.free < 0 or stage.setups.any(time => time < 0) { fail :negative_changeover(index) }
   for row in stage.changeovers {
     if row.size != stage.changeovers.size { fail :changeovers_not_square(index) }
     if row.any(time => time < 0) { fail :negative_changeover(index) }
@@ -141,7 +149,7 @@ fn check_job(job: Job, index: Int, stages: [Stage]) fails ShopError {
   claim succeeds == is_sound_job(job, stages)
 
   if job.times.size != stages.size { fail :wrong_number_of_times(index) }
-  if job.times.any(time => time < 0) { fail :negative_time(index) }
+  if job.ready < 0 or job.times.any(time => time < 0) { fail :negative_time(index) }
   for at, stage in stages {
     if job.is_missing_from(stage.changeovers.size) or job.is_missing_from(stage.setups.size) {
       fail :unknown_kind(index, at)
@@ -153,16 +161,19 @@ fn Job.is_missing_from(self, table_size: Int) -> Bool {
   table_size > 0 and not (@kind is some(kind) and 0 <= kind < table_size)
 }
 
-// No order takes longer than doing one thing at a time, with the longest changeover before each.
-// So if that total fits in an Int, then so does every time in a timetable or a search.
+// No order takes longer than waiting for every job and stage, and then doing one thing at a time,
+// with the longest changeover before each. So if that total fits in an Int, then so does every time
+// in a timetable or a search.
 fn check_total(stages: [Stage], jobs: [Job]) fails ShopError {
   proved require is_well_formed(stages, jobs)
   claim succeeds or fails :too_long
   claim succeeds == (total_time(stages, jobs) <= Int.max_value())
 
-  var total = 0
+  var total =
+    max(jobs.map(job => job.ready).max() else 0, stages.map(stage => stage.free).max() else 0)
   for at, stage in stages {
-    invariant total == range_list(0, at).sum(done => stage_total(stages, jobs, done))
+    invariant total
+      == available_by(stages, jobs) + range_list(0, at).sum(done => stage_total(stages, jobs, done))
 
     longest = longest_changeovers(stage)
     spec before = total
@@ -204,6 +215,7 @@ pub spec fn is_well_formed(stages: [Stage], jobs: [Job]) -> Bool {
 
 spec fn is_sound_stage(stage: Stage) -> Bool {
   (stage.room_before else 0) >= 0
+    and stage.free >= 0
     and (every time in stage.setups { time >= 0 })
     and every row in stage.changeovers {
       row.size == stage.changeovers.size and every time in row { time >= 0 }
@@ -212,6 +224,7 @@ spec fn is_sound_stage(stage: Stage) -> Bool {
 
 spec fn is_sound_job(job: Job, stages: [Stage]) -> Bool {
   job.times.size == stages.size
+    and job.ready >= 0
     and (every time in job.times { time >= 0 })
     and every stage in stages {
       covers(stage.changeovers.size, job) and covers(stage.setups.size, job)

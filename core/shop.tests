@@ -93,3 +93,24 @@ test "there's no changeover for a stage or job that the shop doesn't have" {
   (stage, previous, job) = each((2, 0, 0), (-1, 0, 0), (1, 1, 0), (1, -1, 0), (1, 0, 1), (1, 0, -1))
   expect shop.changeover(stage, previous, job) is none
 }
+
+const quick = Job { name: "quick", times: [1] }
+
+test "a negative ready or free time is refused, naming its job or stage" {
+  expect Shop([plain], [quick, Job { ..quick, ready: -1 }]) fails :negative_time(1)
+  expect Shop([Stage { ..plain, free: -1 }], [quick, quick]) fails :negative_changeover(0)
+  expect one_job(Stage { ..plain, free: -1 }, card) fails :negative_changeover(1)
+}
+
+expect "{ShopError.negative_changeover(2)}"
+  == "stage 2 has a negative changeover, setup or free time"
+
+test "the total counts just the one latest ready or free time" {
+  late = Job { ..quick, ready: Int.max_value() - 2 }
+  busy = Stage { ..plain, free: Int.max_value() - 2 }
+  expect Shop([each(plain, busy)], [late, late]).jobs.size == 2
+
+  later = Job { ..quick, ready: Int.max_value() - 1 }
+  expect Shop([plain], [each(quick, later), later]) fails :too_long
+  expect Shop([Stage { ..plain, free: Int.max_value() - 1 }], [quick, quick]) fails :too_long
+}

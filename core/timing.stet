@@ -8,14 +8,14 @@ pub spec fn are_prompt(shop: Shop, rows: [Row]) -> Bool {
   every at, row in rows { is_prompt(shop, rows[..at], row) }
 }
 
-// The job starts as soon as the first stage is ready. If it can't wait, it gets to some stage just
-// as that one is ready.
+// The job starts as soon as it and the first stage are ready. If it can't wait, it either starts as
+// soon as it's ready, or gets to some stage just as that one is ready.
 pub spec fn is_prompt(shop: Shop, ahead: [Row], row: Row) -> Bool {
   (every stage, visit in row.visits { moves_at_once(shop, ahead, row.job, stage, visit) })
     and if shop.jobs[row.job].can_wait {
-      row.visits[0].start == ready_at(shop, ahead, row.job, 0)
+      row.visits[0].start == max(shop.jobs[row.job].ready, ready_at(shop, ahead, row.job, 0))
     } else {
-      any stage in 0..row.visits.size {
+      row.visits[0].start == shop.jobs[row.job].ready or any stage in 0..row.visits.size {
         row.visits[stage].start == ready_at(shop, ahead, row.job, stage)
       }
     }
@@ -28,7 +28,12 @@ pub spec fn moves_at_once(shop: Shop, ahead: [Row], job: Int, stage: Int, visit:
 
 // When a stage is empty and has been changed over for a job.
 pub spec fn ready_at(shop: Shop, rows: [Row], job: Int, stage: Int) -> Int {
-  free = if rows.last() is some(previous) { previous.visits[stage].leave } else { 0 }
+  free = if rows.last() is some(previous) {
+    previous.visits[stage].leave
+  } else {
+    shop.stages[stage].free
+  }
+
   free + changeover_needed(shop, stage, rows, job)
 }
 

@@ -35,14 +35,13 @@ pub fn best_order(shop: Shop) -> List<Int>? {
 fn is_plain(shop: Shop) -> Bool {
   claim result == is_plain_two_stage(shop)
 
-  [first, second] = shop.stages else return false
+  [_, second] = shop.stages else return false
 
   // The first job never waits, so a room that holds all of the others is as good as unlimited.
   can_fill = second.room_before is some(places) and places < shop.jobs.size - 1
   not can_fill
-    and not has_changeovers(first)
-    and not has_changeovers(second)
-    and shop.jobs.all(job => job.can_wait)
+    and shop.stages.all(stage => not has_changeovers(stage) and stage.free == 0)
+    and shop.jobs.all(job => job.can_wait and job.ready == 0)
 }
 
 fn has_changeovers(stage: Stage) -> Bool {

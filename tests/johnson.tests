@@ -73,3 +73,12 @@ test "a shop is plain only if its changeovers and setups are all 0" {
   jobs = shop.jobs.map(job => Job { ..job, kind: 0 })
   expect plan(Shop(stages, jobs), no_search).is_optimal == (changeover + setup == 0)
 }
+
+test "a shop with a ready or free time above 0 isn't plain" {
+  shop = shop_of(textbook)
+  var stages = copy shop.stages, jobs = copy shop.jobs
+  stages[each(0, 1)].free = 1
+  jobs[2].ready = 1
+  expect not plan(Shop(stages, shop.jobs), no_search).is_optimal
+  expect not plan(Shop(shop.stages, jobs), no_search).is_optimal
+}

@@ -6,7 +6,7 @@ import flowshop { Delay, DelayKind, Row, Shop, Timetable, Visit }
 pub fn run(shop: Shop, order: [Int]) -> Timetable {
   var rows = List<Row>(), finish = 0
   for job in order {
-    var release = 0
+    var release = shop.jobs[job].ready
     while not shop.jobs[job].can_wait and has_pause(walk(shop, rows, job, release)) { release += 1 }
 
     visits = walk(shop, rows, job, release)
@@ -91,7 +91,7 @@ fn can_enter(shop: Shop, ahead: [Row], job: Int, stage: Int, now: Int) -> Bool {
 
 fn is_ready(shop: Shop, ahead: [Row], job: Int, stage: Int, now: Int) -> Bool {
   began = now - changeover_time(shop, ahead, job, stage)
-  began >= 0 and ahead.all(row => row.visits[stage].leave <= began)
+  began >= shop.stages[stage].free and ahead.all(row => row.visits[stage].leave <= began)
 }
 
 fn changeover_time(shop: Shop, ahead: [Row], job: Int, stage: Int) -> Int {

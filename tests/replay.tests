@@ -1,6 +1,6 @@
-import flowshop { Job, OrderError, Shop, Stage, Timetable, replay }
+import flowshop { Delay, Job, OrderError, Shop, Stage, Timetable, replay }
 import ./model
-import ./samples { JobCount, mixed_shop, shop_of, shuffled }
+import ./samples { JobCount, mixed_shop, shop_of, shuffled, timed_shop }
 
 // Each job's (arrive, start, end, leave) at one stage.
 fn at_stage(timetable: Timetable, stage: Int) -> List<(Int, Int, Int, Int)> {
@@ -55,6 +55,38 @@ test "a job takes its turn even where it needs no time" {
   expect at_stage(replay(shop_of([[1, 5], [1, 0]]), [0, 1]), 1) == [(1, 1, 6, 6), (2, 6, 6, 6)]
 }
 
+test "jobs wait, block and are held back for a stage that isn't free yet" {
+  stages = [
+    Stage { name: "first" },
+    Stage { name: "second", room_before: 1, setups: [3], free: 10 },
+  ]
+  jobs = [
+    Job { name: "A", times: [2, 4], kind: 0 },
+    Job { name: "B", times: [3, 2], kind: 0 },
+    Job { name: "C", times: [1, 1], kind: 0, ready: 4, can_wait: false },
+  ]
+
+  timetable = replay(Shop(stages, jobs), [0, 1, 2])
+  expect at_stage(timetable, 0) == [(0, 0, 2, 2), (2, 2, 5, 13), (18, 18, 19, 19)]
+  expect at_stage(timetable, 1) == [(2, 13, 17, 17), (13, 17, 19, 19), (19, 19, 20, 20)]
+  expect timetable.delays() == [
+    Delay { job: 0, stage: 1, kind: :waits, from: 2, to: 13 },
+    Delay { job: 1, stage: 0, kind: :blocks, from: 5, to: 13 },
+    Delay { job: 1, stage: 1, kind: :waits, from: 13, to: 17 },
+  ]
+}
+
+test "a job starts once it's ready, which isn't a wait, and its setup is done meanwhile" {
+  job = Job { name: "A", times: [2], kind: 0, ready: 8, can_wait: each(true, false) }
+  timetable = replay(Shop([Stage { name: "press", setups: [5] }], [job]), [0])
+  expect at_stage(timetable, 0) == [(8, 8, 10, 10)] and timetable.delays().is_empty()
+}
+
+test "jobs that are ready late can finish at the largest Int" {
+  job = Job { name: "late", times: [1], ready: Int.max_value() - 2 }
+  expect replay(Shop([Stage { name: "press" }], [job, job]), [0, 1]).finish == Int.max_value()
+}
+
 test "the finish can be the largest Int" {
   shop = shop_of([[Int.max_value() - 1, 0], [0, 1]], 0)
   expect replay(shop, [0, 1]).finish == Int.max_value()
@@ -73,7 +105,7 @@ expect "{OrderError.repeated_job(1)}" == "the order has job 1 more than once"
 expect "{OrderError.missing_job(2)}" == "the order leaves out job 2"
 
 test "a replay matches a model that runs tick by tick" (seed: Int, job_count: JobCount) {
-  shop = mixed_shop(seed, job_count)
+  shop = each(mixed_shop(seed, job_count), timed_shop(seed, job_count))
   order = shuffled(seed, job_count)
   expect replay(shop, order) == model.run(shop, order)
 }

@@ -38,6 +38,30 @@ pub fn mixed_shop(seed: Int, job_count: Size) -> Shop {
   Shop(stages, jobs) catch e { panic("{e}") }
 }
 
+// The same shop, but some jobs may be ready late and some stages may be busy at first.
+pub fn with_late_starts(shop: Shop, seed: Int) -> Shop {
+  var rng = random.stream(seed, 2), stages = copy shop.stages, jobs = copy shop.jobs
+  span = rough_span(shop)
+  (busy_share, late_share) = (F64(rng.below(3)) / 3.0, F64(rng.below(4)) / 3.0)
+  for edit stage in stages {
+    if rng.chance(busy_share) { stage.free = rng.between(0, span / 2) }
+  }
+
+  for edit job in jobs {
+    if rng.chance(late_share) { job.ready = rng.between(0, span) }
+  }
+
+  Shop(stages, jobs) catch e { panic("{e}") }
+}
+
+// About how long the jobs take, if none is held up.
+fn rough_span(shop: Shop) -> Int { 5 + shop.jobs.sum(job => job.times.max() else 0) }
+
+// A mixed shop that uses the optional times too.
+pub fn timed_shop(seed: Int, job_count: Size) -> Shop {
+  with_late_starts(mixed_shop(seed, job_count), seed)
+}
+
 // Each pair of jobs has its own changeovers, which outweigh the work. So the best order of some of
 // the jobs is a poor guide to the best order of them all.
 pub fn misleading_shop(seed: Int, job_count: Size) -> Shop {
