@@ -2,10 +2,11 @@
 //
 // A shop's rules read the same backward. So if its stages and its order are both reversed, the same
 // step that says how early each thing can happen says how long it takes from there to the finish.
+// Ready and free times are the exception, so only a forward line has them.
 
 part line_proofs
 
-import ../core/budget { changeover_budget, work_budget }
+import ../core/budget { available_by, changeover_budget, work_budget }
 import ../core/shop { Shop, changeover_time }
 
 pub type Direction = forward | backward
@@ -18,7 +19,9 @@ pub type Line {
   pub readonly direction: Direction,
   pub readonly stage_count: Size,
   pub readonly rooms_after: List<Int>,
+  free: List<Int>,
   can_wait: List<Bool>,
+  pub readonly ready: List<Int>,
 
   // These have a row for each job, with an item for each stage.
   times: List<Int>,
@@ -32,8 +35,10 @@ pub type Line {
   kinds: List<Int>,
   kind_count: Size,
 }
-  claim @stage_count == @shop.stages.size == @rooms_after.size == @columns.size
-  claim @can_wait.size == @shop.jobs.size == @kinds.size
+  claim @stage_count == @shop.stages.size == @rooms_after.size == @columns.size == @free.size
+  claim @can_wait.size == @shop.jobs.size == @kinds.size == @ready.size
+  claim are_within(@free, head_start(@shop, @direction))
+  claim are_within(@ready, head_start(@shop, @direction))
   claim @rooms_after.last() == unlimited and every places in @rooms_after { places >= 0 }
   claim every column in @columns { 0 <= column < @column_count }
   claim every kind in @kinds { 0 <= kind < @kind_count }
@@ -69,7 +74,9 @@ pub fn Line.new(shop: Shop, direction: Direction) -> Line {
     direction,
     stage_count: stages.size,
     rooms_after,
+    free: shop.stages.map(stage => if direction is :forward { stage.free } else { 0 }),
     can_wait: shop.jobs.map(job => job.can_wait),
+    ready: shop.jobs.map(job => if direction is :forward { job.ready } else { 0 }),
     times: flat_times(shop, stages),
     setups: flat_setups(shop, direction, stages),
     changeovers,
@@ -200,7 +207,8 @@ pub fn Line.time_job(
   require start.size == @stage_count, leave.size == @stage_count
   spec ready_by = limit + gap_budget(@shop, @direction, previous, job)
   spec done_by = ready_by + work_budget(@shop, job)
-  proved require 0 <= job < @shop.jobs.size, limit >= 0, done_by <= Int.max_value()
+  proved require 0 <= job < @shop.jobs.size
+  proved require limit >= head_start(@shop, @direction), done_by <= Int.max_value()
   proved require if previous is some(other) { 0 <= other < @shop.jobs.size and position > 0 }
   proved require begins_within(starts, position * @stage_count, limit)
   proved require begins_within(leaves, position * @stage_count, limit)
@@ -223,10 +231,16 @@ pub fn Line.time_job(
       start[stage] = free[stage] + changeovers[columns[stage]]
     }
   } else {
-    start.copy_from(@setups[job * width..][..width])
+    setups = @setups[job * width..][..width]
+    for stage in 0..width {
+      invariant every done in 0..stage { 0 <= start[done] <= ready_by }
+
+      start[stage] = @free[stage] + setups[stage]
+    }
   }
 
-  var now = if @can_wait[job] { 0 } else { release_time(start, times) }
+  var now = @ready[job]
+  if not @can_wait[job] { now = max(now, release_time(start, times)) }
   for stage in 0..width {
     invariant 0 <= now <= ready_by + times[..stage].sum()
     invariant every done in 0..stage { 0 <= start[done] <= done_by and 0 <= leave[done] <= done_by }

@@ -11,6 +11,13 @@ pub spec fn gap_budget(shop: Shop, direction: Direction, previous: Int?, job: In
   if previous is some(other) { changeover_budget(shop, other) } else { 0 }
 }
 
+// The longest that a line can stand idle for a ready or free time.
+pub spec fn head_start(shop: Shop, direction: Direction) -> Int {
+  claim result >= 0
+
+  if direction is :forward { available_by(shop.stages, shop.jobs) } else { 0 }
+}
+
 pub spec fn are_within(times: [Int], limit: Int) -> Bool {
   every time in times { 0 <= time <= limit }
 }

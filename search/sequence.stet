@@ -1,15 +1,15 @@
 // An order of some of a shop's jobs, which can find the best place for one more.
 //
-// This is Taillard's method, extended to changeovers, rooms and jobs that can't wait. The jobs
-// ahead of a place are timed forward and those behind it backward, so trying the place only means
-// timing the new job and joining the two sides.
+// This is Taillard's method, extended to changeovers, rooms, ready times and jobs that can't wait.
+// The jobs ahead of a place are timed forward and those behind it backward, so trying the place
+// only means timing the new job and joining the two sides.
 
 part sequence_proofs
 
-import ../core/budget { budget, budget_fits, changeover_budget, work_budget }
+import ../core/budget { budget, budget_fits, changeover_budget, horizon, work_budget }
 import ../core/orders { has_no_job_twice }
 import ../core/shop { Shop }
-import ./line { Direction, Line, are_within, begins_within, gap_budget, row_fits }
+import ./line { Direction, Line, are_within, begins_within, gap_budget, head_start, row_fits }
 import ./window { Window }
 
 pub data Place { position: Size, finish: Int }
@@ -26,6 +26,9 @@ pub type Sequence {
 
   // For the room after each stage, the finishes that are forced by the jobs ahead of the tried one.
   windows: List<Window>,
+
+  // The finishes that are forced by the ready times of the jobs behind it, if any is above 0.
+  arrivals: Window?,
 }
   claim has_no_job_twice(@order, @shop.jobs.size)
   claim @front.line.shop == @shop and @front.line.direction is :forward
@@ -51,6 +54,7 @@ pub fn Sequence.new(shop: Shop) -> Sequence {
     start: List.filled(shop.stages.size, 0),
     leave: List.filled(shop.stages.size, 0),
     windows: List.filled(shop.stages.size, Window()),
+    arrivals: if shop.jobs.any(job => job.ready > 0) { Window() } else { none },
   }
 }
 
@@ -103,6 +107,7 @@ fn Sequence.best_place(edit self, job: Int) -> Place {
   @front.catch_up(@order)
   @back.catch_up(@order)
   for edit window in @windows { window.clear() }
+  if edit @arrivals is some(window) { window.clear() }
 
   proof budget_fits(@shop, @order + [job])
 
@@ -116,13 +121,14 @@ fn Sequence.best_place(edit self, job: Int) -> Place {
       position,
       @front.starts,
       @front.leaves,
-      proof_only(budget(@shop, @order[..position])),
+      proof_only(horizon(@shop, @order[..position])),
       edit @start,
       edit @leave,
     )
     var finish = @finish_by_stages(job, position)
     if finish < best.finish {
       finish = max(finish, @finish_by_rooms(position, best.finish))
+      finish = max(finish, @finish_by_arrivals(position))
     }
 
     if finish < best.finish { best = Place { position, finish } }
@@ -206,6 +212,25 @@ fn finish_across(
   proof splits_at(front, back, order, ahead + 1)
   proof budget_fits(front.line.shop, order)
   front.starts[ahead * width + stage + 1] + back.starts[behind * width + width - 1 - stage]
+}
+
+// The earliest finish, given that no job behind the tried one can start before it's ready.
+fn Sequence.finish_by_arrivals(edit self, position: Size) -> Int {
+  proved require are_caught_up(@front, @back, @order)
+  claim never panics
+
+  edit window = @arrivals else return 0
+  window.slide(position, @order.size, at => finish_from_ready(@front, @back, @order, at))
+}
+
+// The earliest finish, if the job at this position starts as soon as it's ready.
+fn finish_from_ready(front: Side, back: Side, order: [Int], at: Int) -> Int {
+  proved require are_caught_up(front, back, order), 0 <= at < order.size
+  claim never panics
+
+  proof splits_at(front, back, order, at)
+  proof budget_fits(front.line.shop, order)
+  front.line.ready[order[at]] + back.leaves[(order.size - at) * back.line.stage_count - 1]
 }
 
 fn Side.new(shop: Shop, direction: Direction) -> Side {

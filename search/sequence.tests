@@ -1,7 +1,9 @@
 import random
 import ../core/replay { replay }
 import ../tests/model
-import ../tests/samples { JobCount, batched_shop, mixed_shop, shop_of, shuffled }
+import ../tests/samples {
+  JobCount, batched_shop, mixed_shop, shop_of, shuffled, timed_shop, with_late_starts,
+}
 
 fn places_for(job: Int, order: [Int]) -> List<List<Int>> {
   List.filled_by(order.size + 1, position => order[..position] + [job] + order[position..])
@@ -14,7 +16,7 @@ fn plain_insert(shop: Shop, order: [Int], job: Int) -> (List<Int>, Int) {
 }
 
 test "a job goes where trying every place would put it" (seed: Int, job_count: JobCount) {
-  shop = mixed_shop(seed, job_count)
+  shop = each(mixed_shop(seed, job_count), timed_shop(seed, job_count))
   var sequence = Sequence(shop)
   for job in shuffled(seed, job_count) {
     expected = plain_insert(shop, sequence.order, job)
@@ -24,7 +26,7 @@ test "a job goes where trying every place would put it" (seed: Int, job_count: J
 }
 
 test "no stale time is used after jobs are removed" (seed: Int, job_count: JobCount) {
-  shop = mixed_shop(seed, job_count)
+  shop = each(mixed_shop(seed, job_count), timed_shop(seed, job_count))
   var sequence = Sequence(shop), rng = random.new(seed)
   for round in 0..6 {
     if round % 3 == 0 { sequence.set_order(shuffled(seed +% round, job_count)) }
@@ -40,8 +42,11 @@ test "no stale time is used after jobs are removed" (seed: Int, job_count: JobCo
 
 // The model is too slow for these shops. A replay needs all of a shop's jobs, so they're moved.
 test "a job goes where replaying every place would put it, even if large rooms fill up" {
+  starts_late = each(false, true)
   for seed in 0..400 {
-    shop = batched_shop(seed, 2 + seed % 60)
+    var shop = batched_shop(seed, 2 + seed % 60)
+    if starts_late { shop = with_late_starts(shop, seed) }
+
     var sequence = Sequence(shop), rng = random.new(seed)
     sequence.set_order(shop.listed_order().sorted_by(job => shop.jobs[job].kind else 0))
     for _ in 0..10 {

@@ -18,8 +18,8 @@ spec fn rows_are_within(line: Line, cells: [Int], order: [Int], known: Int) -> B
 // No time in a side's first rows is later than this. Going backward, the changeover before the job
 // that was timed last hasn't been counted yet.
 spec fn limit_after(line: Line, order: [Int], count: Int) -> Int {
-  if count <= 0 or count > order.size { return 0 }
-  if line.direction is :forward { return budget(line.shop, order[..count]) }
+  if count <= 0 or count > order.size { return head_start(line.shop, line.direction) }
+  if line.direction is :forward { return horizon(line.shop, order[..count]) }
   from = order.size - count
   budget(line.shop, order[from..]) - changeover_budget(line.shop, order[from])
 }
@@ -33,7 +33,7 @@ proof fn limit_grows(line: Line, order: [Int], position: Int) {
     == limit_after(line, order, position)
       + gap_budget(line.shop, line.direction, previous, order[at])
       + work_budget(line.shop, order[at])
-  claim 0 <= limit_after(line, order, position)
+  claim head_start(line.shop, line.direction) <= limit_after(line, order, position)
   claim limit_after(line, order, position + 1) <= Int.max_value()
 
   budget_fits(line.shop, order)
@@ -72,10 +72,10 @@ proof fn splits_at(front: Side, back: Side, order: [Int], position: Int) {
 spec fn are_split(front: Side, back: Side, order: [Int], position: Int) -> Bool {
   if position < 0 or position > order.size { return false }
   shop = front.line.shop
-  ahead = budget(shop, order[..position])
+  ahead = horizon(shop, order[..position])
   behind = limit_after(back.line, order, order.size - position)
   gap = if order.get(position) is some(next) { changeover_budget(shop, next) } else { 0 }
-  ahead + gap + behind == budget(shop, order)
+  ahead + gap + behind == horizon(shop, order)
     and behind >= 0
     and begins_within(front.starts, position * front.line.stage_count, ahead)
     and begins_within(front.leaves, position * front.line.stage_count, ahead)
@@ -85,8 +85,8 @@ spec fn are_split(front: Side, back: Side, order: [Int], position: Int) -> Bool 
 
 spec fn is_tried_at(sequence: Sequence, job: Int, position: Int) -> Bool {
   if not are_split(sequence.front, sequence.back, sequence.order, position) { return false }
-  done_by = budget(sequence.shop, sequence.order[..position]) + budget(sequence.shop, [job])
-  budget(sequence.shop, sequence.order) + budget(sequence.shop, [job]) <= Int.max_value()
+  done_by = horizon(sequence.shop, sequence.order[..position]) + budget(sequence.shop, [job])
+  horizon(sequence.shop, sequence.order) + budget(sequence.shop, [job]) <= Int.max_value()
     and are_within(sequence.start, done_by)
     and are_within(sequence.leave, done_by)
 }

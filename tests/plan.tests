@@ -1,7 +1,10 @@
-import flowshop { Job, Options, Shop, Stage, plan, plan_from, replay }
+import flowshop { Job, Options, Shop, Stage, plan, plan_from, replay, report }
 import ../search/every_order
 import ./model
-import ./samples { JobCount, misleading_shop, mixed_shop, shop_of, shuffled, taillard_shop }
+import ./samples {
+  JobCount, misleading_shop, mixed_shop, shop_of, shuffled, taillard_shop, timed_shop,
+  with_late_starts,
+}
 
 test "a better order is found" {
   chosen = plan(shop_of([[9, 1, 1], [1, 1, 9], [1, 9, 1]]))
@@ -14,8 +17,24 @@ test "the supplied order is kept if nothing beats it" {
   expect plan_from(shop, [1, 2, 0]).timetable.order() == [1, 2, 0]
 }
 
+test "a job that isn't ready yet lets another go first" {
+  jobs = [Job { name: "A", times: [2, 6], ready: 10 }, Job { name: "B", times: [5, 3] }]
+  shop = Shop([Stage { name: "first" }, Stage { name: "second" }], jobs)
+  chosen = plan(shop)
+  expect chosen.supplied_finish == 21 and not chosen.is_optimal
+  expect report(shop, chosen.timetable) == """
+    Job  first  second
+    B    0-5    5-8
+    A    10-12  12-18
+
+    No job waits or blocks.
+
+    Finished at 18.
+    """
+}
+
 test "a shop with no jobs is finished at once" {
-  timetable = plan(Shop([Stage { name: "idle", setups: [5] }], [])).timetable
+  timetable = plan(Shop([Stage { name: "idle", setups: [5], free: each(0, 9) }], [])).timetable
   expect timetable.rows.is_empty() and timetable.finish == 0
 }
 
@@ -26,7 +45,7 @@ test "a plan is what the model gives, and is never later" (
   job_count: JobCount,
   moves: u8,
 ) {
-  shop = mixed_shop(seed, job_count)
+  shop = each(mixed_shop(seed, job_count), timed_shop(seed, job_count))
   order = shuffled(seed, job_count)
   chosen = plan_from(shop, order, Options { moves: Int(moves), seed })
   expect chosen.timetable.order().sorted() == order.sorted()
@@ -68,6 +87,13 @@ test "small shops get the best of all their orders" {
   for seed in 0..60 {
     shop = mixed_shop(seed, seed % 6)
     expect plan(shop, Options { moves: 1000 }).timetable.finish == model.best_finish(shop)
+  }
+}
+
+test "so do small shops with ready and free times" {
+  for seed in 0..300 {
+    shop = with_late_starts(mixed_shop(seed, seed % 6), seed)
+    expect plan(shop, Options { moves: 1000 }).timetable.finish == best_replay(shop)
   }
 }
 
