@@ -12,6 +12,7 @@ import ./core/replay as replays
 import ./core/report as reports
 import ./core/rules {
   has_each_job_once, is_earliest, is_plain_two_stage, is_unbeatable, jobs_of, keeps_rules,
+  tells_lateness,
 }
 import ./core/shop as shops
 import ./core/timetable as timetables
@@ -98,7 +99,7 @@ pub fn plan_from(shop: Shop, order: [Int], options: Options = Options {}) -> Pla
 pub fn replay(shop: Shop, order: [Int]) -> Timetable fails OrderError {
   claim succeeds == has_each_job_once(order, shop.jobs.size)
   claim if succeeds { result.order() == order and keeps_rules(shop, result) }
-  claim if succeeds { is_earliest(shop, result) }
+  claim if succeeds { is_earliest(shop, result) and tells_lateness(shop, result) }
 
   // Each changeover is the one that a caller can look up.
   claim if succeeds {
@@ -146,6 +147,7 @@ pub spec fn is_sound(shop: Shop, chosen: Plan) -> Bool fails OrderError {
   is_replay(shop, chosen.timetable)
     and keeps_rules(shop, chosen.timetable)
     and is_earliest(shop, chosen.timetable)
+    and tells_lateness(shop, chosen.timetable)
     and chosen.timetable.finish <= chosen.supplied_finish
     and chosen.is_optimal == is_plain_two_stage(shop)
     and if chosen.is_optimal { is_unbeatable(shop, chosen.timetable.finish) }

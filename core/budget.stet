@@ -3,6 +3,12 @@
 import ./orders { has_no_job_twice }
 import ./shop { Job, Shop, Stage }
 
+// An Int can hold any time, and any total lateness.
+pub spec fn totals_fit(stages: [Stage], jobs: [Job]) -> Bool {
+  total_time(stages, jobs) <= Int.max_value()
+    and total_time(stages, jobs) * jobs.count(job => job.due is not none) <= Int.max_value()
+}
+
 // How long it would take to wait for every job and stage, and then do one thing at a time, with the
 // longest changeover before each.
 pub spec fn total_time(stages: [Stage], jobs: [Job]) -> Int {
@@ -147,4 +153,23 @@ proof fn totals_agree(shop: Shop, job: Int, count: Int) {
       + range_list(0, count).sum(at => longest_changeover(shop.stages, known, at))
 
   if count > 0 { totals_agree(shop, job, count - 1) }
+}
+
+// The most that these jobs' lateness can add up to.
+pub spec fn lateness_budget(shop: Shop, jobs: [Int]) -> Int {
+  claim result >= 0
+
+  jobs.sum(job => worst_lateness(shop, job))
+}
+
+pub spec fn worst_lateness(shop: Shop, job: Int) -> Int {
+  claim result >= 0
+
+  known = shop.jobs.get(job) else return 0
+  if known.due is none { 0 } else { total_time(shop.stages, shop.jobs) }
+}
+
+pub proof fn lateness_fits(shop: Shop, jobs: [Int]) {
+  require has_no_job_twice(jobs, shop.jobs.size)
+  claim lateness_budget(shop, jobs) <= Int.max_value()
 }

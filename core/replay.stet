@@ -2,13 +2,15 @@
 
 part earliest_proofs, replay_proofs
 
-import ./budget { budget_fits, changeover_budget, horizon, work_budget }
+import ./budget {
+  budget_fits, changeover_budget, horizon, lateness_budget, lateness_fits, work_budget,
+}
 import ./rules {
   does_its_work, has_each_job_once, has_stages_to_itself, holds_one_at_a_time, have_same_order,
   is_earliest, is_no_later, is_waiting, jobs_of, keeps_rules, no_room_overflows, room_fits,
-  waiting_count, waits_only_if_it_can, waits_until_available,
+  tells_its_lateness, tells_lateness, waiting_count, waits_only_if_it_can, waits_until_available,
 }
-import ./shop { Shop, changeover_time }
+import ./shop { Shop, changeover_time, lateness_at }
 import ./timetable { Row, Timetable, Visit }
 import ./timing { are_prompt, exit_at, is_prompt, moves_at_once, place_at, ready_at }
 
@@ -28,30 +30,36 @@ pub fn replay(shop: Shop, order: [Int]) -> Timetable fails OrderError {
   claim succeeds == has_each_job_once(order, shop.jobs.size)
   claim if succeeds { result.order() == order and keeps_rules(shop, result) }
   claim if succeeds { is_earliest(shop, result) and are_prompt(shop, result.rows) }
+  claim if succeeds { tells_lateness(shop, result) }
   claim never panics
   claim terminates
 
   check_order(order, shop.jobs.size)
   proof budget_fits(shop, order)
-  var rows = List<Row>()
+  proof lateness_fits(shop, order)
+  var rows = List<Row>(), total_lateness = 0
   for at, job in order {
     invariant rows.size == at and every i in 0..at { rows[i].job == order[i] }
 
     // The rows so far keep the rules, and each new row is shown to keep them too.
     invariant are_sound(shop, rows) and no_room_overflows(shop, rows)
     invariant are_prompt(shop, rows)
+    invariant every row in rows { tells_its_lateness(shop, row) }
+    invariant total_lateness == rows.sum(row => row.lateness)
 
     // This is why no time overflows.
     invariant are_gone_by(rows, horizon(shop, order[..at]))
+    invariant 0 <= total_lateness <= lateness_budget(shop, order[..at])
 
     row = next_row(shop, rows, job)
     proof rooms_hold(shop, rows, row)
+    total_lateness += row.lateness
     rows.push(row)
   }
 
   proof all_are_gone(shop, rows)
   finish = if rows.last() is some(row) { row.visits[shop.stages.size - 1].end } else { 0 }
-  timetable = Timetable { rows, finish }
+  timetable = Timetable { rows, finish, total_lateness }
   proof nothing_is_sooner(shop, timetable)
   timetable
 }
@@ -78,6 +86,7 @@ fn next_row(shop: Shop, rows: [Row], job: Int) -> Row {
   claim has_stages_to_itself(shop, rows, result) and waits_until_available(shop, result)
   claim finds_places(shop, rows, result)
   claim is_prompt(shop, rows, result)
+  claim tells_its_lateness(shop, result)
   claim result.visits[shop.stages.size - 1].leave == result.visits[shop.stages.size - 1].end
   claim every visit in result.visits {
     visit.leave <= ready_by(shop, rows, job) + work_budget(shop, job)
@@ -109,7 +118,8 @@ fn next_row(shop: Shop, rows: [Row], job: Int) -> Row {
     arrive = leave
   }
 
-  Row { job, visits }
+  lateness = lateness_at(shop.jobs[job].due, visits[shop.stages.size - 1].end)
+  Row { job, visits, lateness }
 }
 
 // When a job starts its first stage. One that can't wait is held back until every stage will be

@@ -46,11 +46,11 @@ pub spec fn is_unbeatable(shop: Shop, finish: Int) -> Bool {
 }
 
 // Two stages, no changeovers or setups, no job that can't wait, and room for all jobs but one.
-// Everything is available at 0.
+// Everything is available at 0, and nothing is due.
 pub spec fn is_plain_two_stage(shop: Shop) -> Bool {
   shop.stages.size == 2
     and (every stage in shop.stages { needs_no_changeovers(stage) and stage.free == 0 })
-    and (every job in shop.jobs { job.can_wait and job.ready == 0 })
+    and (every job in shop.jobs { job.can_wait and job.ready == 0 and job.due is none })
     and if shop.stages[1].room_before is some(places) { places >= shop.jobs.size - 1 }
 }
 
@@ -141,4 +141,16 @@ pub spec fn is_last_moment(finish: Int, rows: [Row]) -> Bool {
     } else {
       finish == 0
     }
+}
+
+// Each job's lateness is true to its times, and the total is their sum.
+pub spec fn tells_lateness(shop: Shop, timetable: Timetable) -> Bool {
+  (every row in timetable.rows { tells_its_lateness(shop, row) })
+    and timetable.total_lateness == timetable.rows.sum(row => row.lateness)
+}
+
+pub spec fn tells_its_lateness(shop: Shop, row: Row) -> Bool {
+  job = shop.jobs.get(row.job) else return false
+  last = row.visits.last() else return false
+  row.lateness == if job.due is some(due) and last.end > due { last.end - due } else { 0 }
 }

@@ -4,7 +4,7 @@
 
 import ./budget {
   allowance, available_by, changeover_budget, changeover_is_budgeted, longest_before, stage_total,
-  total_covers_part, total_time,
+  total_covers_part, total_time, totals_fit,
 }
 
 pub data Stage {
@@ -38,11 +38,14 @@ pub data Job {
 
   // The job can't start its first stage sooner than this.
   ready: Int = 0,
+
+  // When the job was promised. It's late if it ends its last stage after this.
+  due: Int? = none,
 }
 
 pub type Shop { pub readonly stages: List<Stage>, pub readonly jobs: List<Job> }
   claim is_well_formed(@stages, @jobs)
-  claim total_time(@stages, @jobs) <= Int.max_value()
+  claim totals_fit(@stages, @jobs)
 
 // Callers may match on every case, so a new one would break them. That's why `negative_changeover`
 // covers all of a stage's times, and `negative_time` all of a job's.
@@ -76,9 +79,7 @@ ShopError is Shown {
 pub fn Shop.new(take stages: List<Stage>, take jobs: List<Job>) -> Shop fails ShopError {
   claim if succeeds { result.stages == old stages and result.jobs == old jobs }
   claim if is_well_formed(old stages, old jobs) { succeeds or fails :too_long }
-  claim succeeds
-    == (is_well_formed(old stages, old jobs)
-      and total_time(old stages, old jobs) <= Int.max_value())
+  claim succeeds == (is_well_formed(old stages, old jobs) and totals_fit(old stages, old jobs))
   claim never panics
   claim terminates
 
@@ -130,6 +131,13 @@ pub fn changeover_time(shop: Shop, stage: Int, previous: Int?, job: Int) -> Int 
   tables.changeovers[shop.jobs[before].known_kind()][shop.jobs[job].known_kind()]
 }
 
+// How late a job is, if it ends its last stage at this time.
+pub fn lateness_at(due: Int?, end: Int) -> Int {
+  proved require (due else 0) >= 0, end >= 0
+
+  if due is some(time) { max(end - time, 0) } else { 0 }
+}
+
 fn Job.known_kind(self) -> Int {
   @kind else panic("a job has a kind if any stage has a table")
 }
@@ -149,7 +157,8 @@ fn check_job(job: Job, index: Int, stages: [Stage]) fails ShopError {
   claim succeeds == is_sound_job(job, stages)
 
   if job.times.size != stages.size { fail :wrong_number_of_times(index) }
-  if job.ready < 0 or job.times.any(time => time < 0) { fail :negative_time(index) }
+  if job.times.any(time => time < 0) { fail :negative_time(index) }
+  if job.ready < 0 or (job.due is some(due) and due < 0) { fail :negative_time(index) }
   for at, stage in stages {
     if job.is_missing_from(stage.changeovers.size) or job.is_missing_from(stage.setups.size) {
       fail :unknown_kind(index, at)
@@ -163,11 +172,11 @@ fn Job.is_missing_from(self, table_size: Int) -> Bool {
 
 // No order takes longer than waiting for every job and stage, and then doing one thing at a time,
 // with the longest changeover before each. So if that total fits in an Int, then so does every time
-// in a timetable or a search.
+// in a timetable or a search. No job is late by more than that, which limits the total lateness.
 fn check_total(stages: [Stage], jobs: [Job]) fails ShopError {
   proved require is_well_formed(stages, jobs)
   claim succeeds or fails :too_long
-  claim succeeds == (total_time(stages, jobs) <= Int.max_value())
+  claim succeeds == totals_fit(stages, jobs)
 
   var total =
     max(jobs.map(job => job.ready).max() else 0, stages.map(stage => stage.free).max() else 0)
@@ -187,6 +196,9 @@ fn check_total(stages: [Stage], jobs: [Job]) fails ShopError {
       total = total.checked_add(job.times[at]) else fail :too_long
     }
   }
+
+  prove total == total_time(stages, jobs)
+  if total.checked_mul(jobs.count(job => job.due is not none)) is none { fail :too_long }
 }
 
 // For each kind, the longest changeover or setup that can come before it.
@@ -225,6 +237,7 @@ spec fn is_sound_stage(stage: Stage) -> Bool {
 spec fn is_sound_job(job: Job, stages: [Stage]) -> Bool {
   job.times.size == stages.size
     and job.ready >= 0
+    and (job.due else 0) >= 0
     and (every time in job.times { time >= 0 })
     and every stage in stages {
       covers(stage.changeovers.size, job) and covers(stage.setups.size, job)

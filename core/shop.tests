@@ -96,8 +96,9 @@ test "there's no changeover for a stage or job that the shop doesn't have" {
 
 const quick = Job { name: "quick", times: [1] }
 
-test "a negative ready or free time is refused, naming its job or stage" {
+test "a negative ready, due or free time is refused, naming its job or stage" {
   expect Shop([plain], [quick, Job { ..quick, ready: -1 }]) fails :negative_time(1)
+  expect Shop([plain], [quick, Job { ..quick, due: -1 }]) fails :negative_time(1)
   expect Shop([Stage { ..plain, free: -1 }], [quick, quick]) fails :negative_changeover(0)
   expect one_job(Stage { ..plain, free: -1 }, card) fails :negative_changeover(1)
 }
@@ -113,4 +114,14 @@ test "the total counts just the one latest ready or free time" {
   later = Job { ..quick, ready: Int.max_value() - 1 }
   expect Shop([plain], [each(quick, later), later]) fails :too_long
   expect Shop([Stage { ..plain, free: Int.max_value() - 1 }], [quick, quick]) fails :too_long
+}
+
+test "the total, times the number of jobs with due times, has to fit too" {
+  late = Job { ..quick, ready: Int.max_value() - 2, due: 0 }
+  expect Shop([plain], [late, late]) fails :too_long
+  expect Shop([plain], [late, Job { ..late, due: none }]).jobs.size == 2
+
+  half = Job { ..late, ready: Int.max_value() / 2 - 2 }
+  expect Shop([plain], [half, half]).jobs.size == 2
+  expect Shop([plain], [half, Job { ..half, times: [2] }]) fails :too_long
 }

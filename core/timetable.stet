@@ -16,10 +16,16 @@ pub data Visit {
 }
 
 // A job, by its number in the shop, and its visit to each stage.
-pub data Row { job: Int, visits: List<Visit> }
+pub data Row {
+  job: Int,
+  visits: List<Visit>,
+
+  // How long after its due time the job ends its last stage. It's 0 if the job isn't late.
+  lateness: Int = 0,
+}
 
 // The rows are in the order that the jobs run. The clock starts at 0.
-pub data Timetable { rows: List<Row>, finish: Int }
+pub data Timetable { rows: List<Row>, finish: Int, total_lateness: Int = 0 }
 
 // The jobs' numbers, in the order that they run.
 pub fn Timetable.order(self) -> List<Int> {

@@ -1,5 +1,5 @@
 import ../tests/model
-import ../tests/samples { JobCount, mixed_shop, taillard_shop, timed_shop }
+import ../tests/samples { JobCount, each_timing, mixed_shop, taillard_shop }
 
 test "best insertion gives the published finish for Taillard's first shop" {
   expect build(taillard_shop(873_654_221, 20, 5)).finish == 1286
@@ -17,7 +17,7 @@ test "the search knows its order's true finish, and never loses ground" (
   job_count: JobCount,
   moves: u8,
 ) {
-  shop = each(mixed_shop(seed, job_count), timed_shop(seed, job_count))
+  shop = each_timing(mixed_shop(seed, job_count), seed)
   built = build(shop)
   improved = improve(shop, built, Int(moves), seed)
   expect built.finish == model.run(shop, built.order).finish

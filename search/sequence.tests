@@ -2,7 +2,7 @@ import random
 import ../core/replay { replay }
 import ../tests/model
 import ../tests/samples {
-  JobCount, batched_shop, mixed_shop, shop_of, shuffled, timed_shop, with_late_starts,
+  JobCount, batched_shop, each_timing, mixed_shop, shop_of, shuffled, with_late_starts,
 }
 
 fn places_for(job: Int, order: [Int]) -> List<List<Int>> {
@@ -16,7 +16,7 @@ fn plain_insert(shop: Shop, order: [Int], job: Int) -> (List<Int>, Int) {
 }
 
 test "a job goes where trying every place would put it" (seed: Int, job_count: JobCount) {
-  shop = each(mixed_shop(seed, job_count), timed_shop(seed, job_count))
+  shop = each_timing(mixed_shop(seed, job_count), seed)
   var sequence = Sequence(shop)
   for job in shuffled(seed, job_count) {
     expected = plain_insert(shop, sequence.order, job)
@@ -26,7 +26,7 @@ test "a job goes where trying every place would put it" (seed: Int, job_count: J
 }
 
 test "no stale time is used after jobs are removed" (seed: Int, job_count: JobCount) {
-  shop = each(mixed_shop(seed, job_count), timed_shop(seed, job_count))
+  shop = each_timing(mixed_shop(seed, job_count), seed)
   var sequence = Sequence(shop), rng = random.new(seed)
   for round in 0..6 {
     if round % 3 == 0 { sequence.set_order(shuffled(seed +% round, job_count)) }

@@ -82,3 +82,10 @@ test "a shop with a ready or free time above 0 isn't plain" {
   expect not plan(Shop(stages, shop.jobs), no_search).is_optimal
   expect not plan(Shop(shop.stages, jobs), no_search).is_optimal
 }
+
+test "a shop with any due time isn't plain" {
+  shop = shop_of(textbook)
+  var jobs = copy shop.jobs
+  jobs[2].due = each(0, Int.max_value())
+  expect not plan(Shop(shop.stages, jobs), no_search).is_optimal
+}

@@ -11,10 +11,19 @@ pub fn run(shop: Shop, order: [Int]) -> Timetable {
 
     visits = walk(shop, rows, job, release)
     for visit in visits { finish = max(finish, visit.leave) }
-    rows.push(Row { job, visits })
+    rows.push(Row { job, visits, lateness: overdue_ticks(shop.jobs[job].due, visits) })
   }
 
-  Timetable { rows, finish }
+  Timetable { rows, finish, total_lateness: rows.sum(row => row.lateness) }
+}
+
+// Counts the ticks from a job's due time until it has no work left.
+fn overdue_ticks(due: Int?, visits: [Visit]) -> Int {
+  promised = due else return 0
+  var ticks = 0
+  while visits.any(visit => promised + ticks < visit.end) { ticks += 1 }
+
+  ticks
 }
 
 // The earliest finish of any order.

@@ -2,7 +2,7 @@ import flowshop { Job, Options, Shop, Stage, plan, plan_from, replay, report }
 import ../search/every_order
 import ./model
 import ./samples {
-  JobCount, misleading_shop, mixed_shop, shop_of, shuffled, taillard_shop, timed_shop,
+  JobCount, each_timing, misleading_shop, mixed_shop, shop_of, shuffled, taillard_shop,
   with_late_starts,
 }
 
@@ -45,7 +45,7 @@ test "a plan is what the model gives, and is never later" (
   job_count: JobCount,
   moves: u8,
 ) {
-  shop = each(mixed_shop(seed, job_count), timed_shop(seed, job_count))
+  shop = each_timing(mixed_shop(seed, job_count), seed)
   order = shuffled(seed, job_count)
   chosen = plan_from(shop, order, Options { moves: Int(moves), seed })
   expect chosen.timetable.order().sorted() == order.sorted()

@@ -1,6 +1,6 @@
 import flowshop { Delay, Job, OrderError, Shop, Stage, Timetable, replay }
 import ./model
-import ./samples { JobCount, mixed_shop, shop_of, shuffled, timed_shop }
+import ./samples { JobCount, each_timing, mixed_shop, shop_of, shuffled }
 
 // Each job's (arrive, start, end, leave) at one stage.
 fn at_stage(timetable: Timetable, stage: Int) -> List<(Int, Int, Int, Int)> {
@@ -82,6 +82,14 @@ test "a job starts once it's ready, which isn't a wait, and its setup is done me
   expect at_stage(timetable, 0) == [(8, 8, 10, 10)] and timetable.delays().is_empty()
 }
 
+test "a due time that can't be met shows as lateness" {
+  (due, lateness) = each((3, 7), (9, 1), (10, 0), (Int.max_value(), 0))
+  job = Job { name: "A", times: [2], kind: 0, ready: 8, due }
+  timetable = replay(Shop([Stage { name: "press", setups: [5] }], [job]), [0])
+  expect at_stage(timetable, 0) == [(8, 8, 10, 10)] and timetable.delays().is_empty()
+  expect timetable.rows[0].lateness == lateness == timetable.total_lateness
+}
+
 test "jobs that are ready late can finish at the largest Int" {
   job = Job { name: "late", times: [1], ready: Int.max_value() - 2 }
   expect replay(Shop([Stage { name: "press" }], [job, job]), [0, 1]).finish == Int.max_value()
@@ -105,7 +113,7 @@ expect "{OrderError.repeated_job(1)}" == "the order has job 1 more than once"
 expect "{OrderError.missing_job(2)}" == "the order leaves out job 2"
 
 test "a replay matches a model that runs tick by tick" (seed: Int, job_count: JobCount) {
-  shop = each(mixed_shop(seed, job_count), timed_shop(seed, job_count))
+  shop = each_timing(mixed_shop(seed, job_count), seed)
   order = shuffled(seed, job_count)
   expect replay(shop, order) == model.run(shop, order)
 }

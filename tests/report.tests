@@ -1,6 +1,6 @@
 import flowshop { Delay, Job, Options, ReportError, Shop, Stage, plan, replay, report }
 import ./model
-import ./samples { JobCount, mixed_shop, shop_of, shuffled, timed_shop }
+import ./samples { JobCount, each_timing, mixed_shop, shop_of, shuffled }
 
 test "a report shows the work, and then who waits and who blocks" {
   shop = shop_of([[1, 5], [1, 5], [1, 5]], 1)
@@ -85,7 +85,7 @@ test "a job's delays are all of its time in the shop that isn't work" (
   seed: Int,
   job_count: JobCount,
 ) {
-  shop = each(mixed_shop(seed, job_count), timed_shop(seed, job_count))
+  shop = each_timing(mixed_shop(seed, job_count), seed)
   timetable = replay(shop, shuffled(seed, job_count))
   delays = timetable.delays()
   expect delays.map(delay => delay.from).is_sorted() and delays.all(delay => delay.from < delay.to)
@@ -100,7 +100,7 @@ test "each delay's stage, kind and times are what watching each tick shows" (
   seed: Int,
   job_count: JobCount,
 ) {
-  shop = each(mixed_shop(seed, job_count), timed_shop(seed, job_count))
+  shop = each_timing(mixed_shop(seed, job_count), seed)
   order = shuffled(seed, job_count)
   expect replay(shop, order).delays() == model.delays(model.run(shop, order))
 }
@@ -109,7 +109,7 @@ test "a report has a line for each job's work, and one for each delay" (
   seed: Int,
   job_count: JobCount,
 ) {
-  shop = each(mixed_shop(seed, job_count), timed_shop(seed, job_count))
+  shop = each_timing(mixed_shop(seed, job_count), seed)
   order = shuffled(seed, job_count)
   timetable = model.run(shop, order)
   var expected: List<Text> = ["Job " + shop.stages.map(stage => stage.name).join(" ")]

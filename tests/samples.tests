@@ -54,12 +54,25 @@ pub fn with_late_starts(shop: Shop, seed: Int) -> Shop {
   Shop(stages, jobs) catch e { panic("{e}") }
 }
 
+// The same shop, but some or all of its jobs are promised.
+pub fn with_due_times(shop: Shop, seed: Int) -> Shop {
+  var rng = random.stream(seed, 3), jobs = copy shop.jobs
+  span = rough_span(shop) * rng.between(1, 3)
+  share = F64(rng.between(1, 3)) / 3.0
+  for edit job in jobs {
+    if rng.chance(share) { job.due = rng.between(0, span) }
+  }
+
+  Shop(shop.stages, jobs) catch e { panic("{e}") }
+}
+
 // About how long the jobs take, if none is held up.
 fn rough_span(shop: Shop) -> Int { 5 + shop.jobs.sum(job => job.times.max() else 0) }
 
-// A mixed shop that uses the optional times too.
-pub fn timed_shop(seed: Int, job_count: Size) -> Shop {
-  with_late_starts(mixed_shop(seed, job_count), seed)
+// Runs a test on this shop as it is, with late starts, with due times, and with both.
+pub fn each_timing(shop: Shop, seed: Int) -> Shop {
+  started = each(shop, with_late_starts(shop, seed))
+  each(started, with_due_times(started, seed))
 }
 
 // Each pair of jobs has its own changeovers, which outweigh the work. So the best order of some of
