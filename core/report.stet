@@ -26,7 +26,25 @@ pub fn report(shop: Shop, timetable: Timetable) -> Text fails ReportError {
     unicode.format_table(delays, [])
   }
 
-  "{unicode.format_table(work, [])}\n{delay_lines}\nFinished at {timetable.finish}."
+  lateness = if shop.has_due_times() { "{lateness_lines(shop, timetable)}\n" } else { "" }
+  "{unicode.format_table(work, [])}\n{delay_lines}\n{lateness}Finished at {timetable.finish}."
+}
+
+fn lateness_lines(shop: Shop, timetable: Timetable) -> Text {
+  proved require every row in timetable.rows { 0 <= row.job < shop.jobs.size }
+
+  var lines = List<List<Text>>()
+  for row in timetable.rows {
+    job = shop.jobs[row.job]
+    if job.due is some(due) and row.lateness > 0 {
+      lines.push(["{job.name} is late by {row.lateness} (due {due})."])
+    }
+  }
+
+  if lines.is_empty() { return "No job is late.\n" }
+
+  // As a table of one column, these lines can't be broken by a control character in a name.
+  "{unicode.format_table(lines, [])}Total lateness {timetable.total_lateness}.\n"
 }
 
 fn work_cells(shop: Shop, row: Row) -> List<Text> {

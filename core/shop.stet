@@ -101,6 +101,12 @@ pub fn Shop.listed_order(self) -> List<Int> {
   List.filled_by(@jobs.size, job => Int(job))
 }
 
+pub fn Shop.has_due_times(self) -> Bool {
+  claim result == any job in @jobs { job.due is not none }
+
+  @jobs.any(job => job.due is not none)
+}
+
 // The time that a stage needs before a job. With no previous job, that's its setup. Returns none if
 // the shop doesn't have that stage or those jobs.
 pub fn Shop.changeover(self, stage: Int, previous: Int?, job: Int) -> Int? {

@@ -1,6 +1,6 @@
 import flowshop { Delay, Job, Options, ReportError, Shop, Stage, plan, replay, report }
 import ./model
-import ./samples { JobCount, each_timing, mixed_shop, shop_of, shuffled }
+import ./samples { JobCount, each_timing, mixed_shop, print_shop, shop_of, shuffled }
 
 test "a report shows the work, and then who waits and who blocks" {
   shop = shop_of([[1, 5], [1, 5], [1, 5]], 1)
@@ -39,6 +39,35 @@ test "a name can't add a line to a report, or put its columns out of line" {
   expect text.starts_with("Job   press\na\u{FFFD}b   0-1\n名刺  1-3\n")
 }
 
+test "a report lists the late jobs in running order, and then their total" {
+  shop = print_shop()
+  expect report(shop, replay(shop, [1, 0, 2])) == """
+    Job      press  bindery
+    Manual   0-20   20-50
+    Posters  20-45  50-55
+    Menus    50-55  55-70
+
+    45-50  Posters blocks press
+
+    Posters is late by 25 (due 30).
+    Menus is late by 30 (due 40).
+    Total lateness 55.
+
+    Finished at 70.
+    """
+}
+
+test "a report says so if every due time is met" {
+  shop = Shop([Stage { name: "press" }], [Job { name: "A", times: [3], due: 3 }])
+  text = report(shop, replay(shop, [0]))
+  expect text.ends_with("No job waits or blocks.\n\nNo job is late.\n\nFinished at 3.")
+}
+
+test "a late job's name can't add a line to a report" {
+  shop = Shop([Stage { name: "press" }], [Job { name: "a\nb", times: [3], due: 1 }])
+  expect report(shop, replay(shop, [0])).contains("\n\na\u{FFFD}b is late by 2 (due 1).\n")
+}
+
 test "a timetable of a shop with other jobs or stages is refused" {
   timetable = replay(shop_of([[1, 5], [2, 3]]), [1, 0])
   other = each(
@@ -60,10 +89,12 @@ test "a timetable isn't printed under the names of the same jobs, listed in anot
 test "a timetable that was edited is refused" {
   shop = shop_of([[1, 5], [2, 3]])
   var timetable = replay(shop, [0, 1])
-  match each(0..4) {
+  match each(0..6) {
     0 => timetable.finish -= 1
     1 => timetable.rows[0].job = -1
     2 => timetable.rows[1].visits.clear()
+    3 => timetable.rows[0].lateness = 1
+    4 => timetable.total_lateness = 1
     else => timetable.rows.truncate(1)
   }
 
@@ -105,7 +136,7 @@ test "each delay's stage, kind and times are what watching each tick shows" (
   expect replay(shop, order).delays() == model.delays(model.run(shop, order))
 }
 
-test "a report has a line for each job's work, and one for each delay" (
+test "a report has a line for each job's work, each delay and each late job" (
   seed: Int,
   job_count: JobCount,
 ) {
@@ -124,6 +155,17 @@ test "a report has a line for each job's work, and one for each delay" (
   for delay in delays {
     verb = if delay.kind is :waits { "waits for" } else { "blocks" }
     expected.push("{delay.from}-{delay.to} job {delay.job} {verb} stage {delay.stage}")
+  }
+
+  if shop.jobs.any(job => job.due is not none) {
+    expected.push("")
+    for row in timetable.rows.filter(row => row.lateness > 0) {
+      due = shop.jobs[row.job].due else panic("a late job has a due time")
+      expected.push("job {row.job} is late by {row.lateness} (due {due}).")
+    }
+
+    total = timetable.total_lateness
+    expected.push(if total == 0 { "No job is late." } else { "Total lateness {total}." })
   }
 
   expected += ["", "Finished at {timetable.finish}."]

@@ -126,6 +126,18 @@ pub fn shop_of(times: List<List<Int>>, room: Int? = none) -> Shop {
   Shop(stages, jobs) catch e { panic("{e}") }
 }
 
+// Three promised print runs, which can't all be on time.
+pub fn print_shop() -> Shop {
+  stages = [Stage { name: "press" }, Stage { name: "bindery", room_before: 0 }]
+  jobs = [
+    Job { name: "Posters", times: [25, 5], due: 30 },
+    Job { name: "Manual", times: [20, 30], due: 70 },
+    Job { name: "Menus", times: [5, 15], can_wait: false, due: 40 },
+  ]
+
+  Shop(stages, jobs) catch e { panic("{e}") }
+}
+
 pub fn shuffled(seed: Int, job_count: Size) -> List<Int> {
   var order = List.filled_by(job_count, job => Int(job)), rng = random.stream(seed, 1)
   rng.shuffle(edit order)
