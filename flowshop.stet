@@ -11,11 +11,12 @@ import ./core/orders
 import ./core/replay as replays
 import ./core/report as reports
 import ./core/rules {
-  has_each_job_once, is_earliest, is_plain_two_stage, is_unbeatable, jobs_of, keeps_rules,
-  tells_lateness,
+  has_each_job_once, is_earliest, is_no_worse, is_plain_two_stage, is_unbeatable, jobs_of,
+  keeps_rules, tells_lateness,
 }
 import ./core/shop as shops
 import ./core/timetable as timetables
+import ./search/aim { by_due_time, score_of }
 import ./search/every_order
 import ./search/greedy { Candidate }
 import ./search/johnson
@@ -45,19 +46,20 @@ pub data Plan {
   // The chosen order's timetable. Its `order()` and `finish` are the answer.
   timetable: Timetable,
 
-  // When the order that was supplied would have finished.
+  // When the order that was supplied would have finished, and its total lateness.
   supplied_finish: Int,
+  supplied_lateness: Int = 0,
 
   // True if Johnson's rule applied, so that no order finishes sooner. False only means not known.
   is_optimal: Bool,
 }
 
-// Chooses an order that finishes no later than the one in which the shop's jobs are listed.
+// Does what `plan_from` does, for the order in which the shop's jobs are listed.
 pub fn plan(shop: Shop, options: Options = Options {}) -> Plan {
   claim is_sound(shop, result)
-  claim result.supplied_finish == replay(shop, shop.listed_order()).finish
-  claim if result.timetable.finish == result.supplied_finish {
-    result.timetable.order() == shop.listed_order()
+  claim is_planned_from(result, replay(shop, shop.listed_order()))
+  claim if shop.has_due_times() {
+    is_not_beaten_by(result, replay(shop, by_due_time(shop, shop.listed_order())))
   }
 
   claim never panics
@@ -68,31 +70,36 @@ pub fn plan(shop: Shop, options: Options = Options {}) -> Plan {
   }
 }
 
-// Chooses an order that finishes no later than `order`, and keeps that one unless it's beaten.
+// Among orders that finish no later than `order`, this seeks the least total lateness, and then the
+// earliest finish. It keeps `order` unless that's beaten.
 pub fn plan_from(shop: Shop, order: [Int], options: Options = Options {}) -> Plan fails OrderError {
   claim succeeds == has_each_job_once(order, shop.jobs.size)
   claim if succeeds { is_sound(shop, result) }
-  claim if succeeds { result.supplied_finish == replay(shop, order).finish }
-  claim if succeeds and result.timetable.finish == result.supplied_finish {
-    result.timetable.order() == order
+  claim if succeeds { is_planned_from(result, replay(shop, order)) }
+  claim if succeeds and shop.has_due_times() {
+    is_not_beaten_by(result, replay(shop, by_due_time(shop, order)))
   }
 
   claim never panics
   claim terminates
 
-  supplied = replay(shop, order)
+  var timetable = replay(shop, order)
+  (supplied_finish, supplied_lateness) = (timetable.finish, timetable.total_lateness)
+  if shop.has_due_times() {
+    timetable = better_of(timetable, replay(shop, by_due_time(shop, order)), supplied_finish)
+  }
+
   exact = johnson.best_order(shop)
   is_optimal = exact is not none
-  proposal = exact else search(shop, supplied, options)
+  proposal = exact else search(shop, timetable, options)
   proposed = replay(shop, proposal) catch e { panic("the search lost track of its jobs: {e}") }
   prove jobs_of(proposed.rows) == proposal
   prove if is_optimal { is_unbeatable(shop, proposed.finish) } by {
     johnson.no_order_is_better(shop, proposed)
   }
 
-  supplied_finish = supplied.finish
-  timetable = if proposed.finish < supplied_finish { proposed } else { supplied }
-  Plan { timetable, supplied_finish, is_optimal }
+  timetable = better_of(timetable, proposed, supplied_finish)
+  Plan { timetable, supplied_finish, supplied_lateness, is_optimal }
 }
 
 // Returns the timetable for an order, which has to have each job's number exactly once.
@@ -126,6 +133,10 @@ pub fn report(shop: Shop, timetable: Timetable) -> Text fails ReportError {
   reports.report(shop, timetable)
 }
 
+fn better_of(take kept: Timetable, take rival: Timetable, cap: Int) -> Timetable {
+  if score_of(rival).beats(score_of(kept), cap) { rival } else { kept }
+}
+
 // Tries every order if there are enough moves. Otherwise it improves whichever is better of the
 // supplied order and one that's built afresh.
 fn search(shop: Shop, supplied: Timetable, options: Options) -> List<Int> {
@@ -149,8 +160,21 @@ pub spec fn is_sound(shop: Shop, chosen: Plan) -> Bool fails OrderError {
     and is_earliest(shop, chosen.timetable)
     and tells_lateness(shop, chosen.timetable)
     and chosen.timetable.finish <= chosen.supplied_finish
+    and chosen.timetable.total_lateness <= chosen.supplied_lateness
     and chosen.is_optimal == is_plain_two_stage(shop)
     and if chosen.is_optimal { is_unbeatable(shop, chosen.timetable.finish) }
+}
+
+// The plan tells the supplied order's finish and lateness, and keeps that order if it ties on both.
+pub spec fn is_planned_from(chosen: Plan, supplied: Timetable) -> Bool {
+  chosen.supplied_finish == supplied.finish
+    and chosen.supplied_lateness == supplied.total_lateness
+    and if is_no_worse(supplied, chosen.timetable) { chosen.timetable == supplied }
+}
+
+// The other timetable is no better than the plan's, unless it finishes after the supplied order.
+pub spec fn is_not_beaten_by(chosen: Plan, other: Timetable) -> Bool {
+  other.finish > chosen.supplied_finish or is_no_worse(chosen.timetable, other)
 }
 
 // The timetable has each of the shop's jobs once, and is exactly what replaying its order gives.

@@ -154,3 +154,22 @@ pub spec fn tells_its_lateness(shop: Shop, row: Row) -> Bool {
   last = row.visits.last() else return false
   row.lateness == if job.due is some(due) and last.end > due { last.end - due } else { 0 }
 }
+
+// It has less total lateness than the other, or as much and finishes no later.
+pub spec fn is_no_worse(timetable: Timetable, other: Timetable) -> Bool {
+  timetable.total_lateness < other.total_lateness
+    or (timetable.total_lateness == other.total_lateness and timetable.finish <= other.finish)
+}
+
+// Jobs with no due time are last, and those that tie are as supplied.
+pub spec fn is_sorted_by_due_time(shop: Shop, order: [Int], supplied: [Int]) -> Bool {
+  (every later in 0..order.size {
+    every earlier in 0..later { not is_due_sooner(shop, order[later], order[earlier]) }
+  }) and keeps_ties(order, supplied, (job, other) => is_due_sooner(shop, job, other))
+}
+
+pub spec fn is_due_sooner(shop: Shop, job: Int, other: Int) -> Bool {
+  due = shop.jobs.get(job)?.due else return false
+  other_due = shop.jobs.get(other)?.due else return true
+  due < other_due
+}

@@ -1,0 +1,25 @@
+// What makes one order better than another.
+
+import ../core/rules { is_sorted_by_due_time }
+import ../core/shop { Shop }
+import ../core/timetable { Timetable }
+
+pub data Score { lateness: Int, finish: Int } where lateness >= 0 and finish >= 0
+
+pub fn score_of(timetable: Timetable) -> Score {
+  Score { lateness: timetable.total_lateness, finish: timetable.finish }
+}
+
+// Among orders that finish by `cap`, the least lateness wins, and then the earliest finish. A
+// search may pass through others, which are worse the further they are past it.
+pub fn Score.beats(self, other: Score, cap: Int) -> Bool {
+  (max(@finish, cap), @lateness, @finish) < (max(other.finish, cap), other.lateness, other.finish)
+}
+
+pub fn by_due_time(shop: Shop, order: [Int]) -> List<Int> {
+  proved require every job in order { 0 <= job < shop.jobs.size }
+  claim is_permutation(result, order) and is_sorted_by_due_time(shop, result, order)
+  claim never panics
+
+  order.sorted_by(job => if shop.jobs[job].due is some(due) { (0, due) } else { (1, 0) })
+}

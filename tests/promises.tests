@@ -1,0 +1,67 @@
+import flowshop { Job, Options, Shop, Stage, Timetable, plan, plan_from, replay, report }
+import ./model
+import ./samples { JobCount, each_timing, mixed_shop, print_shop, shuffled }
+
+const no_search = Options { moves: 0 }
+
+// What a plan seeks to make least.
+fn outcome(timetable: Timetable) -> (Int, Int) { (timetable.total_lateness, timetable.finish) }
+
+test "a promise comes before an earlier finish, but never makes the finish later" {
+  jobs = [Job { name: "A", times: [6, 1], due: 7 }, Job { name: "B", times: [1, 6] }]
+  shop = Shop([Stage { name: "first" }, Stage { name: "second" }], jobs)
+
+  kept = plan_from(shop, [0, 1])
+  expect kept.timetable.order() == [0, 1] and outcome(kept.timetable) == (0, 13)
+  expect report(shop, kept.timetable).contains("\n\nNo job is late.\n\n")
+
+  missed = plan_from(shop, [1, 0])
+  expect missed.timetable.order() == [1, 0] and outcome(missed.timetable) == (1, 8)
+  expect not kept.is_optimal and not missed.is_optimal
+}
+
+test "the supplied order is kept if it ties on both lateness and finish" {
+  order = each([0, 2, 1], [2, 0, 1])
+  timetable = plan_from(print_shop(), order).timetable
+  expect timetable.order() == order and outcome(timetable) == (15, 80)
+}
+
+test "a hundred jobs that are listed latest due first are reversed" {
+  jobs = List.filled_by(100, at => Job {
+    name: "job {at}",
+    times: List.filled(5, 10),
+    due: 1040 - 10 * at,
+  })
+
+  shop = Shop(List.filled(5, Stage { name: "stage" }), jobs)
+  chosen = plan(shop, each(no_search, Options { moves: 200 }))
+  expect chosen.supplied_finish == 1040 and chosen.supplied_lateness == 25_000
+  expect chosen.timetable.order() == shop.listed_order().reversed()
+  expect outcome(chosen.timetable) == (0, 1040)
+}
+
+// Takes the first of the jobs that are due soonest, again and again.
+fn soonest_first(shop: Shop, order: [Int]) -> List<Int> {
+  var promised = order.filter_map(job => shop.jobs[job].due.map(due => (job, due)))
+  var sorted = List<Int>()
+  while promised.find_min_by(((_, due)) => due) is some(at) { sorted.push(promised.remove(at).0) }
+
+  sorted + order.filter(job => shop.jobs[job].due is none)
+}
+
+test "a plan is no worse than the supplied order, or than that order sorted by due time" (
+  seed: Int,
+  job_count: JobCount,
+  moves: u8,
+) {
+  shop = each_timing(mixed_shop(seed, job_count), seed)
+  order = shuffled(seed, job_count)
+  chosen = plan_from(shop, order, each(no_search, Options { moves: Int(moves), seed }))
+
+  supplied = model.run(shop, order)
+  expect chosen.supplied_lateness == supplied.total_lateness
+  expect chosen.timetable == supplied or outcome(chosen.timetable) < outcome(supplied)
+
+  sorted = model.run(shop, soonest_first(shop, order))
+  expect sorted.finish > supplied.finish or outcome(chosen.timetable) <= outcome(sorted)
+}
