@@ -91,7 +91,7 @@ pub fn plan_from(shop: Shop, order: [Int], options: Options = Options {}) -> Pla
 
   exact = johnson.best_order(shop)
   is_optimal = exact is not none
-  proposal = exact else search(shop, timetable, options)
+  proposal = exact else search(shop, timetable, supplied_finish, options)
   proposed = replay(shop, proposal) catch e { panic("the search lost track of its jobs: {e}") }
   prove jobs_of(proposed.rows) == proposal
   prove if is_optimal { is_unbeatable(shop, proposed.finish) } by {
@@ -138,19 +138,17 @@ fn better_of(take kept: Timetable, take rival: Timetable, cap: Int) -> Timetable
 }
 
 // Tries every order if there are enough moves. Otherwise it improves whichever is better of the
-// supplied order and one that's built afresh.
-fn search(shop: Shop, supplied: Timetable, options: Options) -> List<Int> {
-  proved require has_each_job_once(supplied.order(), shop.jobs.size), supplied.finish >= 0
-  claim has_each_job_once(result, shop.jobs.size)
+// known order and one that's built afresh.
+fn search(shop: Shop, known: Timetable, cap: Int, options: Options) -> List<Int> fails OrderError {
+  proved require has_each_job_once(known.order(), shop.jobs.size)
+  proved require known.finish >= 0, known.total_lateness >= 0
+  claim succeeds and has_each_job_once(result, shop.jobs.size)
 
-  if every_order.best_order(shop, options.moves) is some(best) { return best }
+  if every_order.best_order(shop, cap, options.moves) is some(best) { return best }
 
-  var start = greedy.build(shop)
-  if supplied.finish <= start.finish {
-    start = Candidate { order: supplied.order(), finish: supplied.finish }
-  }
-
-  greedy.improve(shop, start, options.moves, options.seed).order
+  better = better_of(known, replay(shop, greedy.build(shop)), cap)
+  start = Candidate { order: better.order(), score: score_of(better) }
+  greedy.improve(shop, start, cap, options.moves, options.seed).order
 }
 
 // What every plan promises.

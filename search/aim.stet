@@ -6,6 +6,8 @@ import ../core/timetable { Timetable }
 
 pub data Score { lateness: Int, finish: Int } where lateness >= 0 and finish >= 0
 
+pub const worst_score = Score { lateness: Int.max_value(), finish: Int.max_value() }
+
 pub fn score_of(timetable: Timetable) -> Score {
   Score { lateness: timetable.total_lateness, finish: timetable.finish }
 }
@@ -14,6 +16,23 @@ pub fn score_of(timetable: Timetable) -> Score {
 // search may pass through others, which are worse the further they are past it.
 pub fn Score.beats(self, other: Score, cap: Int) -> Bool {
   (max(@finish, cap), @lateness, @finish) < (max(other.finish, cap), other.lateness, other.finish)
+}
+
+// No order that finishes after this can beat the score.
+pub fn Score.latest_rival(self, cap: Int) -> Int {
+  claim every other: Score {
+    if other.beats(self, cap) { other.finish <= result }
+  }
+
+  if @lateness == 0 { @finish - 1 } else { max(@finish, cap) }
+}
+
+// How much worse this is than another score, in whichever time decides between them.
+pub fn Score.setback(self, other: Score, cap: Int) -> Int {
+  claim (result > 0) == other.beats(self, cap)
+
+  is_by_lateness = max(@finish, cap) == max(other.finish, cap) and @lateness != other.lateness
+  if is_by_lateness { @lateness - other.lateness } else { @finish - other.finish }
 }
 
 pub fn by_due_time(shop: Shop, order: [Int]) -> List<Int> {

@@ -4,11 +4,12 @@
 import ../core/orders
 import ../core/rules { has_each_job_once }
 import ../core/shop { Shop }
+import ./aim { worst_score }
 import ./sequence { Sequence }
 
 // Reinserts the last job in each order of the others, at one move for each. Returns none if there
 // aren't enough moves.
-pub fn best_order(shop: Shop, moves: Size) -> List<Int>? {
+pub fn best_order(shop: Shop, cap: Int, moves: Size) -> List<Int>? {
   claim if result is some(order) { has_each_job_once(order, shop.jobs.size) }
   claim never panics
   claim terminates
@@ -19,11 +20,11 @@ pub fn best_order(shop: Shop, moves: Size) -> List<Int>? {
   if count > moves { return none }
 
   proof orders.listed_order_is_complete(shop.jobs.size)
-  var sequence = Sequence(shop), best = shop.listed_order(), best_finish = Int.max_value()
+  var sequence = Sequence(shop, cap), best = shop.listed_order(), best_score = worst_score
   for number in 0..count {
     sequence.set_order(numbered_order(last, number))
-    finish = sequence.insert_best(last)
-    if finish < best_finish { (best, best_finish) = (sequence.order, finish) }
+    score = sequence.insert_best(last)
+    if score.beats(best_score, cap) { (best, best_score) = (sequence.order, score) }
   }
 
   best

@@ -1,4 +1,4 @@
-// The search for a good order. It's proved to keep each job once, but the finishes that it works
+// The search for a good order. It's proved to keep each job once, but the scores that it works
 // out aren't trusted: its answer is replayed.
 
 import random
@@ -6,6 +6,7 @@ import ../core/budget { budget_fits, work_budget }
 import ../core/orders
 import ../core/rules { has_each_job_once }
 import ../core/shop { Shop }
+import ./aim { Score }
 import ./sequence { Sequence }
 
 // How many jobs each round takes out, and the size of a typical accepted setback, as a share of one
@@ -14,11 +15,12 @@ import ./sequence { Sequence }
 const jobs_per_round = 8
 const setback_share = 0.1
 
-pub data Candidate { order: List<Int>, finish: Int }
+pub data Candidate { order: List<Int>, score: Score }
 
-// Builds an order by best insertion, longest job first (Nawaz, Enscore and Ham).
-pub fn build(shop: Shop) -> Candidate {
-  claim has_each_job_once(result.order, shop.jobs.size) and result.finish >= 0
+// Builds an order by best insertion, longest job first (Nawaz, Enscore and Ham). This only seeks an
+// early finish, which leaves the most time to trade for less lateness afterward.
+pub fn build(shop: Shop) -> List<Int> {
+  claim has_each_job_once(result, shop.jobs.size)
   claim never panics
   claim terminates
 
@@ -30,20 +32,20 @@ pub fn build(shop: Shop) -> Candidate {
 
   jobs.sort_by_int(job => -shop.jobs[job].times.sum())
 
-  var sequence = Sequence(shop), finish = 0
+  var sequence = Sequence(shop)
   for at, job in jobs {
     invariant sequence.shop == shop and is_permutation(sequence.order, jobs[..at])
 
-    finish = sequence.insert_best(job)
+    _ = sequence.insert_best(job)
   }
 
-  Candidate { order: sequence.order, finish }
+  sequence.order
 }
 
 // Improves an order by iterated greedy search (Ruiz and Stützle). Each round takes a few jobs out,
 // puts each back in its best place, and then moves single jobs until that stops helping.
-pub fn improve(shop: Shop, start: Candidate, moves: Size, seed: Int) -> Candidate {
-  proved require has_each_job_once(start.order, shop.jobs.size), start.finish >= 0
+pub fn improve(shop: Shop, start: Candidate, cap: Int, moves: Size, seed: Int) -> Candidate {
+  proved require has_each_job_once(start.order, shop.jobs.size)
   claim has_each_job_once(result.order, shop.jobs.size)
   claim never panics
   claim terminates
@@ -51,8 +53,8 @@ pub fn improve(shop: Shop, start: Candidate, moves: Size, seed: Int) -> Candidat
   if shop.jobs.size < 2 { return start }
 
   var search = Search {
-    sequence: Sequence(shop),
-    finish: start.finish,
+    sequence: Sequence(shop, cap),
+    score: start.score,
     rng: random.new(seed),
     moves_left: moves,
   }
@@ -62,7 +64,7 @@ pub fn improve(shop: Shop, start: Candidate, moves: Size, seed: Int) -> Candidat
   search.move_single_jobs()
 
   var current = search.candidate(), best = current
-  temperature = setback_share * F64(best.finish) / F64(shop.jobs.size + shop.stages.size - 1)
+  temperature = setback_share * F64(best.score.finish) / F64(shop.jobs.size + shop.stages.size - 1)
   removals = min(jobs_per_round, shop.jobs.size)
   while search.moves_left >= removals {
     decreases search.moves_left
@@ -71,25 +73,24 @@ pub fn improve(shop: Shop, start: Candidate, moves: Size, seed: Int) -> Candidat
 
     search.rebuild(removals)
     search.move_single_jobs()
-    if search.finish < best.finish { best = search.candidate() }
+    if search.score.beats(best.score, cap) { best = search.candidate() }
 
     // Sometimes going on from a worse order lets the search get out of a dead end.
-    setback = search.finish - current.finish
+    setback = search.score.setback(current.score, cap)
     if setback <= 0 or search.rng.float() < (-F64(setback) / temperature).exp() {
       current = search.candidate()
     } else {
       search.sequence.set_order(current.order)
-      search.finish = current.finish
+      search.score = current.score
     }
   }
 
   best
 }
 
-type Search { sequence: Sequence, finish: Int, rng: random.Rng, moves_left: Size }
-  claim @finish >= 0
+type Search { sequence: Sequence, score: Score, rng: random.Rng, moves_left: Size }
 
-fn Search.candidate(self) -> Candidate { Candidate { order: @sequence.order, finish: @finish } }
+fn Search.candidate(self) -> Candidate { Candidate { order: @sequence.order, score: @score } }
 
 fn Search.rebuild(edit self, removals: Size) {
   proved require removals <= @sequence.order.size, removals <= @moves_left
@@ -113,7 +114,7 @@ fn Search.rebuild(edit self, removals: Size) {
   }
 }
 
-// A job's old place is among those that are tried, so this never makes the finish later.
+// A job's old place is among those that are tried, so this never makes the score worse.
 fn Search.move_single_jobs(edit self) {
   require not @sequence.order.is_empty()
   claim @moves_left <= old @moves_left
@@ -127,7 +128,7 @@ fn Search.move_single_jobs(edit self) {
     invariant @sequence.shop == old @sequence.shop
       and is_permutation(@sequence.order, old @sequence.order)
 
-    before = @finish
+    before = @score
     @rng.shuffle(edit jobs)
     for job in jobs {
       invariant @sequence.shop == old @sequence.shop
@@ -139,13 +140,13 @@ fn Search.move_single_jobs(edit self) {
       @reinsert(@sequence.remove_at(position))
     }
 
-    if @finish >= before { return }
+    if not @score.beats(before, @sequence.cap) { return }
   }
 }
 
 fn Search.reinsert(edit self, job: Int) {
   proved require 0 <= job < @sequence.shop.jobs.size, not @sequence.order.has(job), @moves_left > 0
 
-  @finish = @sequence.insert_best(job)
+  @score = @sequence.insert_best(job)
   @moves_left -= 1
 }

@@ -4,15 +4,16 @@
 // The jobs ahead of a place are timed forward and those behind it backward, so trying the place
 // only means timing the new job and joining the two sides.
 
-part sequence_proofs
+part sequence_proofs, tally
 
 import ../core/budget { budget, budget_fits, changeover_budget, horizon, work_budget }
 import ../core/orders { has_no_job_twice }
-import ../core/shop { Shop }
+import ../core/shop { Shop, lateness_at }
+import ./aim { Score, worst_score }
 import ./line { Direction, Line, are_within, begins_within, gap_budget, head_start, row_fits }
 import ./window { Window }
 
-pub data Place { position: Size, finish: Int }
+pub data Place { position: Size, score: Score }
 
 pub type Sequence {
   pub readonly shop: ProofOnly<Shop>,
@@ -29,7 +30,12 @@ pub type Sequence {
 
   // The finishes that are forced by the ready times of the jobs behind it, if any is above 0.
   arrivals: Window?,
+
+  // Without a tally, lateness counts as 0. With one, it comes before the finish, up to `cap`.
+  tally: Tally?,
+  pub readonly cap: Int,
 }
+  claim if @tally is some(tally) { tally.side.line.shop == @shop }
   claim has_no_job_twice(@order, @shop.jobs.size)
   claim @front.line.shop == @shop and @front.line.direction is :forward
   claim @back.line.shop == @shop and @back.line.direction is :backward
@@ -42,7 +48,9 @@ pub type Sequence {
 type Side { line: Line, starts: List<Int>, leaves: List<Int>, known: Size }
   claim @starts.size == @line.shop.jobs.size * @line.stage_count == @leaves.size
 
-pub fn Sequence.new(shop: Shop) -> Sequence {
+// With a cap, this seeks the least lateness that finishes by then. Without, only the earliest
+// finish.
+pub fn Sequence.new(shop: Shop, cap: Int? = none) -> Sequence {
   claim result.shop == shop and result.order.is_empty()
   claim never panics
 
@@ -55,13 +63,15 @@ pub fn Sequence.new(shop: Shop) -> Sequence {
     leave: List.filled(shop.stages.size, 0),
     windows: List.filled(shop.stages.size, Window()),
     arrivals: if shop.jobs.any(job => job.ready > 0) { Window() } else { none },
+    tally: if cap is not none and shop.has_due_times() { Tally(shop) } else { none },
+    cap: cap else 0,
   }
 }
 
-// Puts a job in the first of the places that give the earliest finish, and returns that finish.
-pub fn Sequence.insert_best(edit self, job: Int) -> Int {
+// Puts a job in the first of the places that give the best score, and returns that score.
+pub fn Sequence.insert_best(edit self, job: Int) -> Score {
   proved require 0 <= job < @shop.jobs.size, not @order.has(job)
-  claim @shop == old @shop and is_permutation(@order, old @order + [job]) and result >= 0
+  claim @shop == old @shop and is_permutation(@order, old @order + [job])
   claim never panics
 
   place = @best_place(job)
@@ -69,7 +79,7 @@ pub fn Sequence.insert_best(edit self, job: Int) -> Int {
   spec before = @order
   @order.insert(place.position, job)
   proof ends_are_kept(@front, @back, before, @order)
-  place.finish
+  place.score
 }
 
 pub fn Sequence.remove_at(edit self, position: Size) -> Int {
@@ -101,7 +111,7 @@ fn Sequence.forget_beyond(edit self, ahead: Size, behind: Size) {
 fn Sequence.best_place(edit self, job: Int) -> Place {
   proved require 0 <= job < @shop.jobs.size, not @order.has(job)
   claim @shop == old @shop and @order == old @order
-  claim result.position <= @order.size and result.finish >= 0
+  claim result.position <= @order.size
   claim never panics
 
   @front.catch_up(@order)
@@ -111,7 +121,7 @@ fn Sequence.best_place(edit self, job: Int) -> Place {
 
   proof budget_fits(@shop, @order + [job])
 
-  var best = Place { position: 0, finish: Int.max_value() }
+  var best = Place { position: 0, score: worst_score }
   for position in 0..=@order.size {
     proof splits_at(@front, @back, @order, position)
     previous = @order.get(position - 1)
@@ -125,13 +135,24 @@ fn Sequence.best_place(edit self, job: Int) -> Place {
       edit @start,
       edit @leave,
     )
+
+    // The cheaper checks come first, since the finish alone can rule a place out.
+    latest = best.score.latest_rival(@cap)
     var finish = @finish_by_stages(job, position)
-    if finish < best.finish {
-      finish = max(finish, @finish_by_rooms(position, best.finish))
-      finish = max(finish, @finish_by_arrivals(position))
+    if finish > latest { continue }
+
+    finish = max(finish, @finish_by_rooms(position, latest))
+    finish = max(finish, @finish_by_arrivals(position))
+    if finish > latest { continue }
+
+    lateness = if edit @tally is some(tally) {
+      tally.lateness_with(@order, job, position)
+    } else {
+      0
     }
 
-    if finish < best.finish { best = Place { position, finish } }
+    score = Score { lateness, finish }
+    if score.beats(best.score, @cap) { best = Place { position, score } }
   }
 
   best
@@ -159,7 +180,7 @@ fn Sequence.finish_by_stages(self, job: Int, position: Size) -> Int {
 }
 
 // The earliest finish, given that each job behind the tried one needs a place in each room. It gets
-// that when a job further ahead starts the next stage. This stops early once it reaches `limit`.
+// that when a job further ahead starts the next stage. This stops early once it passes `limit`.
 // Positions have to be tried in order, since the windows only slide forward.
 fn Sequence.finish_by_rooms(edit self, position: Size, limit: Int) -> Int {
   proved require are_caught_up(@front, @back, @order)
@@ -187,7 +208,7 @@ fn Sequence.finish_by_rooms(edit self, position: Size, limit: Int) -> Int {
       finish = max(finish, @start[stage + 1] + remaining)
     }
 
-    if finish >= limit { return finish }
+    if finish > limit { return finish }
   }
 
   finish

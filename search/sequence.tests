@@ -1,65 +1,80 @@
 import random
 import ../core/replay { replay }
+import ../core/timetable { Timetable }
 import ../tests/model
 import ../tests/samples {
-  JobCount, batched_shop, each_timing, mixed_shop, shop_of, shuffled, with_late_starts,
+  JobCount, batched_shop, each_timing, mixed_shop, shop_of, shuffled, with_due_times,
+  with_late_starts,
 }
 
 fn places_for(job: Int, order: [Int]) -> List<List<Int>> {
   List.filled_by(order.size + 1, position => order[..position] + [job] + order[position..])
 }
 
+// The least late of those that finish by the cap, or else the one that finishes first.
+fn best_of(tries: [Timetable], cap: Int) -> (List<Int>, Score) {
+  in_time = tries.filter(tried => tried.finish <= cap)
+  best = in_time.min_by(tried => (tried.total_lateness, tried.finish))
+    else tries.min_by(tried => (tried.finish, tried.total_lateness))
+    else panic("there's always a place")
+  (best.order(), Score { lateness: best.total_lateness, finish: best.finish })
+}
+
 // Tries each place by running the whole order through the model.
-fn plain_insert(shop: Shop, order: [Int], job: Int) -> (List<Int>, Int) {
-  tries = places_for(job, order).map(longer => (longer, model.run(shop, longer).finish))
-  tries.min_by(((_, finish)) => finish) else panic("there's always a place")
+fn plain_insert(shop: Shop, sequence: Sequence, job: Int) -> (List<Int>, Score) {
+  best_of(places_for(job, sequence.order).map(longer => model.run(shop, longer)), sequence.cap)
+}
+
+fn capped_as_listed(shop: Shop) -> Sequence {
+  Sequence(shop, replay(shop, shop.listed_order()).finish)
 }
 
 test "a job goes where trying every place would put it" (seed: Int, job_count: JobCount) {
   shop = each_timing(mixed_shop(seed, job_count), seed)
-  var sequence = Sequence(shop)
+  var sequence = capped_as_listed(shop)
   for job in shuffled(seed, job_count) {
-    expected = plain_insert(shop, sequence.order, job)
-    finish = sequence.insert_best(job)
-    expect (sequence.order, finish) == expected
+    expected = plain_insert(shop, sequence, job)
+    score = sequence.insert_best(job)
+    expect (sequence.order, score) == expected
   }
 }
 
 test "no stale time is used after jobs are removed" (seed: Int, job_count: JobCount) {
   shop = each_timing(mixed_shop(seed, job_count), seed)
-  var sequence = Sequence(shop), rng = random.new(seed)
+  var sequence = capped_as_listed(shop), rng = random.new(seed)
   for round in 0..6 {
     if round % 3 == 0 { sequence.set_order(shuffled(seed +% round, job_count)) }
 
     count = min(rng.between(1, 3), job_count)
     for job in List.filled_by(count, _ => sequence.remove_at(rng.below(sequence.order.size))) {
-      expected = plain_insert(shop, sequence.order, job)
-      finish = sequence.insert_best(job)
-      expect (sequence.order, finish) == expected
+      expected = plain_insert(shop, sequence, job)
+      score = sequence.insert_best(job)
+      expect (sequence.order, score) == expected
     }
   }
 }
 
 // The model is too slow for these shops. A replay needs all of a shop's jobs, so they're moved.
 test "a job goes where replaying every place would put it, even if large rooms fill up" {
-  starts_late = each(false, true)
+  (starts_late, is_promised) = each((false, false), (true, false), (true, true))
   for seed in 0..400 {
     var shop = batched_shop(seed, 2 + seed % 60)
     if starts_late { shop = with_late_starts(shop, seed) }
+    if is_promised { shop = with_due_times(shop, seed) }
 
-    var sequence = Sequence(shop), rng = random.new(seed)
+    var sequence = capped_as_listed(shop), rng = random.new(seed)
     sequence.set_order(shop.listed_order().sorted_by(job => shop.jobs[job].kind else 0))
     for _ in 0..10 {
       job = sequence.remove_at(rng.below(shop.jobs.size))
-      tries = places_for(job, sequence.order).map(order => (order, replay(shop, order).finish))
-      finish = sequence.insert_best(job)
-      expect (sequence.order, finish) == tries.min_by(((_, tried)) => tried)
+      tries = places_for(job, sequence.order).map(order => replay(shop, order))
+      score = sequence.insert_best(job)
+      expect (sequence.order, score) == best_of(tries, sequence.cap)
     }
   }
 }
 
 test "the best finish can be the largest Int" {
   var sequence = Sequence(shop_of([[Int.max_value() - 1, 0], [1, 0]], 1))
-  expect sequence.insert_best(0) == Int.max_value() - 1
-  expect sequence.insert_best(1) == Int.max_value()
+  expect sequence.insert_best(0).finish == Int.max_value() - 1
+  expect sequence.insert_best(1).finish == Int.max_value()
 }

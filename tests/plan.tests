@@ -117,7 +117,9 @@ test "no order of a few jobs beats the plan, however misleading their changeover
 
 test "the default moves are enough to try every order of nine jobs" {
   shop = misleading_shop(1, 9)
-  expect plan(shop).timetable.order() == every_order.best_order(shop, Options {}.moves)
+  chosen = plan(shop)
+  best = every_order.best_order(shop, chosen.supplied_finish, Options {}.moves)
+  expect chosen.timetable.order() == best
 }
 
 // All of a shop's times and changeovers, with each job's longest changeover at each stage.

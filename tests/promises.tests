@@ -1,6 +1,9 @@
 import flowshop { Job, Options, Shop, Stage, Timetable, plan, plan_from, replay, report }
 import ./model
-import ./samples { JobCount, each_timing, mixed_shop, print_shop, shuffled }
+import ./samples {
+  JobCount, each_timing, misleading_shop, mixed_shop, print_shop, shuffled, with_due_times,
+  with_late_starts,
+}
 
 const no_search = Options { moves: 0 }
 
@@ -18,6 +21,36 @@ test "a promise comes before an earlier finish, but never makes the finish later
   missed = plan_from(shop, [1, 0])
   expect missed.timetable.order() == [1, 0] and outcome(missed.timetable) == (1, 8)
   expect not kept.is_optimal and not missed.is_optimal
+}
+
+test "a plan has the least lateness of the orders that finish in time" {
+  chosen = plan(print_shop())
+  expect chosen.supplied_finish == 90 and chosen.supplied_lateness == 55
+  expect outcome(chosen.timetable) == (15, 80)
+  expect chosen.timetable.order() is [0, 2, 1] | [2, 0, 1]
+}
+
+// The timetable of every order that begins with these jobs.
+fn all_replays(shop: Shop, first: List<Int> = []) -> List<Timetable> {
+  rest = shop.listed_order().filter(job => not first.has(job))
+  if rest.is_empty() { return [replay(shop, first)] }
+  rest.flat_map(job => all_replays(shop, first + [job]))
+}
+
+test "a few jobs get the best of all the orders that finish no later than the supplied one" {
+  for seed in 0..600 {
+    job_count = 1 + seed % 5
+    untimed = if seed % 2 == 0 {
+      mixed_shop(seed, job_count)
+    } else {
+      misleading_shop(seed, job_count)
+    }
+
+    shop = with_due_times(with_late_starts(untimed, seed), seed)
+    chosen = plan_from(shop, shuffled(seed, job_count))
+    in_time = all_replays(shop).filter(timetable => timetable.finish <= chosen.supplied_finish)
+    expect outcome(chosen.timetable) == in_time.map(outcome).min()
+  }
 }
 
 test "the supplied order is kept if it ties on both lateness and finish" {
