@@ -192,8 +192,9 @@ pub fn Line.changeovers_between(self, previous: Int, job: Int) -> [Int] {
 }
 
 // Works out when a job starts and leaves each stage. `starts` and `leaves` have a row for each of
-// the jobs ahead of it, the last of which is `previous`. All of them are gone by `limit`.
-pub fn Line.time_job(
+// the jobs ahead of it, the last of which is `previous`. All of them are gone by `limit`. It's
+// inline because most of a search's time is spent here.
+pub inline fn Line.time_job(
   self,
   job: Int,
   previous: Int?,
