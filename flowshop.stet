@@ -16,7 +16,7 @@ import ./core/rules {
 }
 import ./core/shop as shops
 import ./core/timetable as timetables
-import ./search/aim { by_due_time, score_of }
+import ./search/aim { by_due_time, can_be_scored, score_of }
 import ./search/every_order
 import ./search/greedy { Candidate }
 import ./search/johnson
@@ -134,14 +134,15 @@ pub fn report(shop: Shop, timetable: Timetable) -> Text fails ReportError {
 }
 
 fn better_of(take kept: Timetable, take rival: Timetable, cap: Int) -> Timetable {
+  proved require can_be_scored(kept), can_be_scored(rival)
+
   if score_of(rival).beats(score_of(kept), cap) { rival } else { kept }
 }
 
 // Tries every order if there are enough moves. Otherwise it improves whichever is better of the
 // known order and one that's built afresh.
 fn search(shop: Shop, known: Timetable, cap: Int, options: Options) -> List<Int> fails OrderError {
-  proved require has_each_job_once(known.order(), shop.jobs.size)
-  proved require known.finish >= 0, known.total_lateness >= 0
+  proved require has_each_job_once(known.order(), shop.jobs.size), can_be_scored(known)
   claim succeeds and has_each_job_once(result, shop.jobs.size)
 
   if every_order.best_order(shop, cap, options.moves) is some(best) { return best }

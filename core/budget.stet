@@ -172,4 +172,26 @@ pub spec fn worst_lateness(shop: Shop, job: Int) -> Int {
 pub proof fn lateness_fits(shop: Shop, jobs: [Int]) {
   require has_no_job_twice(jobs, shop.jobs.size)
   claim lateness_budget(shop, jobs) <= Int.max_value()
+
+  lower_lateness_fits(shop, jobs, shop.jobs.size)
+}
+
+proof fn lower_lateness_fits(shop: Shop, jobs: [Int], count: Int) {
+  require has_no_job_twice(jobs, shop.jobs.size), 0 <= count <= shop.jobs.size
+  claim lateness_budget(shop, jobs.filter(job => job < count))
+    <= total_time(shop.stages, shop.jobs) * shop.jobs[..count].count(job => job.due is not none)
+
+  if count > 0 {
+    lower_lateness_fits(shop, jobs, count - 1)
+    one_more_late_job(shop, jobs, count - 1)
+  }
+}
+
+proof fn one_more_late_job(shop: Shop, jobs: [Int], last: Int) {
+  require jobs.count_of(last) <= 1
+  claim lateness_budget(shop, jobs.filter(job => job < last + 1))
+    == lateness_budget(shop, jobs.filter(job => job < last))
+      + if jobs.count_of(last) == 0 { 0 } else { worst_lateness(shop, last) }
+
+  if jobs.size > 0 { one_more_late_job(shop, jobs[..jobs.size - 1], last) }
 }

@@ -53,6 +53,7 @@ pub fn replay(shop: Shop, order: [Int]) -> Timetable fails OrderError {
 
     row = next_row(shop, rows, job)
     proof rooms_hold(shop, rows, row)
+    proof stay_prompt(shop, rows, row)
     total_lateness += row.lateness
     rows.push(row)
   }

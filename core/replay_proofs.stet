@@ -16,7 +16,9 @@ spec fn finds_places(shop: Shop, ahead: [Row], row: Row) -> Bool {
 }
 
 spec fn are_sound(shop: Shop, rows: [Row]) -> Bool {
-  (every row in rows { does_its_work(shop, row) }) and holds_one_at_a_time(shop, rows)
+  (every row in rows {
+    does_its_work(shop, row) and waits_until_available(shop, row)
+  }) and holds_one_at_a_time(shop, rows)
 }
 
 // The job can be timed behind these rows, and none of its times will overflow.
@@ -63,6 +65,12 @@ proof fn rooms_hold(shop: Shop, rows: [Row], row: Row) {
   } by {
     room_holds(shop, rows, row, stage, time)
   }
+}
+
+proof fn stay_prompt(shop: Shop, rows: [Row], row: Row) {
+  require are_sound(shop, rows), does_its_work(shop, row)
+  require are_prompt(shop, rows), is_prompt(shop, rows, row)
+  claim are_prompt(shop, rows + [row])
 }
 
 proof fn all_are_gone(shop: Shop, rows: [Row]) {

@@ -8,7 +8,13 @@ pub data Score { lateness: Int, finish: Int } where lateness >= 0 and finish >= 
 
 pub const worst_score = Score { lateness: Int.max_value(), finish: Int.max_value() }
 
+pub spec fn can_be_scored(timetable: Timetable) -> Bool {
+  timetable.total_lateness >= 0 and timetable.finish >= 0
+}
+
 pub fn score_of(timetable: Timetable) -> Score {
+  proved require can_be_scored(timetable)
+
   Score { lateness: timetable.total_lateness, finish: timetable.finish }
 }
 

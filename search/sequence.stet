@@ -6,7 +6,10 @@
 
 part sequence_proofs, tally
 
-import ../core/budget { budget, budget_fits, changeover_budget, horizon, work_budget }
+import ../core/budget {
+  budget, budget_fits, changeover_budget, horizon, lateness_budget, lateness_fits, total_time,
+  work_budget,
+}
 import ../core/orders { has_no_job_twice }
 import ../core/shop { Shop, lateness_at }
 import ./aim { Score, worst_score }
