@@ -64,7 +64,8 @@ pub fn improve(shop: Shop, start: Candidate, cap: Int, moves: Size, seed: Int) -
   search.move_single_jobs()
 
   var current = search.candidate(), best = current
-  temperature = setback_share * F64(best.score.finish) / F64(shop.jobs.size + shop.stages.size - 1)
+  span = best.score.finish - opening_time(shop)
+  temperature = setback_share * F64(span) / F64(shop.jobs.size + shop.stages.size - 1)
   removals = min(jobs_per_round, shop.jobs.size)
   while search.moves_left >= removals {
     decreases search.moves_left
@@ -86,6 +87,13 @@ pub fn improve(shop: Shop, start: Candidate, cap: Int, moves: Size, seed: Int) -
   }
 
   best
+}
+
+// No job can start before this.
+fn opening_time(shop: Shop) -> Int {
+  claim result >= 0
+
+  max(shop.stages[0].free, shop.jobs.map(job => job.ready).min() else 0)
 }
 
 type Search { sequence: Sequence, score: Score, rng: random.Rng, moves_left: Size }

@@ -1,8 +1,8 @@
 import flowshop { Job, Options, Shop, Stage, Timetable, plan, plan_from, replay, report }
 import ./model
 import ./samples {
-  JobCount, each_timing, misleading_shop, mixed_shop, print_shop, shuffled, with_due_times,
-  with_late_starts,
+  JobCount, each_timing, misleading_shop, mixed_shop, print_shop, shuffled, taillard_shop,
+  with_due_times, with_late_starts,
 }
 
 const no_search = Options { moves: 0 }
@@ -97,4 +97,12 @@ test "a plan is no worse than the supplied order, or than that order sorted by d
 
   sorted = model.run(shop, soonest_first(shop, order))
   expect sorted.finish > supplied.finish or outcome(chosen.timetable) <= outcome(sorted)
+}
+
+test "a shop gets the same order if all of it happens later on the clock" {
+  shop = with_due_times(taillard_shop(873_654_221, 30, 20), each(0..4))
+  jobs =
+    shop.jobs.map(job => Job { ..job, ready: 1_000_000, due: job.due.map(due => due + 1_000_000) })
+  few = Options { moves: 1500 }
+  expect plan(Shop(shop.stages, jobs), few).timetable.order() == plan(shop, few).timetable.order()
 }
