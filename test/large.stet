@@ -18,7 +18,22 @@ fn check(shop: Shop, options: Options, expect_optimal: Bool) {
   }
 }
 
+// With the default options, a hundred jobs that are listed latest due first are reversed.
+fn check_promises() {
+  jobs = List.filled_by(100, at => Job {
+    name: "job {at}",
+    times: List.filled(5, 10),
+    due: 1040 - 10 * at,
+  })
+
+  shop = Shop(List.filled(5, Stage { name: "stage" }), jobs)
+  timetable = flowshop.plan(shop).timetable
+  if timetable.order() != shop.listed_order().reversed() { fail Wrong { what: "a job is late" } }
+}
+
 fn main() {
+  check_promises()
+
   var rng = random.new(7)
 
   // Each job is a kind of its own, so every pair has its own changeover at every stage.

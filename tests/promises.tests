@@ -106,3 +106,48 @@ test "a shop gets the same order if all of it happens later on the clock" {
   few = Options { moves: 1500 }
   expect plan(Shop(shop.stages, jobs), few).timetable.order() == plan(shop, few).timetable.order()
 }
+
+// The least total lateness on one stage. For each set of jobs, it tries each of them last.
+fn least_lateness(shop: Shop) -> Int {
+  var best: List<Int> = [0]
+  for set in 1..1 << shop.jobs.size {
+    members = shop.listed_order().filter(job => (set >> job) & 1 == 1)
+    end = members.sum(job => shop.jobs[job].times[0])
+    totals =
+      members.map(last => best[set - (1 << last)] + max(end - (shop.jobs[last].due else end), 0))
+    best.push(totals.min() else panic("the set has a job"))
+  }
+
+  best[best.size - 1]
+}
+
+test "the search reaches the least lateness of twelve jobs on one stage, in these shops" {
+  for seed in 1..=20 {
+    shop = with_due_times(taillard_shop(seed, 12, 1), seed)
+    expect plan(shop, Options { moves: 500 }).timetable.total_lateness == least_lateness(shop)
+  }
+}
+
+// Trying every order of eight jobs takes 5,040 moves, so with fewer they're searched.
+test "the search finds these shops' best orders, even with no time to spare for promises" {
+  for seed in 1..=40 {
+    untimed = taillard_shop(seed, 8, 4)
+    quickest = plan(untimed).timetable.order()
+    shop = with_due_times(untimed, seed)
+    searched = plan_from(shop, quickest, Options { moves: 5000 }).timetable
+    expect outcome(searched) == outcome(plan_from(shop, quickest).timetable)
+  }
+}
+
+test "nothing overflows when the lateness is as large as it may be" (
+  seed: Int,
+  job_count: JobCount,
+) {
+  small = taillard_shop(1 + seed.floor_mod(1000), max(job_count, 1), 1)
+  count = small.jobs.size
+  ready = Int.max_value() / count - small.jobs.sum(job => job.times[0])
+  shop = Shop(small.stages, small.jobs.map(job => Job { ..job, ready, due: 0 }))
+  timetable = plan(shop, Options { moves: 100 }).timetable
+  ends = model.run(small, timetable.order()).rows.sum(row => row.visits[0].end)
+  expect timetable.total_lateness == count * ready + ends
+}
