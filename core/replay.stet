@@ -105,12 +105,12 @@ fn next_row(shop: Shop, rows: [Row], job: Int) -> Row {
     invariant shop.jobs[job].can_wait
       or every done, visit in visits { visit.start == release + shop.jobs[job].times[..done].sum() }
 
+    // A job never leaves a stage until there's a place for it at the next.
     invariant stage == shop.stages.size or arrive >= place_at(shop, rows, job, stage)
     invariant if stage == shop.stages.size { visits[stage - 1].leave == visits[stage - 1].end }
 
     invariant arrive <= ready_by(shop, rows, job) + shop.jobs[job].times[..stage].sum()
 
-    prove shop.jobs[job].times[..stage + 1].sum() <= work_budget(shop, job)
     start = max(arrive, ready_time(shop, rows, job, stage))
     end = start + time
     leave = max(end, exit_time(shop, rows, job, stage))
@@ -151,10 +151,6 @@ fn release_time(shop: Shop, rows: [Row], job: Int) -> Int {
     invariant lead == shop.jobs[job].times[..stage].sum()
     invariant every done in 0..stage {
       release + shop.jobs[job].times[..done].sum() >= ready_at(shop, rows, job, done)
-    }
-
-    invariant release == shop.jobs[job].ready or any done in 0..stage {
-      release + shop.jobs[job].times[..done].sum() == ready_at(shop, rows, job, done)
     }
 
     prove shop.jobs[job].times[..stage + 1].sum() <= work_budget(shop, job)

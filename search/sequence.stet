@@ -7,8 +7,7 @@
 part sequence_proofs, tally
 
 import ../core/budget {
-  budget, budget_fits, changeover_budget, horizon, lateness_budget, lateness_fits, total_time,
-  work_budget,
+  budget, budget_fits, changeover_budget, horizon, lateness_budget, lateness_fits, work_budget,
 }
 import ../core/orders { has_no_job_twice }
 import ../core/shop { Shop, lateness_at }
