@@ -23,6 +23,10 @@ fn batches(room: Int?) -> Shop {
   Shop(stages, jobs)
 }
 
+fn arriving_in_turn(shop: Shop) -> Shop {
+  Shop(shop.stages, List.filled_by(shop.jobs.size, at => Job { ..shop.jobs[at], ready: 20 * at }))
+}
+
 fn long_line(changeovers: List<List<Int>>) -> Shop {
   stage_count = 150_000
   stage = Stage { name: "stage", changeovers }
@@ -57,6 +61,7 @@ fn compare(what: Str, shop: Shop, simpler: Shop, ratio: Int = 4) {
 fn main() {
   compare("changeovers at every stage", long_line([[1]]), long_line([]))
   for room in [0, 1, 50, 500, 2000] { compare("a room for {room}", batches(room), batches(none)) }
+  compare("ready times", arriving_in_turn(batches(none)), batches(none))
 
   // A large table doesn't fit in the cache, which costs up to about 7 times, however large it is.
   compare("a kind for each job", many_kinds(1000), many_kinds(1), ratio: 25)

@@ -31,8 +31,46 @@ fn check_promises() {
   if timetable.order() != shop.listed_order().reversed() { fail Wrong { what: "a job is late" } }
 }
 
+// The least lateness, and then finish, of the orders that begin with these jobs and finish by
+// `cap`.
+fn best_outcome(shop: Shop, cap: Int, first: List<Int> = []) -> (Int, Int)? {
+  rest = shop.listed_order().filter(job => not first.has(job))
+  if not rest.is_empty() {
+    return rest.filter_map(job => best_outcome(shop, cap, first + [job])).min()
+  }
+
+  timetable = flowshop.replay(shop, first)
+  if timetable.finish <= cap { (timetable.total_lateness, timetable.finish) } else { none }
+}
+
+fn check_nine_jobs() {
+  var rng = random.new(9)
+  stages = List.filled_by(3, at => Stage {
+    name: "stage {at}",
+    room_before: if at == 0 { none } else { at - 1 },
+    changeovers: List.filled_by(9, _ => draw(edit rng, 9)),
+    free: rng.below(200),
+  })
+
+  jobs = List.filled_by(9, at => Job {
+    name: "job {at}",
+    times: draw(edit rng, 3),
+    kind: at,
+    ready: rng.below(400),
+    due: rng.below(1000),
+  })
+
+  shop = Shop(stages, jobs)
+  plan = flowshop.plan(shop)
+  outcome = (plan.timetable.total_lateness, plan.timetable.finish)
+  if outcome != best_outcome(shop, plan.supplied_finish) {
+    fail Wrong { what: "not the best order" }
+  }
+}
+
 fn main() {
   check_promises()
+  check_nine_jobs()
 
   var rng = random.new(7)
 
