@@ -2,6 +2,7 @@
 
 ## Open questions about the spec
 - **Should a negative ready, due or free time have an error of its own?** We assume not, since existing callers must need no edit, and a new case would break any that match on every `ShopError`. So a job's is `negative_time(job)`, and a stage's is `negative_changeover(stage)`, whose text now names the free time too.
+- **May a caller need an edit if it takes a record apart by naming every field?** We assume so, since the new times have to be fields of `Job`, `Stage`, `Row`, `Timetable` and `Plan`. Such a pattern needs `..` at its end. Code that builds or reads those records needs no edit.
 
 ## Rules that must always hold
 1. No stage holds two jobs at once, or holds a job during a changeover.
@@ -28,7 +29,7 @@
 - One changeover or setup above 0 means that a shop isn't plain, even if today's jobs don't need it. So does any due time, or any ready or free time above 0.
 - A shop of a few jobs has every order tried, if there are enough moves.
 - Among orders that finish no later than the supplied one, a plan seeks the least total lateness, and then the earliest finish. The supplied order is kept if it ties on both.
-- If any job has a due time, a plan is never worse by that aim than the supplied order sorted by due time, even with 0 moves.
+- If any job has a due time, a plan is never worse by that aim than the supplied order sorted by due time, provided that this finishes no later than the supplied one. That holds with 0 moves too.
 - A due time that can't be met is accepted, and shows as lateness.
 - A stage's room can be used before the stage is free. Its leftover work isn't in the timetable, so a shop with no jobs still finishes at 0.
 - If any job has a due time, a report lists the late jobs in running order and then their total, or says "No job is late."

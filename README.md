@@ -1,5 +1,5 @@
 # flowshop
-Chooses one order for jobs that all pass through the same stages, such as print runs, lab samples or media files. It allows for changeovers, limited waiting room and jobs that can't wait, and returns a timetable that shows where jobs wait or block others.
+Chooses one order for jobs that all pass through the same stages, such as print runs, lab samples or media files. It allows for changeovers, limited waiting room, jobs that can't wait, late arrivals, busy stages and promised times. It returns a timetable that shows where jobs wait or block others, and which are late.
 
 Add it to a Stet project with `stet add PATH/TO/flowshop local/flowshop`, and then:
 
@@ -39,6 +39,9 @@ Times are whole numbers in any one unit, and the clock starts at 0. Jobs, stages
 | `Job.times` | Its time at each stage. |
 | `Job.can_wait` | If false, the job starts late enough to go straight through. |
 | `Job.kind` | Its position in the changeover and setup tables. Every job needs one if any stage has a table. For a changeover between each pair of jobs, give each job its own kind. |
+| `Job.ready` | It can't start its first stage sooner. The default is 0. |
+| `Job.due` | When it was promised, if it was. Its lateness is how long after that it ends its last stage, or else 0. |
+| `Stage.free` | When the stage is done with earlier work. Neither its setup nor a job begins there sooner, but its room can be used. The default is 0. |
 | `Stage.room_before` | How many jobs can wait for this stage. Leave it out for no limit, and for the first stage. A job with nowhere to go stays on the stage that it has finished, and blocks it. |
 | `Stage.changeovers` | `changeovers[a][b]` is the time between a job of kind a and one of kind b. It begins when the first has left, and needn't wait for the second to arrive. |
 | `Stage.setups` | `setups[b]` is the time before the very first job, if that's of kind b. |
@@ -46,48 +49,63 @@ Times are whole numbers in any one unit, and the clock starts at 0. Jobs, stages
 ## Calls
 | Call | What it does |
 |-|-|
-| `Shop(stages, jobs)` | Checks the description. A `ShopError` says what's wrong with it. |
+| `Shop(stages, jobs)` | Checks the description. A `ShopError` says what's wrong with it. A negative ready or due time is `negative_time(job)`, and a negative free time is `negative_changeover(stage)`. |
+| `shop.has_due_times()` | Whether any job has a due time. |
 | `shop.changeover(stage, previous, job)` | The time that a stage needs between two jobs, or its setup if `previous` is none. It returns none for a stage or job that the shop doesn't have. |
-| `plan(shop, options)` | Returns a `Plan`, with the chosen `timetable`, the `supplied_finish` of the jobs as listed, and `is_optimal`. |
+| `plan(shop, options)` | Returns a `Plan`, with the chosen `timetable`, the `supplied_finish` and `supplied_lateness` of the jobs as listed, and `is_optimal`. |
 | `plan_from(shop, order, options)` | The same, for an order that you supply as job numbers, such as an earlier plan's. An `OrderError` names a job that's unknown, repeated or missing. |
 | `replay(shop, order)` | Returns the timetable for exactly that order. |
 | `timetable.order()`, `.finish`, `.rows` | The job numbers, the finish, and when each job arrives at, starts, ends and leaves each stage. |
+| `timetable.total_lateness`, `row.lateness` | The lateness of all the jobs, and of one row's job. |
 | `timetable.delays()` | Each span in which a job waits for a stage or blocks one. |
-| `report(shop, timetable)` | The timetable as text. It fails with a `ReportError` unless the timetable is exactly what this shop gives for its order, so another shop's, or one that you've edited, is refused. |
+| `report(shop, timetable)` | The timetable as text, with a paragraph on lateness if any job has a due time. It fails with a `ReportError` unless the timetable is exactly what this shop gives for its order, so another shop's, or one that you've edited, is refused. |
 
-A plain two-stage shop has no changeovers or setups, no job that can't wait, and room for all jobs but one. It gets Johnson's rule, and `is_optimal` is true. Any other gets an order that's built by best insertion and improved by removing and reinserting jobs, which is good but may not be the best. If there are enough moves, as there are by default for up to 9 jobs, one job is reinserted in every order of the others, which does find the best.
+## How the order is chosen
+Among orders that finish no later than the supplied one, a plan seeks the least total lateness, and then the earliest finish. So it won't keep a promise by finishing later than the supplied order does. **To let promises come first, supply the jobs sorted by due time:**
+
+```stet
+order = shop.listed_order().sorted_by(job => shop.jobs[job].due else Int.max_value())
+plan = flowshop.plan_from(shop, order)
+```
+
+A plain two-stage shop has no changeovers or setups, no job that can't wait, no due time, no ready or free time above 0, and room for all jobs but one. It gets Johnson's rule, and `is_optimal` is true. Any other gets an order that's built by best insertion and improved by removing and reinserting jobs, which is good but may not be the best. If there are enough moves, as there are by default for up to 9 jobs, one job is reinserted in every order of the others, which does find the best.
 
 `options` can be left out. `Options { moves: 50_000, seed: 0 }` is the default, where a move is one reinsertion. `moves` is a `Size`, so check a number from outside with `Size.of`. The same input always gives the same plan. A plan takes time in proportion to (jobs + moves) × jobs × stages. With the defaults, bench/main.stet took about 0.1 s for 20 jobs on 5 stages, 8 s for 500 on 20, and 75 s for 5,000 on 20. Johnson's rule took 1 s for a million jobs.
+
+If any job has a due time, each move times the rest of the order again for every place that it tries. A plan then takes time in proportion to (1 + moves) × jobs² × stages, so twice the jobs take four times as long. With the defaults and 5 stages, that was about 1 s for 30 jobs, 10 s for 100 and 40 s for 200. For many more, allow fewer moves.
 
 ## What's proved
 These hold for every timetable that `plan`, `plan_from` or `replay` returns. core/rules.stet has the exact wording.
 - It has each job exactly once, and each gets its full time at each stage, in turn.
 - No stage holds two jobs at once, and each has the time for its changeover before each job.
+- No job starts before it's ready. No job, setup or changeover begins on a stage before that's free.
 - No waiting room ever holds more jobs than it has places.
 - A job that can't wait never waits or blocks.
 - The finish is when the last piece of work ends.
+- Each job's lateness is how long after its due time it ends its last stage, or else 0, and the total is their sum.
 - Nothing happens later than it has to. In no timetable that keeps the rules above, with the jobs in the same order, does a job arrive at, start, end or leave a stage sooner.
 
 These hold for every plan:
-- Its timetable, with its finish, is exactly what replaying its order gives.
-- That finish is never later than the supplied order's, and the supplied order is kept on a tie.
+- Its timetable, with its finish and lateness, is exactly what replaying its order gives.
+- `supplied_finish` and `supplied_lateness` are what replaying the supplied order gives. The plan's finish is never later, and its total lateness is never more. The supplied order is kept if the plan ties with it on both.
+- If any job has a due time, sorting the supplied order by due time (jobs with none last, ties as supplied) never gives less lateness, or as much and an earlier finish, unless it finishes later than the supplied order. That holds with 0 moves too.
 - `is_optimal` is true exactly when the shop is a plain two-stage one. No timetable that keeps the rules then finishes sooner, in any order.
 
 And these hold for the calls:
-- A shop is accepted exactly when it's well formed and its total time fits in an Int (NOTES.md has that limit). An order is accepted exactly when it has each job once.
+- A shop is accepted exactly when it's well formed and its total time, and that times the number of jobs with due times, fit in an Int (NOTES.md has those limits). An order is accepted exactly when it has each job once.
 - `shop.changeover` returns the time that a timetable uses between those jobs at that stage, or before its first job.
 - `delays` lists each span in which a job waits or blocks, once, with its job, stage, kind and times. It lists nothing else, and they're in the order that they begin.
 - `report` accepts a timetable exactly when it's what that shop gives for its order. It checks that on every call. A timetable holds no names, so a shop that differs only in its names is accepted, and its own names are printed.
 - No call panics, whatever it's given, so no index or sum fails. That relies on no public call having a `require`, which a script checks. `Shop`, `plan`, `plan_from`, `replay`, `delays` and `report` always end.
 
-The proofs take Stet's own libraries on trust. They don't cover running out of memory, or how long a call takes. Stet proves some of them again for a program that imports the package, which adds about 15 s to its first release.
+The proofs take Stet's own libraries on trust. They don't cover running out of memory, or how long a call takes. Stet proves some of them again for a program that imports the package, which adds about a minute to its first release.
 
 ## What's only tested
-Outside plain two-stage shops, nothing is proved about how good an order is, except that it's no worse than the supplied one.
+Outside plain two-stage shops, nothing is proved about how good an order is, except that it's no worse than the supplied one or, as above, the one sorted by due time.
 - Best insertion finds the best place, compared with trying each place in a model that runs tick by tick, and in a replay where rooms are large.
-- A shop of up to 9 jobs gets its best order by default. Plans for up to 5 are compared with every order, and `is_optimal` stays false.
-- The search finds good orders for more jobs. It reaches the optimum of Taillard's first benchmark.
+- A shop of up to 9 jobs gets its best order by default. Plans for up to 5, and one for 9, are compared with every order, and `is_optimal` stays false.
+- The search finds good orders for more jobs. It reaches the optimum of Taillard's first benchmark, and the least lateness of 60 shops of 8 or 12 jobs.
 - The same input gives the same plan.
-- A plan's time doesn't grow with the size of the rooms (test/growth.stet).
+- A plan's time doesn't grow with the size of the rooms, or with ready times (test/growth.stet).
 - The text of a report, and the order of delays that begin together, compared with that model.
 - Which fault an error names, and its job or stage.

@@ -1,5 +1,5 @@
 // Chooses a single order for jobs that all pass through the same stages, allowing for changeovers,
-// limited waiting room and jobs that can't wait at all.
+// limited waiting room, jobs that can't wait at all, and ready, free and due times.
 
 pub module
 
@@ -35,7 +35,7 @@ pub type ReportError = reports.ReportError
 
 pub data Options {
   // How many times the search may take a job out and put it back. Each takes time in proportion to
-  // jobs × stages. With 0, an order is built but not improved.
+  // jobs × stages, or jobs² × stages with due times. With 0, an order is built but not improved.
   moves: Size = 50_000,
 
   // The same shop, order and options always give the same plan. Another seed may find a better one.

@@ -18,8 +18,9 @@ pub fn score_of(timetable: Timetable) -> Score {
   Score { lateness: timetable.total_lateness, finish: timetable.finish }
 }
 
-// Among orders that finish by `cap`, the least lateness wins, and then the earliest finish. A
-// search may pass through others, which are worse the further they are past it.
+// `cap` is the supplied order's finish. Among orders that finish by then, the least lateness wins,
+// and then the earliest finish. A search may pass through others, which are worse the later they
+// finish.
 pub fn Score.beats(self, other: Score, cap: Int) -> Bool {
   (max(@finish, cap), @lateness, @finish) < (max(other.finish, cap), other.lateness, other.finish)
 }
