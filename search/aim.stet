@@ -4,6 +4,7 @@ import ../core/rules { is_sorted_by_due_time }
 import ../core/shop { Shop }
 import ../core/timetable { Timetable }
 
+// Neither time is negative, so the difference between two scores always fits.
 pub data Score { lateness: Int, finish: Int } where lateness >= 0 and finish >= 0
 
 pub const worst_score = Score { lateness: Int.max_value(), finish: Int.max_value() }

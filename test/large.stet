@@ -33,7 +33,9 @@ fn check_promises() {
 
 // The least lateness, and then finish, of the orders that begin with these jobs and finish by
 // `cap`.
-fn best_outcome(shop: Shop, cap: Int, first: List<Int> = []) -> (Int, Int)? {
+fn best_outcome(shop: Shop, cap: Int, first: [Int]) -> (Int, Int)? {
+  max_depth 10
+
   rest = shop.listed_order().filter(job => not first.has(job))
   if not rest.is_empty() {
     return rest.filter_map(job => best_outcome(shop, cap, first + [job])).min()
@@ -63,7 +65,7 @@ fn check_nine_jobs() {
   shop = Shop(stages, jobs)
   plan = flowshop.plan(shop)
   outcome = (plan.timetable.total_lateness, plan.timetable.finish)
-  if outcome != best_outcome(shop, plan.supplied_finish) {
+  if outcome != best_outcome(shop, plan.supplied_finish, []) {
     fail Wrong { what: "not the best order" }
   }
 }
