@@ -1,8 +1,8 @@
 # Notes
 
 ## Open questions about the spec
-- **Should a negative ready, due or free time have an error of its own?** We assume not, since existing callers must need no edit, and a new case would break any that match on every `ShopError`. So a job's is `negative_time(job)`, and a stage's is `negative_changeover(stage)`, whose text now names the free time too.
-- **May a caller need an edit if it takes a record apart by naming every field?** We assume so, since the new times have to be fields of `Job`, `Stage`, `Row`, `Timetable` and `Plan`. Such a pattern needs `..` at its end. Code that builds or reads those records needs no edit.
+- **May rush jobs go first even if the plan then finishes later, or has more lateness, than the supplied order?** We assume not, since rules 6 and 13 must always hold and the ticket on rush jobs doesn't lift them. Say A takes 1, 6 and the rush job B takes 6, 1. The supplied A, B finishes at 8 and B, A at 13, so the plan is A, B. A caller who supplies the rush jobs first always gets them first.
+- **If the rush jobs can't all go first, should they go as early as they can, and should the plan say so?** We assume neither. The order is the one that the shop would get with no marks, and only the order shows it.
 
 ## Rules that must always hold
 1. No stage holds two jobs at once, or holds a job during a changeover.
@@ -20,19 +20,25 @@
 13. A plan's total lateness is never more than that of the order I supplied.
 14. The lateness that I'm told is exactly what replaying the order gives.
 15. The changeover that I look up is the one that a timetable uses.
+16. Marking a job as a rush job never changes the timetable of an order that I replay.
 
 ## Other rules
 - A changeover may be done before its job arrives or is ready. One that needs the job itself belongs in that job's time.
 - A time of 0 doesn't skip a stage. The job still takes its turn there, and needs its changeover.
 - A job that can't wait may be held back before the first stage. Once it starts, it never stops.
 - A finished job with nowhere to go blocks its stage, even if no other job needs that stage yet.
-- One changeover or setup above 0 means that a shop isn't plain, even if today's jobs don't need it. So does any due time, or any ready or free time above 0.
+- One changeover or setup above 0 means that a shop isn't plain, even if today's jobs don't need it. So does any rush job, any due time, or any ready or free time above 0.
 - A shop of a few jobs has every order tried, if there are enough moves.
-- Among orders that finish no later than the supplied one, a plan seeks the least total lateness, and then the earliest finish. The supplied order is kept if it ties on both.
-- If any job has a due time, a plan is never worse by that aim than the supplied order sorted by due time, provided that this finishes no later than the supplied one. That holds with 0 moves too.
+- Among orders that finish no later than the supplied one, a plan seeks the least total lateness, and then the earliest finish. The supplied order is kept if it ties on both, unless the plan has the rush jobs first and it doesn't.
+- A plan runs the rush jobs before all the others, if it finds such an order that keeps rules 6 and 13. It chooses among those orders by the same aim, judged over the whole timetable, and on a tie each group stays as supplied.
+- Where every order is tried, such an order is found if there is one. Elsewhere the search may miss it, but it always tries moving the rush jobs to the front of the supplied order, and gives up only after trying that with the unmarked shop's plan too. That holds with 0 moves.
+- If any job has a due time, a plan is never worse by that aim than the supplied order sorted by due time with the rush jobs first, provided that this finishes no later than the supplied one. That holds with 0 moves too.
 - A due time that can't be met is accepted, and shows as lateness.
 - A stage's room can be used before the stage is free. Its leftover work isn't in the timetable, so a shop with no jobs still finishes at 0.
 - If any job has a due time, a report lists the late jobs in running order and then their total, or says "No job is late."
+- A report doesn't show which jobs are rush jobs.
+- A negative ready, due or free time has no error of its own. A job's is `negative_time(job)`, and a stage's is `negative_changeover(stage)`.
+- A caller that takes a record apart by naming every field may need an edit when a field is added. Other callers need none.
 - A room on the first stage is refused, since it most likely means that every room is one stage off.
 - `changeovers[a][a]` counts, so a stage can need cleaning between two jobs of one kind.
 - A job in a room keeps its place until it starts, even while the stage is changed over for it. Another job can take that place at the same moment.
@@ -40,4 +46,4 @@
 - Time before a job's first stage isn't a wait, even for a job that's held back because it can't wait or isn't ready.
 - A shop is refused as `too_long` if all its times, plus the longest changeover or setup before each job at each stage, plus the one latest ready or free time, don't fit in an Int. So the largest Int can't stand for "never" in those. That total, times the number of jobs with due times, has to fit too.
 - A control character in a name, such as a newline, is printed as U+FFFD, so that it can't break the report's lines.
-- Names are only for the report, and needn't be unique. A timetable holds none, so `report` accepts it with any shop that gives the same times and lateness, such as one that differs only in its names.
+- Names are only for the report, and needn't be unique. A timetable holds none, so `report` accepts it with any shop that gives the same times and lateness, such as one that differs only in its names or rush marks.
