@@ -41,6 +41,10 @@ pub data Job {
 
   // When the job was promised. It's late if it ends its last stage after this.
   due: Int? = none,
+
+  // A plan runs rush jobs before all the others, unless it would then finish later or have more
+  // lateness than the supplied order. A replay and a report ignore this.
+  is_rush: Bool = false,
 }
 
 pub type Shop { pub readonly stages: List<Stage>, pub readonly jobs: List<Job> }

@@ -41,7 +41,9 @@ fn is_plain(shop: Shop) -> Bool {
   can_fill = second.room_before is some(places) and places < shop.jobs.size - 1
   not can_fill
     and shop.stages.all(stage => not has_changeovers(stage) and stage.free == 0)
-    and shop.jobs.all(job => job.can_wait and job.ready == 0 and job.due is none)
+    and shop.jobs.all(
+      job => job.can_wait and job.ready == 0 and job.due is none and not job.is_rush
+    )
 }
 
 fn has_changeovers(stage: Stage) -> Bool {

@@ -1,7 +1,7 @@
 import flowshop { Job, Options, Shop, Stage, plan, plan_from }
 import random
 import ./model
-import ./samples { JobCount, draw, shop_of, shuffled }
+import ./samples { JobCount, draw, shop_of, shuffled, with_rush }
 
 const no_search = Options { moves: 0 }
 const textbook: List<List<Int>> = [[4, 5], [4, 1], [30, 4], [6, 30], [2, 3]]
@@ -88,4 +88,9 @@ test "a shop with any due time isn't plain" {
   var jobs = copy shop.jobs
   jobs[2].due = each(0, Int.max_value())
   expect not plan(Shop(shop.stages, jobs), no_search).is_optimal
+}
+
+test "a shop with any rush job isn't plain, even if all of its jobs are" {
+  shop = with_rush(shop_of(textbook), each([4], [2], [0, 1, 2, 3, 4]))
+  expect not plan(shop, no_search).is_optimal
 }

@@ -66,6 +66,19 @@ pub fn with_due_times(shop: Shop, seed: Int) -> Shop {
   Shop(shop.stages, jobs) catch e { panic("{e}") }
 }
 
+// The same shop, but just these are its rush jobs.
+pub fn with_rush(shop: Shop, rush: List<Int>) -> Shop {
+  jobs = List.filled_by(shop.jobs.size, at => Job { ..shop.jobs[at], is_rush: rush.has(at) })
+  Shop(shop.stages, jobs) catch e { panic("{e}") }
+}
+
+// The same shop, but any number of its jobs may be rush jobs.
+pub fn with_some_rush(shop: Shop, seed: Int) -> Shop {
+  var rng = random.stream(seed, 4)
+  share = F64(rng.between(1, 3)) / 4.0
+  with_rush(shop, shop.listed_order().filter(_ => rng.chance(share)))
+}
+
 // About how long the jobs take, if none is held up.
 fn rough_span(shop: Shop) -> Int { 5 + shop.jobs.sum(job => job.times.max() else 0) }
 
