@@ -1,5 +1,5 @@
 // Chooses a single order for jobs that all pass through the same stages, allowing for changeovers,
-// limited waiting room, jobs that can't wait at all, and ready, free and due times.
+// limited waiting room, jobs that can't wait at all, rush jobs, and ready, free and due times.
 
 pub module
 
@@ -11,8 +11,8 @@ import ./core/orders
 import ./core/replay as replays
 import ./core/report as reports
 import ./core/rules {
-  has_each_job_once, is_earliest, is_no_worse, is_plain_two_stage, is_unbeatable, jobs_of,
-  keeps_rules, tells_lateness,
+  has_each_job_once, has_rush_first, is_earliest, is_no_worse, is_plain_two_stage, is_unbeatable,
+  jobs_of, keeps_rules, tells_lateness,
 }
 import ./core/shop as shops
 import ./core/timetable as timetables
@@ -20,6 +20,7 @@ import ./search/aim { by_due_time, can_be_scored, score_of }
 import ./search/every_order
 import ./search/greedy { Candidate }
 import ./search/johnson
+import ./search/rush
 
 pub type Stage = shops.Stage
 pub type Job = shops.Job
@@ -57,7 +58,7 @@ pub data Plan {
 // Does what `plan_from` does, for the order in which the shop's jobs are listed.
 pub fn plan(shop: Shop, options: Options = Options {}) -> Plan {
   claim is_sound(shop, result)
-  claim is_planned_from(result, replay(shop, shop.listed_order()))
+  claim is_compared_with(shop, result, replay(shop, shop.listed_order()))
   claim if shop.has_due_times() {
     is_not_beaten_by(result, replay(shop, by_due_time(shop, shop.listed_order())))
   }
@@ -72,10 +73,13 @@ pub fn plan(shop: Shop, options: Options = Options {}) -> Plan {
 
 // Among orders that finish no later than `order`, this seeks the least total lateness, and then the
 // earliest finish. It keeps `order` unless that's beaten.
+//
+// The rush jobs go first, unless it finds no such order that finishes as early as `order` and has
+// as little lateness. To be sure that they do, supply them first.
 pub fn plan_from(shop: Shop, order: [Int], options: Options = Options {}) -> Plan fails OrderError {
   claim succeeds == has_each_job_once(order, shop.jobs.size)
   claim if succeeds { is_sound(shop, result) }
-  claim if succeeds { is_planned_from(result, replay(shop, order)) }
+  claim if succeeds { is_compared_with(shop, result, replay(shop, order)) }
   claim if succeeds and shop.has_due_times() {
     is_not_beaten_by(result, replay(shop, by_due_time(shop, order)))
   }
@@ -83,23 +87,10 @@ pub fn plan_from(shop: Shop, order: [Int], options: Options = Options {}) -> Pla
   claim never panics
   claim terminates
 
-  var timetable = replay(shop, order)
-  (supplied_finish, supplied_lateness) = (timetable.finish, timetable.total_lateness)
-  if shop.has_due_times() {
-    timetable = better_of(timetable, replay(shop, by_due_time(shop, order)), supplied_finish)
-  }
+  var chosen = plan_rush_first(shop, order, options)
+  if not is_allowed(chosen, chosen.timetable) { chosen.timetable = replay(shop, order) }
 
-  exact = johnson.best_order(shop)
-  is_optimal = exact is not none
-  proposal = exact else search(shop, timetable, supplied_finish, options)
-  proposed = replay(shop, proposal) catch e { panic("the search lost track of its jobs: {e}") }
-  prove jobs_of(proposed.rows) == proposal
-  prove if is_optimal { is_unbeatable(shop, proposed.finish) } by {
-    johnson.no_order_is_better(shop, proposed)
-  }
-
-  timetable = better_of(timetable, proposed, supplied_finish)
-  Plan { timetable, supplied_finish, supplied_lateness, is_optimal }
+  chosen
 }
 
 // Returns the timetable for an order, which has to have each job's number exactly once.
@@ -133,6 +124,35 @@ pub fn report(shop: Shop, timetable: Timetable) -> Text fails ReportError {
   reports.report(shop, timetable)
 }
 
+// Chooses among the orders that have the rush jobs first. If `order` isn't one of them, the plan
+// may be worse than that.
+fn plan_rush_first(shop: Shop, order: [Int], options: Options) -> Plan fails OrderError {
+  var timetable = replay(shop, order)
+  (supplied_finish, supplied_lateness) = (timetable.finish, timetable.total_lateness)
+  if not rush.are_first(shop, order) { timetable = replay(shop, rush.moved_first(shop, order)) }
+  if shop.has_due_times() {
+    timetable = better_of(timetable, replay(shop, by_due_time(shop, order)), supplied_finish)
+  }
+
+  exact = johnson.best_order(shop)
+  is_optimal = exact is not none
+  proposal = exact else search(shop, timetable, supplied_finish, options)
+  proposed = replay(shop, proposal) catch e { panic("the search lost track of its jobs: {e}") }
+  prove jobs_of(proposed.rows) == proposal
+  prove if is_optimal { is_unbeatable(shop, proposed.finish) } by {
+    johnson.no_order_is_better(shop, proposed)
+  }
+
+  timetable = better_of(timetable, proposed, supplied_finish)
+  Plan { timetable, supplied_finish, supplied_lateness, is_optimal }
+}
+
+// A plan never finishes later than the supplied order, or has more lateness, even for a rush job.
+fn is_allowed(chosen: Plan, timetable: Timetable) -> Bool {
+  timetable.finish <= chosen.supplied_finish
+    and timetable.total_lateness <= chosen.supplied_lateness
+}
+
 fn better_of(take kept: Timetable, take rival: Timetable, cap: Int) -> Timetable {
   proved require can_be_scored(kept), can_be_scored(rival)
 
@@ -143,7 +163,8 @@ fn better_of(take kept: Timetable, take rival: Timetable, cap: Int) -> Timetable
 // known order and one that's built afresh.
 fn search(shop: Shop, known: Timetable, cap: Int, options: Options) -> List<Int> fails OrderError {
   proved require has_each_job_once(known.order(), shop.jobs.size), can_be_scored(known)
-  claim succeeds and has_each_job_once(result, shop.jobs.size)
+  proved require has_rush_first(shop, known.order())
+  claim succeeds and has_each_job_once(result, shop.jobs.size) and has_rush_first(shop, result)
 
   if every_order.best_order(shop, cap, options.moves) is some(best) { return best }
 
@@ -169,6 +190,16 @@ pub spec fn is_planned_from(chosen: Plan, supplied: Timetable) -> Bool {
   chosen.supplied_finish == supplied.finish
     and chosen.supplied_lateness == supplied.total_lateness
     and if is_no_worse(supplied, chosen.timetable) { chosen.timetable == supplied }
+}
+
+// The same, except that an order with the rush jobs first wins a tie with one without.
+pub spec fn is_compared_with(shop: Shop, chosen: Plan, supplied: Timetable) -> Bool {
+  if has_rush_first(shop, chosen.timetable.order()) and not has_rush_first(shop, supplied.order()) {
+    chosen.supplied_finish == supplied.finish
+      and chosen.supplied_lateness == supplied.total_lateness
+  } else {
+    is_planned_from(chosen, supplied)
+  }
 }
 
 // The other timetable is no better than the plan's, unless it finishes after the supplied order.

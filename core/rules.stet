@@ -162,11 +162,30 @@ pub spec fn is_no_worse(timetable: Timetable, other: Timetable) -> Bool {
     or (timetable.total_lateness == other.total_lateness and timetable.finish <= other.finish)
 }
 
-// Jobs with no due time are last, and those that tie are as supplied.
+// No rush job runs after a job that isn't one.
+pub spec fn has_rush_first(shop: Shop, order: [Int]) -> Bool {
+  every later in 0..order.size {
+    every earlier in 0..later { not is_more_urgent(shop, order[later], order[earlier]) }
+  }
+}
+
+pub spec fn is_more_urgent(shop: Shop, job: Int, other: Int) -> Bool {
+  is_rush_job(shop, job) and not is_rush_job(shop, other)
+}
+
+pub spec fn is_rush_job(shop: Shop, job: Int) -> Bool { shop.jobs.get(job)?.is_rush else false }
+
+// The rush jobs are first. In each group, jobs with no due time are last, and those that tie are as
+// supplied.
 pub spec fn is_sorted_by_due_time(shop: Shop, order: [Int], supplied: [Int]) -> Bool {
   (every later in 0..order.size {
-    every earlier in 0..later { not is_due_sooner(shop, order[later], order[earlier]) }
-  }) and keeps_ties(order, supplied, (job, other) => is_due_sooner(shop, job, other))
+    every earlier in 0..later { not sorts_before(shop, order[later], order[earlier]) }
+  }) and keeps_ties(order, supplied, (job, other) => sorts_before(shop, job, other))
+}
+
+pub spec fn sorts_before(shop: Shop, job: Int, other: Int) -> Bool {
+  is_more_urgent(shop, job, other)
+    or (not is_more_urgent(shop, other, job) and is_due_sooner(shop, job, other))
 }
 
 pub spec fn is_due_sooner(shop: Shop, job: Int, other: Int) -> Bool {

@@ -1,6 +1,6 @@
 // What makes one order better than another.
 
-import ../core/rules { is_sorted_by_due_time }
+import ../core/rules { has_rush_first, is_sorted_by_due_time }
 import ../core/shop { Shop }
 import ../core/timetable { Timetable }
 
@@ -46,7 +46,11 @@ pub fn Score.setback(self, other: Score, cap: Int) -> Int {
 pub fn by_due_time(shop: Shop, order: [Int]) -> List<Int> {
   proved require every job in order { 0 <= job < shop.jobs.size }
   claim is_permutation(result, order) and is_sorted_by_due_time(shop, result, order)
+  claim has_rush_first(shop, result)
   claim never panics
 
-  order.sorted_by(job => if shop.jobs[job].due is some(due) { (0, due) } else { (1, 0) })
+  order.sorted_by(job => {
+    known = shop.jobs[job]
+    (not known.is_rush, known.due is none, known.due else 0)
+  })
 }

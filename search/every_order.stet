@@ -2,15 +2,19 @@
 // this, since it may never reach an order whose parts look poor by themselves.
 
 import ../core/orders
-import ../core/rules { has_each_job_once }
+import ../core/rules { has_each_job_once, has_rush_first }
 import ../core/shop { Shop }
 import ./aim { worst_score }
+import ./rush
 import ./sequence { Sequence }
 
-// Reinserts the last job in each order of the others, at one move for each. Returns none if there
-// aren't enough moves.
+// Reinserts the last job in each order of the others that has the rush jobs first. Returns none
+// unless there's a move for every order of the others.
 pub fn best_order(shop: Shop, cap: Int, moves: Size) -> List<Int>? {
-  claim if result is some(order) { has_each_job_once(order, shop.jobs.size) }
+  claim if result is some(order) {
+    has_each_job_once(order, shop.jobs.size) and has_rush_first(shop, order)
+  }
+
   claim never panics
   claim terminates
 
@@ -20,9 +24,13 @@ pub fn best_order(shop: Shop, cap: Int, moves: Size) -> List<Int>? {
   if count > moves { return none }
 
   proof orders.listed_order_is_complete(shop.jobs.size)
-  var sequence = Sequence(shop, cap), best = shop.listed_order(), best_score = worst_score
+  var sequence = Sequence(shop, cap)
+  var best = rush.moved_first(shop, shop.listed_order()), best_score = worst_score
   for number in 0..count {
-    sequence.set_order(numbered_order(last, number))
+    others = numbered_order(last, number)
+    if not rush.are_first(shop, others) { continue }
+
+    sequence.set_order(others)
     score = sequence.insert_best(last)
     if score.beats(best_score, cap) { (best, best_score) = (sequence.order, score) }
   }

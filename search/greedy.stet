@@ -1,10 +1,10 @@
-// The search for a good order. It's proved to keep each job once, but the scores that it works
-// out aren't trusted: its answer is replayed.
+// The search for a good order. It's proved to keep each job once and the rush jobs first, but the
+// scores that it works out aren't trusted: its answer is replayed.
 
 import random
 import ../core/budget { budget_fits, work_budget }
 import ../core/orders
-import ../core/rules { has_each_job_once }
+import ../core/rules { has_each_job_once, has_rush_first }
 import ../core/shop { Shop }
 import ./aim { Score }
 import ./sequence { Sequence }
@@ -20,7 +20,7 @@ pub data Candidate { order: List<Int>, score: Score }
 // Builds an order by best insertion, longest job first (Nawaz, Enscore and Ham). This only seeks an
 // early finish, which leaves the most time to trade for less lateness afterward.
 pub fn build(shop: Shop) -> List<Int> {
-  claim has_each_job_once(result, shop.jobs.size)
+  claim has_each_job_once(result, shop.jobs.size) and has_rush_first(shop, result)
   claim never panics
   claim terminates
 
@@ -45,8 +45,8 @@ pub fn build(shop: Shop) -> List<Int> {
 // Improves an order by iterated greedy search (Ruiz and Stützle). Each round takes a few jobs out,
 // puts each back in its best place, and then moves single jobs until that stops helping.
 pub fn improve(shop: Shop, start: Candidate, cap: Int, moves: Size, seed: Int) -> Candidate {
-  proved require has_each_job_once(start.order, shop.jobs.size)
-  claim has_each_job_once(result.order, shop.jobs.size)
+  proved require has_each_job_once(start.order, shop.jobs.size), has_rush_first(shop, start.order)
+  claim has_each_job_once(result.order, shop.jobs.size) and has_rush_first(shop, result.order)
   claim never panics
   claim terminates
 
@@ -89,11 +89,11 @@ pub fn improve(shop: Shop, start: Candidate, cap: Int, moves: Size, seed: Int) -
   best
 }
 
-// No job can start before this.
+// No job can start before this, if the rush jobs are first.
 fn opening_time(shop: Shop) -> Int {
   claim result >= 0
 
-  max(shop.stages[0].free, shop.jobs.map(job => job.ready).min() else 0)
+  max(shop.stages[0].free, shop.jobs.min_by(job => (not job.is_rush, job.ready))?.ready else 0)
 }
 
 type Search { sequence: Sequence, score: Score, rng: random.Rng, moves_left: Size }

@@ -1,4 +1,5 @@
-// An order of some of a shop's jobs, which can find the best place for one more.
+// An order of some of a shop's jobs, which can find the best place for one more. It always keeps
+// the rush jobs ahead of the others.
 //
 // This is Taillard's method, extended to changeovers, rooms, ready times and jobs that can't wait.
 // The jobs ahead of a place are timed forward and those behind it backward, so trying the place
@@ -10,6 +11,7 @@ import ../core/budget {
   budget, budget_fits, changeover_budget, horizon, lateness_budget, lateness_fits, work_budget,
 }
 import ../core/orders { has_no_job_twice }
+import ../core/rules { has_rush_first, is_more_urgent }
 import ../core/shop { Shop, lateness_at }
 import ./aim { Score, worst_score }
 import ./line { Direction, Line, are_within, begins_within, gap_budget, head_start, row_fits }
@@ -20,6 +22,7 @@ pub data Place { position: Size, score: Score }
 pub type Sequence {
   pub readonly shop: ProofOnly<Shop>,
   pub readonly order: List<Int>,
+  is_rush: List<Bool>,
   front: Side,
   back: Side,
 
@@ -38,7 +41,8 @@ pub type Sequence {
   pub readonly cap: Int,
 }
   claim if @tally is some(tally) { tally.side.line.shop == @shop }
-  claim has_no_job_twice(@order, @shop.jobs.size)
+  claim has_no_job_twice(@order, @shop.jobs.size) and has_rush_first(@shop, @order)
+  claim @is_rush == @shop.jobs.map(job => job.is_rush)
   claim @front.line.shop == @shop and @front.line.direction is :forward
   claim @back.line.shop == @shop and @back.line.direction is :backward
   claim @start.size == @shop.stages.size == @leave.size == @windows.size
@@ -59,6 +63,7 @@ pub fn Sequence.new(shop: Shop, cap: Int? = none) -> Sequence {
   Sequence {
     shop: proof_only(shop),
     order: [],
+    is_rush: shop.jobs.map(job => job.is_rush),
     front: Side(shop, :forward),
     back: Side(shop, :backward),
     start: List.filled(shop.stages.size, 0),
@@ -70,7 +75,7 @@ pub fn Sequence.new(shop: Shop, cap: Int? = none) -> Sequence {
   }
 }
 
-// Puts a job in the first of the places that give the best score, and returns that score.
+// Puts a job in the first of its group's places that give the best score, and returns that score.
 pub fn Sequence.insert_best(edit self, job: Int) -> Score {
   proved require 0 <= job < @shop.jobs.size, not @order.has(job)
   claim @shop == old @shop and is_permutation(@order, old @order + [job])
@@ -95,7 +100,7 @@ pub fn Sequence.remove_at(edit self, position: Size) -> Int {
 }
 
 pub fn Sequence.set_order(edit self, order: [Int]) {
-  proved require has_no_job_twice(order, @shop.jobs.size)
+  proved require has_no_job_twice(order, @shop.jobs.size), has_rush_first(@shop, order)
   claim @shop == old @shop and @order == order
   claim never panics
 
@@ -113,7 +118,7 @@ fn Sequence.forget_beyond(edit self, ahead: Size, behind: Size) {
 fn Sequence.best_place(edit self, job: Int) -> Place {
   proved require 0 <= job < @shop.jobs.size, not @order.has(job)
   claim @shop == old @shop and @order == old @order
-  claim result.position <= @order.size
+  claim result.position <= @order.size and is_in_its_group(@shop, @order, job, result.position)
   claim never panics
 
   @front.catch_up(@order)
@@ -123,8 +128,9 @@ fn Sequence.best_place(edit self, job: Int) -> Place {
 
   proof budget_fits(@shop, @order + [job])
 
-  var best = Place { position: 0, score: worst_score }
-  for position in 0..=@order.size {
+  (first, last) = @places_for(job)
+  var best = Place { position: first, score: worst_score }
+  for position in first..=last {
     proof splits_at(@front, @back, @order, position)
     previous = @order.get(position - 1)
     @front.line.time_job(
@@ -158,6 +164,17 @@ fn Sequence.best_place(edit self, job: Int) -> Place {
   }
 
   best
+}
+
+// The first and last positions that a job may take.
+fn Sequence.places_for(self, job: Int) -> (Size, Size) {
+  proved require 0 <= job < @shop.jobs.size
+  claim result.0 <= result.1 <= @order.size
+  claim every position in result.0..=result.1 { is_in_its_group(@shop, @order, job, position) }
+  claim never panics
+
+  rush_count = @order.partition_point(other => @is_rush[other])
+  if @is_rush[job] { (0, rush_count) } else { (rush_count, @order.size) }
 }
 
 // The earliest finish, given that the next job can't start a stage until the tried job has left it.
@@ -294,4 +311,15 @@ fn Side.catch_up(edit self, order: [Int]) {
 // The job that's this far from the end at which a side begins.
 fn job_at(direction: Direction, order: [Int], position: Int) -> Int {
   order[if direction is :forward { position } else { order.size - 1 - position }]
+}
+
+// With the job at this position, no rush job would be behind one that isn't.
+spec fn is_in_its_group(shop: Shop, order: [Int], job: Int, position: Int) -> Bool {
+  every at, other in order {
+    if at < position {
+      not is_more_urgent(shop, job, other)
+    } else {
+      not is_more_urgent(shop, other, job)
+    }
+  }
 }

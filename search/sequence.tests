@@ -4,8 +4,9 @@ import ../core/timetable { Timetable }
 import ../tests/model
 import ../tests/samples {
   JobCount, batched_shop, each_timing, mixed_shop, shop_of, shuffled, with_due_times,
-  with_late_starts,
+  with_late_starts, with_some_rush,
 }
+import ./rush
 
 fn places_for(job: Int, order: [Int]) -> List<List<Int>> {
   List.filled_by(order.size + 1, position => order[..position] + [job] + order[position..])
@@ -70,6 +71,23 @@ test "a job goes where replaying every place would put it, even if large rooms f
       score = sequence.insert_best(job)
       expect (sequence.order, score) == best_of(tries, sequence.cap)
     }
+  }
+}
+
+test "a job goes in the best of the places that keep the rush jobs first" (
+  seed: Int,
+  job_count: JobCount,
+) {
+  unmarked = each_timing(each(mixed_shop(seed, job_count), batched_shop(seed, 2 * job_count)), seed)
+  shop = with_some_rush(unmarked, seed)
+  var sequence = capped_as_listed(shop)
+  sequence.set_order(rush.moved_first(shop, shop.listed_order()))
+  for position in shuffled(seed, shop.jobs.size) {
+    job = sequence.remove_at(position)
+    allowed = places_for(job, sequence.order).filter(order => model.has_rush_first(shop, order))
+    score = sequence.insert_best(job)
+    expect (sequence.order, score)
+      == best_of(allowed.map(order => replay(shop, order)), sequence.cap)
   }
 }
 

@@ -26,6 +26,11 @@ fn overdue_ticks(due: Int?, visits: [Visit]) -> Int {
   ticks
 }
 
+// Counts the rush jobs, and looks at that many from the front.
+pub fn has_rush_first(shop: Shop, order: [Int]) -> Bool {
+  order[..order.count(job => shop.jobs[job].is_rush)].all(job => shop.jobs[job].is_rush)
+}
+
 // The earliest finish of any order.
 pub fn best_finish(shop: Shop) -> Int { best_finish_after(shop, []) }
 

@@ -1,5 +1,11 @@
-import flowshop { Job, Shop, Stage, replay, report }
-import ./samples { JobCount, each_timing, mixed_shop, shuffled, with_rush, with_some_rush }
+import flowshop { Job, Options, Shop, Stage, Timetable, plan, plan_from, replay, report }
+import ./samples { JobCount, each_timing, mixed_shop, shop_of, shuffled, with_rush, with_some_rush }
+
+const no_search = Options { moves: 0 }
+
+fn spans(timetable: Timetable) -> List<Text> {
+  timetable.rows.map(row => row.visits.map(visit => "{visit.start}-{visit.end}").join(", "))
+}
 
 fn rush_manual_shop() -> Shop {
   stages = [Stage { name: "press" }, Stage { name: "bindery", room_before: 0 }]
@@ -28,4 +34,97 @@ test "no mark changes a replay or its report" (seed: Int, job_count: JobCount) {
   timetable = replay(shop, order)
   expect timetable == replay(unmarked, order)
   expect report(shop, timetable) == report(unmarked, timetable)
+}
+
+test "a plan runs a rush job first" {
+  timetable = plan(rush_manual_shop()).timetable
+  expect timetable.order() == [1, 0, 2] and timetable.finish == 70
+  expect spans(timetable) == ["0-20, 20-50", "20-45, 50-55", "50-55, 55-70"]
+}
+
+test "a rush job comes before Johnson's rule" {
+  chosen = plan(with_rush(shop_of([[6, 1], [1, 6], [4, 2]]), [2]))
+  expect chosen.timetable.order() == [2, 1, 0] and chosen.timetable.finish == 13
+  expect not chosen.is_optimal
+}
+
+test "both the rush jobs and the others are put in their best order" {
+  timetable = plan(with_rush(shop_of([[7, 1], [5, 3], [1, 6], [3, 4]]), [1, 3])).timetable
+  expect timetable.order() == [3, 1, 2, 0] and timetable.finish == 18
+}
+
+test "a tie goes to the rush job, and otherwise to the supplied order" {
+  shop = shop_of([[3], [5]])
+  timetable = plan(with_rush(shop, [1])).timetable
+  expect timetable.order() == [1, 0] and timetable.finish == 8
+
+  order = each([0, 1], [1, 0])
+  expect plan_from(with_rush(shop, [0, 1]), order).timetable.order() == order
+}
+
+test "on a tie, each group stays as supplied" {
+  shop = with_rush(shop_of([[1], [2], [3], [4], [5]]), [0, 3])
+  chosen = plan_from(shop, [2, 3, 4, 0, 1], each(no_search, Options {}))
+  expect chosen.timetable.order() == [3, 0, 2, 4, 1]
+}
+
+test "a rush job comes before a promise" {
+  jobs = [
+    Job { name: "A", times: [6] },
+    Job { name: "B", times: [2], due: 3 },
+    Job { name: "C", times: [4], is_rush: true },
+  ]
+
+  timetable = plan(Shop([Stage { name: "press" }], jobs)).timetable
+  expect timetable.order() == [2, 1, 0] and timetable.finish == 12 and timetable.total_lateness == 3
+}
+
+test "the others wait for a rush job that isn't ready" {
+  jobs = [
+    Job { name: "A", times: [6, 1] },
+    Job { name: "B", times: [1, 6], ready: 2, is_rush: true },
+  ]
+  timetable = plan(Shop([Stage { name: "first" }, Stage { name: "second" }], jobs)).timetable
+  expect timetable.order() == [1, 0] and spans(timetable) == ["2-3, 3-9", "3-9, 9-10"]
+}
+
+test "two rush jobs in a hundred go first, even with no moves" {
+  is_promised = each(false, true)
+  jobs = List.filled_by(100, at => Job {
+    name: "job {at}",
+    times: List.filled(5, 10),
+    due: if is_promised { 1040 - 10 * at } else { none },
+    is_rush: at is 20 | 70,
+  })
+
+  shop = Shop(List.filled(5, Stage { name: "stage" }), jobs)
+  timetable = plan(shop, each(no_search, Options { moves: 200 })).timetable
+  expect timetable.order()[..2].sorted() == [20, 70] and timetable.finish == 1040
+  expect timetable.total_lateness == if is_promised { 1070 } else { 0 }
+}
+
+test "a rush job never makes a plan finish later than the supplied order" {
+  shop = with_rush(shop_of([[1, 6], [6, 1]]), [1])
+  (order, finish) = each(([0, 1], 8), ([1, 0], 13))
+  chosen = plan_from(shop, order, each(no_search, Options {}))
+  expect chosen.timetable.order() == order and chosen.timetable.finish == finish
+  expect not chosen.is_optimal
+}
+
+test "a rush job never gives a plan more lateness than the supplied order" {
+  jobs = [Job { name: "A", times: [3], due: 3 }, Job { name: "B", times: [5], is_rush: true }]
+  shop = Shop([Stage { name: "press" }], jobs)
+  (order, lateness) = each(([0, 1], 0), ([1, 0], 5))
+  timetable = plan_from(shop, order, each(no_search, Options {})).timetable
+  expect timetable.order() == order and timetable.total_lateness == lateness
+}
+
+test "a rush job stays first even if the finish and the lateness are both the largest Int" {
+  jobs = [
+    Job { name: "A", times: [1], due: 0 },
+    Job { name: "B", times: [Int.max_value() - 1], is_rush: true },
+  ]
+
+  shop = Shop([Stage { name: "press" }], jobs)
+  expect plan_from(shop, [1, 0], each(no_search, Options {})).timetable.order() == [1, 0]
 }
