@@ -37,6 +37,7 @@ pub type ReportError = reports.ReportError
 pub data Options {
   // How many times the search may take a job out and put it back. Each takes time in proportion to
   // jobs × stages, or jobs² × stages with due times. With 0, an order is built but not improved.
+  // If the rush jobs can't go first, there's a second search, with as many moves again.
   moves: Size = 50_000,
 
   // The same shop, order and options always give the same plan. Another seed may find a better one.
@@ -75,7 +76,8 @@ pub fn plan(shop: Shop, options: Options = Options {}) -> Plan {
 // earliest finish. It keeps `order` unless that's beaten.
 //
 // The rush jobs go first, unless it finds no such order that finishes as early as `order` and has
-// as little lateness. To be sure that they do, supply them first.
+// as little lateness. It then plans again as if no job were marked. To be sure that they go first,
+// supply them first.
 pub fn plan_from(shop: Shop, order: [Int], options: Options = Options {}) -> Plan fails OrderError {
   claim succeeds == has_each_job_once(order, shop.jobs.size)
   claim if succeeds { is_sound(shop, result) }
@@ -88,7 +90,12 @@ pub fn plan_from(shop: Shop, order: [Int], options: Options = Options {}) -> Pla
   claim terminates
 
   var chosen = plan_rush_first(shop, order, options)
-  if not is_allowed(chosen, chosen.timetable) { chosen.timetable = replay(shop, order) }
+  if is_allowed(chosen, chosen.timetable) { return chosen }
+
+  // The rush jobs can't go first, unless the search missed a way that this order leads to.
+  fallback = plan_rush_first(shops.unmarked(shop), order, options).timetable.order()
+  chosen.timetable = replay(shop, rush.moved_first(shop, fallback))
+  if not is_allowed(chosen, chosen.timetable) { chosen.timetable = replay(shop, fallback) }
 
   chosen
 }

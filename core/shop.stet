@@ -141,6 +141,14 @@ pub fn changeover_time(shop: Shop, stage: Int, previous: Int?, job: Int) -> Int 
   tables.changeovers[shop.jobs[before].known_kind()][shop.jobs[job].known_kind()]
 }
 
+// The same shop, with no rush jobs.
+pub fn unmarked(shop: Shop) -> Shop {
+  claim differ_only_in_marks(result, shop) and every job in result.jobs { not job.is_rush }
+  claim never panics
+
+  Shop { stages: shop.stages, jobs: shop.jobs.map(job => Job { ..job, is_rush: false }) }
+}
+
 // How late a job is, if it ends its last stage at this time.
 pub fn lateness_at(due: Int?, end: Int) -> Int {
   proved require (due else 0) >= 0, end >= 0
@@ -226,6 +234,12 @@ fn longest_changeovers(stage: Stage) -> List<Int> {
   }
 
   longest
+}
+
+pub spec fn differ_only_in_marks(shop: Shop, other: Shop) -> Bool {
+  shop.stages == other.stages
+    and shop.jobs.size == other.jobs.size
+    and every at, job in shop.jobs { job == Job { ..other.jobs[at], is_rush: job.is_rush } }
 }
 
 pub spec fn is_well_formed(stages: [Stage], jobs: [Job]) -> Bool {

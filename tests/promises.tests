@@ -1,14 +1,11 @@
-import flowshop { Job, Options, Shop, Stage, Timetable, plan, plan_from, replay, report }
+import flowshop { Job, Options, Shop, Stage, plan, plan_from, report }
 import ./model
 import ./samples {
-  JobCount, each_timing, misleading_shop, mixed_shop, print_shop, shuffled, taillard_shop,
-  with_due_times, with_late_starts,
+  JobCount, all_replays, each_timing, is_within, misleading_shop, mixed_shop, outcome, print_shop,
+  shuffled, taillard_shop, with_due_times, with_late_starts, with_some_rush,
 }
 
 const no_search = Options { moves: 0 }
-
-// What a plan seeks to make least.
-fn outcome(timetable: Timetable) -> (Int, Int) { (timetable.total_lateness, timetable.finish) }
 
 test "a promise comes before an earlier finish, but never makes the finish later" {
   jobs = [Job { name: "A", times: [6, 1], due: 7 }, Job { name: "B", times: [1, 6] }]
@@ -28,13 +25,6 @@ test "a plan has the least lateness of the orders that finish in time" {
   expect chosen.supplied_finish == 90 and chosen.supplied_lateness == 55
   expect outcome(chosen.timetable) == (15, 80)
   expect chosen.timetable.order() is [0, 2, 1] | [2, 0, 1]
-}
-
-// The timetable of every order that begins with these jobs.
-fn all_replays(shop: Shop, first: List<Int> = []) -> List<Timetable> {
-  rest = shop.listed_order().filter(job => not first.has(job))
-  if rest.is_empty() { return [replay(shop, first)] }
-  rest.flat_map(job => all_replays(shop, first + [job]))
 }
 
 test "a few jobs get the best of all the orders that finish no later than the supplied one" {
@@ -97,6 +87,42 @@ test "a plan is no worse than the supplied order, or than that order sorted by d
 
   sorted = model.run(shop, soonest_first(shop, order))
   expect sorted.finish > supplied.finish or outcome(chosen.timetable) <= outcome(sorted)
+}
+
+test "with rush jobs, it's no worse than moving them first, sorted by due time or not" (
+  seed: Int,
+  job_count: JobCount,
+  moves: u8,
+) {
+  shop = with_some_rush(each_timing(mixed_shop(seed, job_count), seed), seed)
+  order = shuffled(seed, job_count)
+  timetable = plan_from(shop, order, each(no_search, Options { moves: Int(moves), seed })).timetable
+  supplied = model.run(shop, order)
+  expect timetable == model.run(shop, timetable.order()) and is_within(timetable, supplied)
+
+  rush = order.filter(job => shop.jobs[job].is_rush)
+  others = order.filter(job => not shop.jobs[job].is_rush)
+  for simple in [rush + others, soonest_first(shop, rush) + soonest_first(shop, others)] {
+    rival = model.run(shop, simple)
+    if is_within(rival, supplied) {
+      expect model.has_rush_first(shop, timetable.order()) and outcome(timetable) <= outcome(rival)
+    }
+  }
+}
+
+test "a shop gets the same order if its rush jobs hold all of it up" {
+  seed = each(0..4)
+  shop = with_some_rush(with_due_times(taillard_shop(873_654_221, 30, 20), seed), seed)
+  jobs = shop.jobs.map(job => Job {
+    ..job,
+    ready: if job.is_rush { 1_000_000 } else { 0 },
+    due: job.due.map(due => due + 1_000_000),
+  })
+
+  order = shop.listed_order().sorted_by(job => not shop.jobs[job].is_rush)
+  few = Options { moves: 1500 }
+  expect plan_from(Shop(shop.stages, jobs), order, few).timetable.order()
+    == plan_from(shop, order, few).timetable.order()
 }
 
 test "a shop gets the same order if all of it happens later on the clock" {

@@ -1,5 +1,9 @@
 import flowshop { Job, Options, Shop, Stage, Timetable, plan, plan_from, replay, report }
-import ./samples { JobCount, each_timing, mixed_shop, shop_of, shuffled, with_rush, with_some_rush }
+import ./model
+import ./samples {
+  JobCount, all_replays, each_timing, is_within, misleading_shop, mixed_shop, outcome, shop_of,
+  shuffled, with_rush, with_some_rush,
+}
 
 const no_search = Options { moves: 0 }
 
@@ -127,4 +131,40 @@ test "a rush job stays first even if the finish and the lateness are both the la
 
   shop = Shop([Stage { name: "press" }], jobs)
   expect plan_from(shop, [1, 0], each(no_search, Options {})).timetable.order() == [1, 0]
+}
+
+test "if a rush job can't go first, the supplied order is still improved" {
+  chosen = plan(with_rush(shop_of([[2, 6], [1, 6], [9, 1]]), [2]))
+  expect chosen.supplied_finish == 15 and not chosen.is_optimal
+  expect chosen.timetable.order() == [1, 0, 2] and chosen.timetable.finish == 14
+}
+
+test "a few jobs get the best allowed order with the rush jobs first, or else the best of all" {
+  seed = each(0..150)
+  job_count = 1 + seed % 5
+  untimed = each(mixed_shop(seed, job_count), misleading_shop(seed, job_count))
+  shop = with_some_rush(each_timing(untimed, seed), seed)
+  supplied = replay(shop, shuffled(seed, job_count))
+  allowed = all_replays(shop).filter(other => is_within(other, supplied))
+  rushed = allowed.filter(other => model.has_rush_first(shop, other.order()))
+  rivals = if rushed.is_empty() { allowed } else { rushed }
+
+  timetable = plan_from(shop, supplied.order()).timetable
+  expect rivals.has(timetable) and outcome(timetable) == rivals.map(outcome).min()
+  if rivals.has(supplied) and outcome(supplied) == outcome(timetable) {
+    expect timetable == supplied
+  }
+}
+
+test "a plan gives up on the rush jobs only for the unmarked plan, and only if that can't have them first" {
+  seed = each(0..300)
+  unmarked = each_timing(mixed_shop(seed, 12), seed)
+  shop = with_some_rush(unmarked, seed)
+  options = Options { moves: each(0, 30) }
+  timetable = plan(shop, options).timetable
+  if not model.has_rush_first(shop, timetable.order()) {
+    expect timetable == plan(unmarked, options).timetable
+    moved = timetable.order().sorted_by(job => not shop.jobs[job].is_rush)
+    expect not is_within(replay(shop, moved), replay(shop, shop.listed_order()))
+  }
 }

@@ -1,6 +1,6 @@
-// Shops for tests to run on.
+// Shops for tests to run on, and ways to compare their timetables.
 
-import flowshop { Job, Shop, Stage }
+import flowshop { Job, Shop, Stage, Timetable, replay }
 import random
 
 pub type JobCount = Int where 0 <= it <= 12
@@ -172,4 +172,19 @@ pub fn taillard_shop(seed: Int, job_count: Size, stage_count: Size) -> Shop {
   }
 
   shop_of(times)
+}
+
+// The timetable of every order that begins with these jobs.
+pub fn all_replays(shop: Shop, first: List<Int> = []) -> List<Timetable> {
+  rest = shop.listed_order().filter(job => not first.has(job))
+  if rest.is_empty() { return [replay(shop, first)] }
+  rest.flat_map(job => all_replays(shop, first + [job]))
+}
+
+// What a plan seeks to make least.
+pub fn outcome(timetable: Timetable) -> (Int, Int) { (timetable.total_lateness, timetable.finish) }
+
+// A plan may use this timetable in place of the supplied one.
+pub fn is_within(timetable: Timetable, supplied: Timetable) -> Bool {
+  timetable.finish <= supplied.finish and timetable.total_lateness <= supplied.total_lateness
 }
