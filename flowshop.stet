@@ -90,12 +90,18 @@ pub fn plan_from(shop: Shop, order: [Int], options: Options = Options {}) -> Pla
   claim terminates
 
   var chosen = plan_rush_first(shop, order, options)
-  if is_allowed(chosen, chosen.timetable) { return chosen }
+  if is_allowed(chosen) { return chosen }
+
+  // With few moves, the sorted order often finishes too late and the built one has too much
+  // lateness, though an order between the two would do.
+  shortened = greedy.shorten(shop, by_due_time(shop, order), chosen.supplied_finish)
+  chosen.timetable = replay(shop, shortened)
+  if is_allowed(chosen) { return chosen }
 
   // The rush jobs can't go first, unless the search missed a way that this order leads to.
   fallback = plan_rush_first(shops.unmarked(shop), order, options).timetable.order()
   chosen.timetable = replay(shop, rush.moved_first(shop, fallback))
-  if not is_allowed(chosen, chosen.timetable) { chosen.timetable = replay(shop, fallback) }
+  if not is_allowed(chosen) { chosen.timetable = replay(shop, fallback) }
 
   chosen
 }
@@ -155,9 +161,9 @@ fn plan_rush_first(shop: Shop, order: [Int], options: Options) -> Plan fails Ord
 }
 
 // A plan never finishes later than the supplied order, or has more lateness, even for a rush job.
-fn is_allowed(chosen: Plan, timetable: Timetable) -> Bool {
-  timetable.finish <= chosen.supplied_finish
-    and timetable.total_lateness <= chosen.supplied_lateness
+fn is_allowed(chosen: Plan) -> Bool {
+  chosen.timetable.finish <= chosen.supplied_finish
+    and chosen.timetable.total_lateness <= chosen.supplied_lateness
 }
 
 fn better_of(take kept: Timetable, take rival: Timetable, cap: Int) -> Timetable {

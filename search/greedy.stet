@@ -42,6 +42,26 @@ pub fn build(shop: Shop) -> List<Int> {
   sequence.order
 }
 
+// Reinserts each job for an early finish, last job first, and stops once the order finishes by
+// `cap`. So an order that's sorted by due time keeps most of its promises.
+pub fn shorten(shop: Shop, order: [Int], cap: Int) -> List<Int> {
+  proved require has_each_job_once(order, shop.jobs.size), has_rush_first(shop, order)
+  claim has_each_job_once(result, shop.jobs.size) and has_rush_first(shop, result)
+  claim never panics
+  claim terminates
+
+  var sequence = Sequence(shop)
+  sequence.set_order(order)
+  for job in reverse order {
+    invariant sequence.shop == shop and is_permutation(sequence.order, order)
+
+    position = sequence.order.find(job) else panic("each job is in the order")
+    if sequence.insert_best(sequence.remove_at(position)).finish <= cap { break }
+  }
+
+  sequence.order
+}
+
 // Improves an order by iterated greedy search (Ruiz and Stützle). Each round takes a few jobs out,
 // puts each back in its best place, and then moves single jobs until that stops helping.
 pub fn improve(shop: Shop, start: Candidate, cap: Int, moves: Size, seed: Int) -> Candidate {

@@ -168,3 +168,16 @@ test "a plan gives up on the rush jobs only for the unmarked plan, and only if t
     expect not is_within(replay(shop, moved), replay(shop, shop.listed_order()))
   }
 }
+
+// The first shop needs its sorted order shortened, and the second needs the unmarked shop's plan.
+test "with no moves, a rush job goes first even if no sorted or built order allows it" {
+  rows = each(
+    [(7, 4, 6), (4, 8, 25), (6, 6, 13), (3, 2, 18)],
+    [(8, 8, 5), (3, 7, 18), (6, 5, 15), (8, 5, 20)],
+  )
+
+  jobs = rows.map(((first, second, due)) => Job { name: "job", times: [first, second], due })
+  shop = with_rush(Shop([Stage { name: "first" }, Stage { name: "second" }], jobs), [3])
+  timetable = plan(shop, no_search).timetable
+  expect timetable.order()[0] == 3 and is_within(timetable, replay(shop, [0, 1, 2, 3]))
+}
