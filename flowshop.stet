@@ -7,6 +7,7 @@ pub module
 // takes a `require` as given, so test/no_requires.sh checks that no public call has one.
 must not panic
 
+import ./core/marks { differ_only_in_marks }
 import ./core/orders
 import ./core/replay as replays
 import ./core/report as reports
@@ -62,8 +63,14 @@ pub fn plan(shop: Shop, options: Options = Options {}) -> Plan {
   claim is_compared_with(shop, result, replay(shop, shop.listed_order()))
   claim if shop.has_due_times() {
     is_not_beaten_by(result, replay(shop, by_due_time(shop, shop.listed_order())))
+      and rushes_as_well_as(shop, result, replay(shop, by_due_time(shop, shop.listed_order())))
   }
 
+  claim if has_rush_first(shop, shop.listed_order()) {
+    has_rush_first(shop, result.timetable.order())
+  }
+
+  claim rushes_as_well_as(shop, result, replay(shop, rush.moved_first(shop, shop.listed_order())))
   claim never panics
   claim terminates
 
@@ -84,24 +91,24 @@ pub fn plan_from(shop: Shop, order: [Int], options: Options = Options {}) -> Pla
   claim if succeeds { is_compared_with(shop, result, replay(shop, order)) }
   claim if succeeds and shop.has_due_times() {
     is_not_beaten_by(result, replay(shop, by_due_time(shop, order)))
+      and rushes_as_well_as(shop, result, replay(shop, by_due_time(shop, order)))
+  }
+
+  claim if succeeds and has_rush_first(shop, order) {
+    has_rush_first(shop, result.timetable.order())
+  }
+
+  claim if succeeds {
+    rushes_as_well_as(shop, result, replay(shop, rush.moved_first(shop, order)))
   }
 
   claim never panics
   claim terminates
 
   var chosen = plan_rush_first(shop, order, options)
-  if is_allowed(chosen) { return chosen }
-
-  // With few moves, the sorted order often finishes too late and the built one has too much
-  // lateness, though an order between the two would do.
-  shortened = greedy.shorten(shop, by_due_time(shop, order), chosen.supplied_finish)
-  chosen.timetable = replay(shop, shortened)
-  if is_allowed(chosen) { return chosen }
-
-  // The rush jobs can't go first, unless the search missed a way that this order leads to.
-  fallback = plan_rush_first(shops.unmarked(shop), order, options).timetable.order()
-  chosen.timetable = replay(shop, rush.moved_first(shop, fallback))
-  if not is_allowed(chosen) { chosen.timetable = replay(shop, fallback) }
+  if not is_within(chosen.timetable, chosen.supplied_finish, chosen.supplied_lateness) {
+    chosen.timetable = fall_back(shop, order, options)
+  }
 
   chosen
 }
@@ -111,6 +118,7 @@ pub fn replay(shop: Shop, order: [Int]) -> Timetable fails OrderError {
   claim succeeds == has_each_job_once(order, shop.jobs.size)
   claim if succeeds { result.order() == order and keeps_rules(shop, result) }
   claim if succeeds { is_earliest(shop, result) and tells_lateness(shop, result) }
+  claim if succeeds { result.finish >= 0 and result.total_lateness >= 0 }
 
   // Each changeover is the one that a caller can look up.
   claim if succeeds {
@@ -127,6 +135,15 @@ pub fn replay(shop: Shop, order: [Int]) -> Timetable fails OrderError {
   replays.replay(shop, order)
 }
 
+// Marking a job as a rush job never changes the timetable of an order that's replayed.
+pub proof fn replay_ignores_marks(shop: Shop, other: Shop, order: [Int]) {
+  claim if differ_only_in_marks(shop, other) and has_each_job_once(order, shop.jobs.size) {
+    replay(shop, order) == replay(other, order)
+  } by {
+    marks.timetables_agree(shop, other, replay(shop, order), replay(other, order))
+  }
+}
+
 // Lays out when each job is worked on and where jobs wait or block, with the shop's names. It
 // refuses a timetable that isn't exactly what replaying its order in this shop gives.
 pub fn report(shop: Shop, timetable: Timetable) -> Text fails ReportError {
@@ -140,6 +157,29 @@ pub fn report(shop: Shop, timetable: Timetable) -> Text fails ReportError {
 // Chooses among the orders that have the rush jobs first. If `order` isn't one of them, the plan
 // may be worse than that.
 fn plan_rush_first(shop: Shop, order: [Int], options: Options) -> Plan fails OrderError {
+  claim succeeds == has_each_job_once(order, shop.jobs.size)
+  claim if succeeds {
+    is_replay(shop, result.timetable) and has_rush_first(shop, result.timetable.order())
+  }
+
+  claim if succeeds { is_compared_with(shop, result, replay(shop, order)) }
+  claim if succeeds and has_rush_first(shop, order) {
+    is_within(result.timetable, result.supplied_finish, result.supplied_lateness)
+  }
+
+  claim if succeeds {
+    is_not_beaten_by(result, replay(shop, rush.moved_first(shop, order)))
+  }
+
+  claim if succeeds and shop.has_due_times() {
+    is_not_beaten_by(result, replay(shop, by_due_time(shop, order)))
+  }
+
+  claim if succeeds { result.is_optimal == is_plain_two_stage(shop) }
+  claim if succeeds and result.is_optimal { is_unbeatable(shop, result.timetable.finish) }
+  claim never panics
+  claim terminates
+
   var timetable = replay(shop, order)
   (supplied_finish, supplied_lateness) = (timetable.finish, timetable.total_lateness)
   if not rush.are_first(shop, order) { timetable = replay(shop, rush.moved_first(shop, order)) }
@@ -156,14 +196,65 @@ fn plan_rush_first(shop: Shop, order: [Int], options: Options) -> Plan fails Ord
     johnson.no_order_is_better(shop, proposed)
   }
 
+  prove if is_optimal { proposed.total_lateness == 0 }
+  spec best_finish = proposed.finish
   timetable = better_of(timetable, proposed, supplied_finish)
+  prove if is_optimal { timetable.finish <= best_finish }
   Plan { timetable, supplied_finish, supplied_lateness, is_optimal }
 }
 
 // A plan never finishes later than the supplied order, or has more lateness, even for a rush job.
-fn is_allowed(chosen: Plan) -> Bool {
-  chosen.timetable.finish <= chosen.supplied_finish
-    and chosen.timetable.total_lateness <= chosen.supplied_lateness
+// The search may have missed a way to put the rush jobs first, so this tries two more orders before
+// it ignores the marks.
+fn fall_back(shop: Shop, order: [Int], options: Options) -> Timetable fails OrderError {
+  proved require has_each_job_once(order, shop.jobs.size)
+  claim succeeds and is_replay(shop, result)
+  claim if succeeds {
+    is_within(result, replay(shop, order).finish, replay(shop, order).total_lateness)
+  }
+
+  claim if succeeds {
+    has_rush_first(shop, result.order()) or keeps_on_a_tie(result, replay(shop, order))
+  }
+
+  claim never panics
+  claim terminates
+
+  supplied = replay(shop, order)
+
+  // With few moves, the sorted order often finishes too late and the built one has too much
+  // lateness, though an order between the two would do.
+  shortened = replay(shop, greedy.shorten(shop, by_due_time(shop, order), supplied.finish))
+  if is_within(shortened, supplied.finish, supplied.total_lateness) { return shortened }
+
+  unhurried = unmarked_order(shop, order, options)
+  hurried = replay(shop, rush.moved_first(shop, unhurried))
+  if is_within(hurried, supplied.finish, supplied.total_lateness) { return hurried }
+
+  replay(shop, unhurried)
+}
+
+// The order that the shop would get if it had no rush jobs.
+fn unmarked_order(shop: Shop, order: [Int], options: Options) -> List<Int> fails OrderError {
+  proved require has_each_job_once(order, shop.jobs.size)
+  claim succeeds and has_each_job_once(result, shop.jobs.size)
+  claim if succeeds {
+    is_within(replay(shop, result), replay(shop, order).finish, replay(shop, order).total_lateness)
+  }
+
+  claim if succeeds { keeps_on_a_tie(replay(shop, result), replay(shop, order)) }
+  claim never panics
+  claim terminates
+
+  unmarked = shops.unmarked(shop)
+  chosen = plan_rush_first(unmarked, order, options).timetable.order()
+  proof replay_ignores_marks(unmarked, shop, order)
+  proof replay_ignores_marks(unmarked, shop, chosen)
+  chosen
+}
+
+fn is_within(timetable: Timetable, finish: Int, lateness: Int) -> Bool {
+  timetable.finish <= finish and timetable.total_lateness <= lateness
 }
 
 fn better_of(take kept: Timetable, take rival: Timetable, cap: Int) -> Timetable {
@@ -202,7 +293,7 @@ pub spec fn is_sound(shop: Shop, chosen: Plan) -> Bool fails OrderError {
 pub spec fn is_planned_from(chosen: Plan, supplied: Timetable) -> Bool {
   chosen.supplied_finish == supplied.finish
     and chosen.supplied_lateness == supplied.total_lateness
-    and if is_no_worse(supplied, chosen.timetable) { chosen.timetable == supplied }
+    and keeps_on_a_tie(chosen.timetable, supplied)
 }
 
 // The same, except that an order with the rush jobs first wins a tie with one without.
@@ -215,9 +306,20 @@ pub spec fn is_compared_with(shop: Shop, chosen: Plan, supplied: Timetable) -> B
   }
 }
 
+spec fn keeps_on_a_tie(timetable: Timetable, supplied: Timetable) -> Bool {
+  if is_no_worse(supplied, timetable) { timetable == supplied }
+}
+
 // The other timetable is no better than the plan's, unless it finishes after the supplied order.
 pub spec fn is_not_beaten_by(chosen: Plan, other: Timetable) -> Bool {
   other.finish > chosen.supplied_finish or is_no_worse(chosen.timetable, other)
+}
+
+// If the plan could have used the other timetable, then it has the rush jobs first and is no worse.
+pub spec fn rushes_as_well_as(shop: Shop, chosen: Plan, other: Timetable) -> Bool {
+  if other.finish <= chosen.supplied_finish and other.total_lateness <= chosen.supplied_lateness {
+    has_rush_first(shop, chosen.timetable.order()) and is_no_worse(chosen.timetable, other)
+  }
 }
 
 // The timetable has each of the shop's jobs once, and is exactly what replaying its order gives.

@@ -6,6 +6,7 @@ import ./budget {
   allowance, available_by, changeover_budget, changeover_is_budgeted, longest_before, stage_total,
   total_covers_part, total_time, totals_fit,
 }
+import ./marks { differ_only_in_marks }
 
 pub data Stage {
   name: Text,
@@ -146,7 +147,9 @@ pub fn unmarked(shop: Shop) -> Shop {
   claim differ_only_in_marks(result, shop) and every job in result.jobs { not job.is_rush }
   claim never panics
 
-  Shop { stages: shop.stages, jobs: shop.jobs.map(job => Job { ..job, is_rush: false }) }
+  jobs = shop.jobs.map(job => Job { ..job, is_rush: false })
+  proof marks.totals_still_fit(shop.stages, jobs, shop.jobs)
+  Shop { stages: shop.stages, jobs }
 }
 
 // How late a job is, if it ends its last stage at this time.
@@ -234,12 +237,6 @@ fn longest_changeovers(stage: Stage) -> List<Int> {
   }
 
   longest
-}
-
-pub spec fn differ_only_in_marks(shop: Shop, other: Shop) -> Bool {
-  shop.stages == other.stages
-    and shop.jobs.size == other.jobs.size
-    and every at, job in shop.jobs { job == Job { ..other.jobs[at], is_rush: job.is_rush } }
 }
 
 pub spec fn is_well_formed(stages: [Stage], jobs: [Job]) -> Bool {

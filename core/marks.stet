@@ -1,0 +1,67 @@
+// Why marking a job as a rush job changes neither a shop's limits nor any of its timetables.
+
+import ./budget { allowance, stage_total, totals_fit }
+import ./rules {
+  changeover_needed, have_same_order, is_earliest, is_no_later, keeps_rules, tells_lateness,
+}
+import ./shop { Job, Shop, Stage }
+import ./timetable { Timetable }
+
+pub spec fn differ_only_in_marks(shop: Shop, other: Shop) -> Bool {
+  shop.stages == other.stages and are_alike(shop.jobs, other.jobs)
+}
+
+pub spec fn are_alike(jobs: [Job], others: [Job]) -> Bool {
+  jobs.size == others.size
+    and every at, job in jobs { job == Job { ..others[at], is_rush: job.is_rush } }
+}
+
+pub proof fn totals_still_fit(stages: [Stage], jobs: [Job], others: [Job]) {
+  require are_alike(jobs, others), totals_fit(stages, others)
+  claim totals_fit(stages, jobs)
+
+  prove jobs.map(job => job.ready) == others.map(job => job.ready)
+
+  sums_agree(stages, jobs, others, 0)
+  prove every at in 0..stages.size {
+    stage_total(stages, jobs, at) == stage_total(stages, others, at)
+  } by {
+    sums_agree(stages, jobs, others, at)
+  }
+}
+
+proof fn sums_agree(stages: [Stage], jobs: [Job], others: [Job], at: Int) {
+  require are_alike(jobs, others)
+  claim stage_total(stages, jobs, at) == stage_total(stages, others, at)
+  claim jobs.count(job => job.due is not none) == others.count(job => job.due is not none)
+
+  if jobs.size > 0 {
+    last = jobs.size - 1
+    sums_agree(stages, jobs[..last], others[..last], at)
+    prove allowance(stages, jobs[last], at) == allowance(stages, others[last], at)
+  }
+}
+
+// Each timetable keeps the other shop's rules too, so neither does anything sooner than the other.
+pub proof fn timetables_agree(shop: Shop, other: Shop, ours: Timetable, theirs: Timetable) {
+  require differ_only_in_marks(shop, other), have_same_order(ours.rows, theirs.rows)
+  require keeps_rules(shop, ours), is_earliest(shop, ours), tells_lateness(shop, ours)
+  require keeps_rules(other, theirs), is_earliest(other, theirs), tells_lateness(other, theirs)
+  claim ours == theirs
+
+  rules_agree(shop, other, ours)
+  rules_agree(other, shop, theirs)
+  prove have_same_order(theirs.rows, ours.rows)
+  prove every at in 0..ours.rows.size { ours.rows[at] == theirs.rows[at] } by {
+    prove is_no_later(ours.rows[at], theirs.rows[at])
+      and is_no_later(theirs.rows[at], ours.rows[at])
+    prove ours.rows[at].visits == theirs.rows[at].visits
+  }
+
+  prove ours.rows == theirs.rows
+}
+
+proof fn rules_agree(shop: Shop, other: Shop, timetable: Timetable) {
+  require differ_only_in_marks(shop, other), keeps_rules(shop, timetable)
+  claim keeps_rules(other, timetable)
+}
