@@ -31,21 +31,39 @@ fn check_promises() {
   if timetable.order() != shop.listed_order().reversed() { fail Wrong { what: "a job is late" } }
 }
 
-// The least lateness, and then finish, of the orders that begin with these jobs and finish by
-// `cap`.
+// With the default options, two rush jobs in a hundred go first.
+fn check_rush(is_promised: Bool, lateness: Int) {
+  jobs = List.filled_by(100, at => Job {
+    name: "job {at}",
+    times: List.filled(5, 10),
+    due: if is_promised { 1040 - 10 * at } else { none },
+    is_rush: at is 20 | 70,
+  })
+
+  timetable = flowshop.plan(Shop(List.filled(5, Stage { name: "stage" }), jobs)).timetable
+  if timetable.order()[..2].sorted() != [20, 70] { fail Wrong { what: "a rush job isn't first" } }
+  if (timetable.total_lateness, timetable.finish) != (lateness, 1040) {
+    fail Wrong { what: "not the best order behind the rush jobs" }
+  }
+}
+
+// The least lateness, and then finish, of the orders that begin with these jobs, go on with any
+// rush jobs, and finish by `cap`.
 fn best_outcome(shop: Shop, cap: Int, first: [Int]) -> (Int, Int)? {
   max_depth 10
 
   rest = shop.listed_order().filter(job => not first.has(job))
   if not rest.is_empty() {
-    return rest.filter_map(job => best_outcome(shop, cap, first + [job])).min()
+    rush = rest.filter(job => shop.jobs[job].is_rush)
+    next = if rush.is_empty() { rest } else { rush }
+    return next.filter_map(job => best_outcome(shop, cap, first + [job])).min()
   }
 
   timetable = flowshop.replay(shop, first)
   if timetable.finish <= cap { (timetable.total_lateness, timetable.finish) } else { none }
 }
 
-fn check_nine_jobs() {
+fn check_nine_jobs(rush: [Int]) {
   var rng = random.new(9)
   stages = List.filled_by(3, at => Stage {
     name: "stage {at}",
@@ -60,6 +78,7 @@ fn check_nine_jobs() {
     kind: at,
     ready: rng.below(400),
     due: rng.below(1000),
+    is_rush: rush.has(at),
   })
 
   shop = Shop(stages, jobs)
@@ -72,7 +91,11 @@ fn check_nine_jobs() {
 
 fn main() {
   check_promises()
-  check_nine_jobs()
+  check_rush(is_promised: false, lateness: 0)
+  check_rush(is_promised: true, lateness: 1070)
+  check_nine_jobs(rush: [])
+  check_nine_jobs(rush: [2, 5, 8])
+  check_nine_jobs(rush: [4])
 
   var rng = random.new(7)
 
