@@ -248,6 +248,8 @@ fn unmarked_order(shop: Shop, order: [Int], options: Options) -> List<Int> fails
 
   unmarked = shops.unmarked(shop)
   chosen = plan_rush_first(unmarked, order, options).timetable.order()
+
+  // Both orders get the same timetables in the marked shop, so they compare the same way there.
   proof replay_ignores_marks(unmarked, shop, order)
   proof replay_ignores_marks(unmarked, shop, chosen)
   chosen

@@ -1,9 +1,7 @@
 // Why marking a job as a rush job changes neither a shop's limits nor any of its timetables.
 
-import ./budget { allowance, stage_total, totals_fit }
-import ./rules {
-  changeover_needed, have_same_order, is_earliest, is_no_later, keeps_rules, tells_lateness,
-}
+import ./budget { stage_total, totals_fit }
+import ./rules { have_same_order, is_earliest, is_no_later, keeps_rules, tells_lateness }
 import ./shop { Job, Shop, Stage }
 import ./timetable { Timetable }
 
@@ -11,6 +9,7 @@ pub spec fn differ_only_in_marks(shop: Shop, other: Shop) -> Bool {
   shop.stages == other.stages and are_alike(shop.jobs, other.jobs)
 }
 
+// The jobs are the same, apart from their marks.
 pub spec fn are_alike(jobs: [Job], others: [Job]) -> Bool {
   jobs.size == others.size
     and every at, job in jobs { job == Job { ..others[at], is_rush: job.is_rush } }
@@ -22,23 +21,8 @@ pub proof fn totals_still_fit(stages: [Stage], jobs: [Job], others: [Job]) {
 
   prove jobs.map(job => job.ready) == others.map(job => job.ready)
 
-  sums_agree(stages, jobs, others, 0)
   prove every at in 0..stages.size {
     stage_total(stages, jobs, at) == stage_total(stages, others, at)
-  } by {
-    sums_agree(stages, jobs, others, at)
-  }
-}
-
-proof fn sums_agree(stages: [Stage], jobs: [Job], others: [Job], at: Int) {
-  require are_alike(jobs, others)
-  claim stage_total(stages, jobs, at) == stage_total(stages, others, at)
-  claim jobs.count(job => job.due is not none) == others.count(job => job.due is not none)
-
-  if jobs.size > 0 {
-    last = jobs.size - 1
-    sums_agree(stages, jobs[..last], others[..last], at)
-    prove allowance(stages, jobs[last], at) == allowance(stages, others[last], at)
   }
 }
 
@@ -57,8 +41,6 @@ pub proof fn timetables_agree(shop: Shop, other: Shop, ours: Timetable, theirs: 
       and is_no_later(theirs.rows[at], ours.rows[at])
     prove ours.rows[at].visits == theirs.rows[at].visits
   }
-
-  prove ours.rows == theirs.rows
 }
 
 proof fn rules_agree(shop: Shop, other: Shop, timetable: Timetable) {
