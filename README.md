@@ -1,5 +1,5 @@
 # flowshop
-Chooses one order for jobs that all pass through the same stages, such as print runs, lab samples or media files. It allows for changeovers, limited waiting room, jobs that can't wait, late arrivals, busy stages and promised times. It returns a timetable that shows where jobs wait or block others, and which are late.
+Chooses one order for jobs that all pass through the same stages, such as print runs, lab samples or media files. It allows for changeovers, limited waiting room, jobs that can't wait, late arrivals, busy stages, promised times and rush jobs. It returns a timetable that shows where jobs wait or block others, and which are late.
 
 Add it to a Stet project with `stet add PATH/TO/flowshop local/flowshop`, and then:
 
@@ -41,6 +41,7 @@ Times are whole numbers in any one unit, and the clock starts at 0. Jobs, stages
 | `Job.kind` | Its position in the changeover and setup tables. Every job needs one if any stage has a table. For a changeover between each pair of jobs, give each job its own kind. |
 | `Job.ready` | It can't start its first stage sooner. The default is 0. |
 | `Job.due` | When it was promised, if it was. Its lateness is how long after that it ends its last stage, or else 0. |
+| `Job.is_rush` | If true, a plan runs it before the jobs that aren't rush jobs, within the limits under [Rush jobs](#rush-jobs). The default is false. |
 | `Stage.free` | When the stage is done with earlier work. Neither its setup nor a job begins there sooner, but its room can be used. The default is 0. |
 | `Stage.room_before` | How many jobs can wait for this stage. Leave it out for no limit, and for the first stage. A job with nowhere to go stays on the stage that it has finished, and blocks it. |
 | `Stage.changeovers` | `changeovers[a][b]` is the time between a job of kind a and one of kind b. It begins when the first has left, and needn't wait for the second to arrive. |
@@ -68,11 +69,23 @@ order = shop.listed_order().sorted_by(job => shop.jobs[job].due else Int.max_val
 plan = flowshop.plan_from(shop, order)
 ```
 
-A plain two-stage shop has no changeovers or setups, no job that can't wait, no due time, no ready or free time above 0, and room for all jobs but one. It gets Johnson's rule, and `is_optimal` is true. Any other gets an order that's built by best insertion and improved by removing and reinserting jobs, which is good but may not be the best. If there are enough moves, as there are by default for up to 9 jobs, one job is reinserted in every order of the others, which does find the best.
+A plain two-stage shop has no changeovers or setups, no job that can't wait, no rush job, no due time, no ready or free time above 0, and room for all jobs but one. It gets Johnson's rule, and `is_optimal` is true. Any other gets an order that's built by best insertion and improved by removing and reinserting jobs, which is good but may not be the best. If there are enough moves, as there are by default for up to 9 jobs, one job is reinserted in every order of the others, which does find the best.
 
 `options` can be left out. `Options { moves: 50_000, seed: 0 }` is the default, where a move is one reinsertion. `moves` is a `Size`, so check a number from outside with `Size.of`. The same input always gives the same plan. A plan takes time in proportion to (jobs + moves) × jobs × stages. With the defaults, bench/main.stet took about 0.1 s for 20 jobs on 5 stages, 8 s for 500 on 20, and 75 s for 5,000 on 20. Johnson's rule took 1 s for a million jobs.
 
 If any job has a due time, each move times the rest of the order again for every place that it tries. A plan then takes time in proportion to (1 + moves) × jobs² × stages, so twice the jobs take four times as long. With the defaults and 5 stages, that was about 1 s for 30 jobs, 10 s for 100 and 40 s for 200. For many more, allow fewer moves.
+
+## Rush jobs
+Mark a job that should simply go next, as in `Job { name: "Reprint", times: [5, 5], is_rush: true }`. A plan runs the rush jobs before all the others, even if that means waiting for one to be ready. It orders both groups by the usual aim, judged over the whole timetable. A replay and a report ignore the mark.
+
+A plan still never finishes later than the supplied order, or has more total lateness. If it finds no order that has the rush jobs first within those limits, it returns the order that it would with no marks. By default, up to 9 jobs get the best such order if there is one. With more jobs or fewer moves, the search can miss one. **To put the rush jobs first whatever that costs, supply them first:**
+
+```stet
+order = shop.listed_order().sorted_by(job => not shop.jobs[job].is_rush)
+plan = flowshop.plan_from(shop, order)
+```
+
+A plan whose rush jobs can't go first searches twice, and takes two to three times as long, or about five with 0 moves. A two-stage shop with a rush job doesn't get Johnson's rule, so it takes as long as any other shop of its size: about 30 s for 20,000 jobs.
 
 ## What's proved
 These hold for every timetable that `plan`, `plan_from` or `replay` returns. core/rules.stet has the exact wording.
@@ -87,25 +100,28 @@ These hold for every timetable that `plan`, `plan_from` or `replay` returns. cor
 
 These hold for every plan:
 - Its timetable, with its finish and lateness, is exactly what replaying its order gives.
-- `supplied_finish` and `supplied_lateness` are what replaying the supplied order gives. The plan's finish is never later, and its total lateness is never more. The supplied order is kept if the plan ties with it on both.
-- If any job has a due time, sorting the supplied order by due time (jobs with none last, ties as supplied) never gives less lateness, or as much and an earlier finish, unless it finishes later than the supplied order. That holds with 0 moves too.
+- `supplied_finish` and `supplied_lateness` are what replaying the supplied order gives. The plan's finish is never later, and its total lateness is never more. The supplied order is kept if the plan ties with it on both, unless the plan has the rush jobs first and the supplied order doesn't.
+- If the rush jobs are supplied first, the plan has them first. It does too if moving them to the front of the supplied order, or sorting by due time as below, neither finishes later than the supplied order nor has more lateness. The plan is then no worse than that order.
+- If any job has a due time, sorting the supplied order by due time (rush jobs first, and in each group jobs with none last and ties as supplied) never gives less lateness, or as much and an earlier finish, unless it finishes later than the supplied order. That holds with 0 moves too.
 - `is_optimal` is true exactly when the shop is a plain two-stage one. No timetable that keeps the rules then finishes sooner, in any order.
 
 And these hold for the calls:
 - A shop is accepted exactly when it's well formed and its total time, and that times the number of jobs with due times, fit in an Int (NOTES.md has those limits). An order is accepted exactly when it has each job once.
+- Two shops that differ only in which jobs are rush jobs replay any order to the same timetable.
 - `shop.changeover` returns the time that a timetable uses between those jobs at that stage, or before its first job.
 - `delays` lists each span in which a job waits or blocks, once, with its job, stage, kind and times. It lists nothing else, and they're in the order that they begin.
-- `report` accepts a timetable exactly when it's what that shop gives for its order. It checks that on every call. A timetable holds no names, so a shop that differs only in its names is accepted, and its own names are printed.
+- `report` accepts a timetable exactly when it's what that shop gives for its order. It checks that on every call. A timetable holds no names, so a shop that differs only in its names or rush marks is accepted, and its own names are printed.
 - No call panics, whatever it's given, so no index or sum fails. That relies on no public call having a `require`, which a script checks. `Shop`, `plan`, `plan_from`, `replay`, `delays` and `report` always end.
 
 The proofs take Stet's own libraries on trust. They don't cover running out of memory, or how long a call takes. Stet proves some of them again for a program that imports the package, which adds about a minute to its first release.
 
 ## What's only tested
-Outside plain two-stage shops, nothing is proved about how good an order is, except that it's no worse than the supplied one or, as above, the one sorted by due time.
+Outside plain two-stage shops, nothing is proved about how good an order is, except that it's no worse than the supplied one or, as above, the ones sorted by due time or with the rush jobs moved first.
 - Best insertion finds the best place, compared with trying each place in a model that runs tick by tick, and in a replay where rooms are large.
-- A shop of up to 9 jobs gets its best order by default. Plans for up to 5, and one for 9, are compared with every order, and `is_optimal` stays false.
+- A shop of up to 9 jobs gets its best order by default. Plans for up to 5, and three for 9, are compared with every order, with and without rush jobs, and `is_optimal` stays false.
 - The search finds good orders for more jobs. It reaches the optimum of Taillard's first benchmark, and the least lateness of 60 shops of 8 or 12 jobs.
+- That rush jobs go first in other cases than those proved above, and that a plan which gives up on them has the order that it would with no marks.
 - The same input gives the same plan.
 - A plan's time doesn't grow with the size of the rooms, or with ready times (test/growth.stet).
-- The text of a report, and the order of delays that begin together, compared with that model.
+- The text of a report, and the order of delays that begin together, compared with that model. A rush mark doesn't change that text.
 - Which fault an error names, and its job or stage.
