@@ -100,28 +100,33 @@ These hold for every timetable that `plan`, `plan_from` or `replay` returns. cor
 
 These hold for every plan:
 - Its timetable, with its finish and lateness, is exactly what replaying its order gives.
-- `supplied_finish` and `supplied_lateness` are what replaying the supplied order gives. The plan's finish is never later, and its total lateness is never more. The supplied order is kept if the plan ties with it on both, unless the plan has the rush jobs first and the supplied order doesn't.
-- If the rush jobs are supplied first, the plan has them first. It does too if moving them to the front of the supplied order, or sorting by due time as below, neither finishes later than the supplied order nor has more lateness. The plan is then no worse than that order.
-- If any job has a due time, sorting the supplied order by due time (rush jobs first, and in each group jobs with none last and ties as supplied) never gives less lateness, or as much and an earlier finish, unless it finishes later than the supplied order. That holds with 0 moves too.
+- `supplied_finish` and `supplied_lateness` are what replaying the supplied order gives. The plan's finish is never later, and its total lateness is never more.
+- If the plan ties with the supplied order on both, that order is kept, unless the plan has the rush jobs first and the supplied order doesn't.
+- If the rush jobs are supplied first, the plan has them first.
 - `is_optimal` is true exactly when the shop is a plain two-stage one. No timetable that keeps the rules then finishes sooner, in any order.
 
+Every plan is also compared with two simple orders. One is the supplied order with its rush jobs moved to the front. The other also sorts each group by due time, with jobs that have none last and ties as supplied. If either finishes no later than the supplied order, then:
+- The plan has no more total lateness than that simple order. If it has the same, it finishes no later. If it has less, it may finish later.
+- The plan has the rush jobs first, provided that the simple order has no more total lateness than the supplied one.
+
 And these hold for the calls:
-- A shop is accepted exactly when it's well formed and its total time, and that times the number of jobs with due times, fit in an Int (NOTES.md has those limits). An order is accepted exactly when it has each job once.
+- A shop is accepted exactly when it's well formed, and its times are within the limits for an Int that NOTES.md gives. A well-formed shop has at least one stage, no room before the first, no negative time or room, and square changeover tables. Each of its jobs has one time for each stage, and a kind that every changeover or setup table covers.
+- An order is accepted exactly when it has each job once.
 - Two shops that differ only in which jobs are rush jobs replay any order to the same timetable.
 - `shop.changeover` returns the time that a timetable uses between those jobs at that stage, or before its first job.
 - `delays` lists each span in which a job waits or blocks, once, with its job, stage, kind and times. It lists nothing else, and they're in the order that they begin.
-- `report` accepts a timetable exactly when it's what that shop gives for its order. It checks that on every call. A timetable holds no names, so a shop that differs only in its names or rush marks is accepted, and its own names are printed.
+- `report` accepts a timetable exactly when it's what that shop gives for its order. It checks that on every call. A timetable holds no names, so a shop that differs only in its names or rush marks is accepted too.
 - No call panics, whatever it's given, so no index or sum fails. That relies on no public call having a `require`, which a script checks. `Shop`, `plan`, `plan_from`, `replay`, `delays` and `report` always end.
 
-The proofs take Stet's own libraries on trust. They don't cover running out of memory, or how long a call takes. Stet proves some of them again for a program that imports the package, which adds about a minute to its first release.
+The proofs take Stet's own libraries on trust. They don't cover running out of memory, or how long a call takes. Stet repeats some of the proofs for a program that imports the package, which adds about a minute to its first release.
 
 ## What's only tested
-Outside plain two-stage shops, nothing is proved about how good an order is, except that it's no worse than the supplied one or, as above, the ones sorted by due time or with the rush jobs moved first.
+Outside plain two-stage shops, nothing is proved about how good an order is, beyond the comparisons above with the supplied order and the two simple ones.
 - Best insertion finds the best place, compared with trying each place in a model that runs tick by tick, and in a replay where rooms are large.
 - A shop of up to 9 jobs gets its best order by default. Plans for up to 5, and three for 9, are compared with every order, with and without rush jobs, and `is_optimal` stays false.
-- The search finds good orders for more jobs. It reaches the optimum of Taillard's first benchmark, and the least lateness of 60 shops of 8 or 12 jobs.
-- That rush jobs go first in other cases than those proved above, and that a plan which gives up on them has the order that it would with no marks.
+- The search reaches the optimum of Taillard's first benchmark, and the least lateness of 60 shops of 8 or 12 jobs. It can be far from the best where there are changeovers and many jobs of each kind (REVIEWS.md has a case).
+- The search can put the rush jobs first where neither simple order would do. They don't always go first (see [Rush jobs](#rush-jobs)), and a plan that gives up on them has the order that it would with no marks.
 - The same input gives the same plan.
 - A plan's time doesn't grow with the size of the rooms, or with ready times (test/growth.stet).
-- The text of a report, and the order of delays that begin together, compared with that model. A rush mark doesn't change that text.
+- The text of a report, with its names and times, and the order of delays that begin together, compared with that model. A rush mark doesn't change that text.
 - Which fault an error names, and its job or stage.
