@@ -31,6 +31,20 @@ pub fn has_rush_first(shop: Shop, order: [Int]) -> Bool {
   order[..order.count(job => shop.jobs[job].is_rush)].all(job => shop.jobs[job].is_rush)
 }
 
+pub fn rush_moved_first(shop: Shop, order: [Int]) -> List<Int> {
+  order.filter(job => shop.jobs[job].is_rush) + order.filter(job => not shop.jobs[job].is_rush)
+}
+
+// Every order that runs each kind as one batch, with each batch as supplied.
+pub fn batch_orders(shop: Shop, order: [Int]) -> List<List<Int>> {
+  if order.is_empty() { return [[]] }
+
+  Set.of(order.map(job => shop.jobs[job].kind)).keys().flat_map(kind => {
+    batch = order.filter(job => shop.jobs[job].kind == kind)
+    batch_orders(shop, order.filter(job => not batch.has(job))).map(rest => batch + rest)
+  })
+}
+
 // The earliest finish of any order.
 pub fn best_finish(shop: Shop) -> Int { best_finish_after(shop, []) }
 

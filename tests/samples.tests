@@ -1,7 +1,8 @@
 // Shops for tests to run on, and ways to compare their timetables.
 
-import flowshop { Job, Shop, Stage, Timetable, replay }
+import flowshop { Job, Plan, Shop, Stage, Timetable, replay }
 import random
+import ./model
 
 pub type JobCount = Int where 0 <= it <= 12
 
@@ -187,4 +188,14 @@ pub fn outcome(timetable: Timetable) -> (Int, Int) { (timetable.total_lateness, 
 // A plan may use this timetable in place of the supplied one.
 pub fn is_within(timetable: Timetable, supplied: Timetable) -> Bool {
   timetable.finish <= supplied.finish and timetable.total_lateness <= supplied.total_lateness
+}
+
+// What README.md promises of a plan and an order that it's compared with.
+pub fn stands_up_to(shop: Shop, chosen: Plan, order: [Int]) -> Bool {
+  rival = replay(shop, order)
+  if rival.finish > chosen.supplied_finish { return true }
+
+  outcome(chosen.timetable) <= outcome(rival)
+    and (rival.total_lateness > chosen.supplied_lateness
+      or model.has_rush_first(shop, chosen.timetable.order()))
 }
