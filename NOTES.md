@@ -33,6 +33,7 @@
 - A plan runs the rush jobs before all the others, if it finds such an order that keeps rules 6 and 13. It chooses among those orders by the same aim, judged over the whole timetable, and on a tie each group stays as supplied.
 - Where every order is tried, such an order is found if there is one. Elsewhere the search may miss it, but it always tries moving the rush jobs to the front of the supplied order, and gives up only after trying that with the unmarked shop's plan too. That holds with 0 moves.
 - If any job has a due time, a plan is never worse by that aim than the supplied order sorted by due time with the rush jobs first, provided that this finishes no later than the supplied one. That holds with 0 moves too.
+- If a shop has a changeover above 0 and its jobs are of at most six kinds, a plan is compared with every order of their batches, provided that there's a move for each order. Setups alone don't count. A batch order that only ties with the search's isn't used.
 - A due time that can't be met is accepted, and shows as lateness.
 - A stage's room can be used before the stage is free. Its leftover work isn't in the timetable, so a shop with no jobs still finishes at 0.
 - If any job has a due time, a report lists the late jobs in running order and then their total, or says "No job is late."

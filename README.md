@@ -71,6 +71,8 @@ plan = flowshop.plan_from(shop, order)
 
 A plain two-stage shop has no changeovers or setups, no job that can't wait, no rush job, no due time, no ready or free time above 0, and room for all jobs but one. It gets Johnson's rule, and `is_optimal` is true. Any other gets an order that's built by best insertion and improved by removing and reinserting jobs, which is good but may not be the best. If there are enough moves, as there are by default for up to 9 jobs, one job is reinserted in every order of the others, which does find the best.
 
+If a shop has changeovers and its jobs are of at most six kinds, the plan is also compared with every order that runs each kind as one batch, with each batch as supplied and the rush jobs then moved to the front. That needs a move for each order, which is 720 for six kinds. With more kinds or fewer moves, reordering whole batches by hand can still beat a plan.
+
 `options` can be left out. `Options { moves: 50_000, seed: 0 }` is the default, where a move is one reinsertion. `moves` is a `Size`, so check a number from outside with `Size.of`. The same input always gives the same plan. A plan takes time in proportion to (jobs + moves) × jobs × stages. With the defaults, bench/main.stet took about 0.1 s for 20 jobs on 5 stages, 8 s for 500 on 20, and 75 s for 5,000 on 20. Johnson's rule took 1 s for a million jobs.
 
 If any job has a due time, each move times the rest of the order again for every place that it tries. A plan then takes time in proportion to (1 + moves) × jobs² × stages, so twice the jobs take four times as long. With the defaults and 5 stages, that was about 1 s for 30 jobs, 10 s for 100 and 40 s for 200. For many more, allow fewer moves.
@@ -124,7 +126,8 @@ The proofs take Stet's own libraries on trust. They don't cover running out of m
 Outside plain two-stage shops, nothing is proved about how good an order is, beyond the comparisons above with the supplied order and the two simple ones.
 - Best insertion finds the best place, compared with trying each place in a model that runs tick by tick, and in a replay where rooms are large.
 - A shop of up to 9 jobs gets its best order by default. Plans for up to 5, and three for 9, are compared with every order, with and without rush jobs, and `is_optimal` stays false.
-- The search reaches the optimum of Taillard's first benchmark, and the least lateness of 60 shops of 8 or 12 jobs. It can be far from the best where there are changeovers and many jobs of each kind (REVIEWS.md has a case).
+- The search reaches the optimum of Taillard's first benchmark, and the least lateness of 60 shops of 8 or 12 jobs. It can be far from the best where there are changeovers and many jobs of each of more than six kinds.
+- No order of up to six batches beats a plan, in the same sense as for the simple orders above.
 - The search can put the rush jobs first where neither simple order would do. They don't always go first (see [Rush jobs](#rush-jobs)), and a plan that gives up on them has the order that it would with no marks.
 - The same input gives the same plan.
 - A plan's time doesn't grow with the size of the rooms, or with ready times (test/growth.stet).

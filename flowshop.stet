@@ -18,6 +18,7 @@ import ./core/rules {
 import ./core/shop as shops
 import ./core/timetable as timetables
 import ./search/aim { by_due_time, can_be_scored, score_of }
+import ./search/batches
 import ./search/every_order
 import ./search/greedy { Candidate }
 import ./search/johnson
@@ -189,7 +190,7 @@ fn plan_rush_first(shop: Shop, order: [Int], options: Options) -> Plan fails Ord
 
   exact = johnson.best_order(shop)
   is_optimal = exact is not none
-  proposal = exact else search(shop, timetable, supplied_finish, options)
+  proposal = exact else search(shop, order, timetable, supplied_finish, options)
   proposed = replay(shop, proposal) catch e { panic("the search lost track of its jobs: {e}") }
   prove jobs_of(proposed.rows) == proposal
   prove if is_optimal { is_unbeatable(shop, proposed.finish) } by {
@@ -266,8 +267,10 @@ fn better_of(take kept: Timetable, take rival: Timetable, cap: Int) -> Timetable
 }
 
 // Tries every order if there are enough moves. Otherwise it improves whichever is better of the
-// known order and one that's built afresh.
-fn search(shop: Shop, known: Timetable, cap: Int, options: Options) -> List<Int> fails OrderError {
+// known order and one that's built afresh, and compares that with running the kinds in batches.
+fn search(shop: Shop, order: [Int], known: Timetable, cap: Int, options: Options) -> List<Int>
+    fails OrderError {
+  proved require has_each_job_once(order, shop.jobs.size)
   proved require has_each_job_once(known.order(), shop.jobs.size), can_be_scored(known)
   proved require has_rush_first(shop, known.order())
   claim succeeds and has_each_job_once(result, shop.jobs.size) and has_rush_first(shop, result)
@@ -276,7 +279,9 @@ fn search(shop: Shop, known: Timetable, cap: Int, options: Options) -> List<Int>
 
   better = better_of(known, replay(shop, greedy.build(shop)), cap)
   start = Candidate { order: better.order(), score: score_of(better) }
-  greedy.improve(shop, start, cap, options.moves, options.seed).order
+  improved = greedy.improve(shop, start, cap, options.moves, options.seed).order
+  batched = batches.best_order(shop, order, cap, options.moves) else return improved
+  better_of(replay(shop, improved), replay(shop, batched), cap).order()
 }
 
 // What every plan promises.

@@ -39,7 +39,7 @@ pub fn best_order(shop: Shop, cap: Int, moves: Size) -> List<Int>? {
 }
 
 // Returns none if there are more than an Int holds.
-fn count_orders(job_count: Size) -> Int? {
+pub fn count_orders(job_count: Size) -> Int? {
   var count = 1
   for places in 1..=job_count { count = try count.checked_mul(places) }
 
@@ -48,9 +48,9 @@ fn count_orders(job_count: Size) -> Int? {
 
 // Each number below `count_orders(job_count)` gives a different order. Its digits say where each
 // job goes among those before it.
-fn numbered_order(job_count: Size, number: Int) -> List<Int> {
+pub fn numbered_order(job_count: Size, number: Int) -> List<Int> {
   proved require number >= 0
-  claim has_each_job_once(result, job_count)
+  claim has_each_job_once(result, job_count) and result.size == job_count
   claim never panics
 
   var order = List<Int>(), rest = number

@@ -160,7 +160,7 @@ fn flat_changeovers(
 }
 
 // Numbers just the kinds that are in use. Returns each job's number, and a job of each kind.
-fn number_kinds(shop: Shop, kinds_matter: Bool) -> (List<Int>, List<Int>) {
+pub fn number_kinds(shop: Shop, kinds_matter: Bool) -> (List<Int>, List<Int>) {
   claim result.0.size == shop.jobs.size and are_numbered(shop, kinds_matter, result.0, result.1)
   claim never panics
 
