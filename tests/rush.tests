@@ -181,3 +181,14 @@ test "with no moves, a rush job goes first even if no sorted or built order allo
   timetable = plan(shop, no_search).timetable
   expect timetable.order()[0] == 3 and is_within(timetable, replay(shop, [0, 1, 2, 3]))
 }
+
+test "marking a second rush job doesn't send the first one back" {
+  jobs = [
+    Job { name: "A", times: [6, 1], is_rush: true },
+    Job { name: "B", times: [1, 6] },
+    Job { name: "C", times: [1, 1], ready: 7, is_rush: each(false, true) },
+  ]
+
+  timetable = plan(Shop([Stage { name: "first" }, Stage { name: "second" }], jobs)).timetable
+  expect timetable.order() == [0, 1, 2] and timetable.finish == 14
+}
