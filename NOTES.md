@@ -21,6 +21,7 @@
 14. The lateness that I'm told is exactly what replaying the order gives.
 15. The changeover that I look up is the one that a timetable uses.
 16. Marking a job as a rush job never changes the timetable of an order that I replay.
+17. Rush jobs that I supply ahead of every ordinary job stay ahead of every ordinary job, whatever else is marked.
 
 ## Other rules
 - A changeover may be done before its job arrives or is ready. One that needs the job itself belongs in that job's time.

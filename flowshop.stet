@@ -13,7 +13,7 @@ import ./core/replay as replays
 import ./core/report as reports
 import ./core/rules {
   has_each_job_once, has_rush_first, is_earliest, is_no_worse, is_plain_two_stage, is_unbeatable,
-  jobs_of, keeps_rules, tells_lateness,
+  jobs_of, keeps_rules, keeps_the_lead, tells_lateness,
 }
 import ./core/shop as shops
 import ./core/timetable as timetables
@@ -71,6 +71,7 @@ pub fn plan(shop: Shop, options: Options = Options {}) -> Plan {
     has_rush_first(shop, result.timetable.order())
   }
 
+  claim keeps_the_lead(shop, result.timetable.order(), shop.listed_order())
   claim rushes_as_well_as(shop, result, replay(shop, rush.moved_first(shop, shop.listed_order())))
   claim never panics
   claim terminates
@@ -99,6 +100,7 @@ pub fn plan_from(shop: Shop, order: [Int], options: Options = Options {}) -> Pla
     has_rush_first(shop, result.timetable.order())
   }
 
+  claim if succeeds { keeps_the_lead(shop, result.timetable.order(), order) }
   claim if succeeds {
     rushes_as_well_as(shop, result, replay(shop, rush.moved_first(shop, order)))
   }

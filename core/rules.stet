@@ -169,6 +169,24 @@ pub spec fn has_rush_first(shop: Shop, order: [Int]) -> Bool {
   }
 }
 
+// Each rush job that was supplied ahead of every ordinary job is still ahead of them all.
+pub spec fn keeps_the_lead(shop: Shop, order: [Int], supplied: [Int]) -> Bool {
+  every at, job in supplied {
+    if is_leading(shop, supplied, at) {
+      every place, other in order {
+        if other == job { is_leading(shop, order, place) }
+      }
+    }
+  }
+}
+
+// The job at this position is a rush job, and so is each one ahead of it.
+pub spec fn is_leading(shop: Shop, order: [Int], position: Int) -> Bool {
+  every at, job in order {
+    if at <= position { is_rush_job(shop, job) }
+  }
+}
+
 pub spec fn is_more_urgent(shop: Shop, job: Int, other: Int) -> Bool {
   is_rush_job(shop, job) and not is_rush_job(shop, other)
 }

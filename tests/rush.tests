@@ -139,7 +139,12 @@ test "if a rush job can't go first, the supplied order is still improved" {
   expect chosen.timetable.order() == [1, 0, 2] and chosen.timetable.finish == 14
 }
 
-test "a few jobs get the best allowed order with the rush jobs first, or else the best of all" {
+// The rush jobs that this order has ahead of every ordinary job.
+fn leaders(shop: Shop, order: [Int]) -> List<Int> {
+  copy order[..order.find_where(job => not shop.jobs[job].is_rush) else order.size]
+}
+
+test "a few jobs get the best allowed order with the rush jobs first, or else with the leaders first" {
   seed = each(0..150)
   job_count = 1 + seed % 5
   untimed = each(mixed_shop(seed, job_count), misleading_shop(seed, job_count))
@@ -147,7 +152,9 @@ test "a few jobs get the best allowed order with the rush jobs first, or else th
   supplied = replay(shop, shuffled(seed, job_count))
   allowed = all_replays(shop).filter(other => is_within(other, supplied))
   rushed = allowed.filter(other => model.has_rush_first(shop, other.order()))
-  rivals = if rushed.is_empty() { allowed } else { rushed }
+  leading = with_rush(shop, leaders(shop, supplied.order()))
+  led = allowed.filter(other => model.has_rush_first(leading, other.order()))
+  rivals = if rushed.is_empty() { led } else { rushed }
 
   timetable = plan_from(shop, supplied.order()).timetable
   expect rivals.has(timetable) and outcome(timetable) == rivals.map(outcome).min()
@@ -156,16 +163,19 @@ test "a few jobs get the best allowed order with the rush jobs first, or else th
   }
 }
 
-test "a plan gives up on the rush jobs only for the unmarked plan, and only if that can't have them first" {
+test "a plan that gives up is the one with only the leaders marked, and no simple change would do" {
   seed = each(0..300)
   unmarked = each_timing(mixed_shop(seed, 12), seed)
   shop = with_some_rush(unmarked, seed)
   options = Options { moves: each(0, 30) }
   timetable = plan(shop, options).timetable
   if not model.has_rush_first(shop, timetable.order()) {
-    expect timetable == plan(unmarked, options).timetable
-    moved = timetable.order().sorted_by(job => not shop.jobs[job].is_rush)
-    expect not is_within(replay(shop, moved), replay(shop, shop.listed_order()))
+    leading = with_rush(shop, leaders(shop, shop.listed_order()))
+    expect timetable == plan(leading, options).timetable
+    for tried in [timetable, plan(unmarked, options).timetable] {
+      moved = model.rush_moved_first(shop, tried.order())
+      expect not is_within(replay(shop, moved), replay(shop, shop.listed_order()))
+    }
   }
 }
 
