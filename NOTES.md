@@ -1,8 +1,7 @@
 # Notes
 
 ## Open questions about the spec
-- **May rush jobs go first even if the plan then finishes later, or has more lateness, than the supplied order?** We assume not, since rules 6 and 13 must always hold and the ticket on rush jobs doesn't lift them. Say A takes 1, 6 and the rush job B takes 6, 1. The supplied A, B finishes at 8 and B, A at 13, so the plan is A, B. A caller who supplies the rush jobs first always gets them first.
-- **If the rush jobs can't all go first, should they go as early as they can, and should the plan say so?** We assume neither. The order is the one that the shop would get with no marks, and only the order shows it.
+None.
 
 ## Rules that must always hold
 1. No stage holds two jobs at once, or holds a job during a changeover.
@@ -32,7 +31,9 @@
 - A shop of a few jobs has every order tried, if there are enough moves.
 - Among orders that finish no later than the supplied one, a plan seeks the least total lateness, and then the earliest finish. The supplied order is kept if it ties on both, unless the plan has the rush jobs first and it doesn't.
 - A plan runs the rush jobs before all the others, if it finds such an order that keeps rules 6 and 13. It chooses among those orders by the same aim, judged over the whole timetable, and on a tie each group stays as supplied.
-- Where every order is tried, such an order is found if there is one. Elsewhere the search may miss it, but it always tries moving the rush jobs to the front of the supplied order, and gives up only after trying that with the unmarked shop's plan too. That holds with 0 moves.
+- A rush mark never outranks the supplied order's finish or lateness.
+- If the rush jobs can't all go first, the plan is the one that the shop would get if the only ones marked were those supplied ahead of every ordinary job. The plan doesn't say that this happened.
+- Where every order is tried, an allowed one with the rush jobs first is found if there is one. Elsewhere the search may miss it, but it always tries moving the rush jobs to the front of the supplied order, and gives up only after trying that with the unmarked shop's plan, and with the plan that it would settle for. That holds with 0 moves.
 - If any job has a due time, a plan is never worse by that aim than the supplied order sorted by due time with the rush jobs first, provided that this finishes no later than the supplied one. That holds with 0 moves too.
 - If a shop has a changeover above 0 and its jobs are of at most six kinds, a plan is compared with every order of their batches, provided that there's a move for each order. Setups alone don't count. A batch order that only ties with the search's isn't used.
 - A due time that can't be met is accepted, and shows as lateness.

@@ -80,14 +80,14 @@ If any job has a due time, each move times the rest of the order again for every
 ## Rush jobs
 Mark a job that should simply go next, as in `Job { name: "Reprint", times: [5, 5], is_rush: true }`. A plan runs the rush jobs before all the others, even if that means waiting for one to be ready. It orders both groups by the usual aim, judged over the whole timetable. A replay and a report ignore the mark.
 
-A plan still never finishes later than the supplied order, or has more total lateness. If it finds no order that has the rush jobs first within those limits, it returns the order that it would with no marks. By default, up to 9 jobs get the best such order if there is one. With more jobs or fewer moves, the search can miss one. **To put the rush jobs first whatever that costs, supply them first:**
+A plan still never finishes later than the supplied order, or has more total lateness. If it finds no order that has the rush jobs first within those limits, those that you supplied ahead of every ordinary job stay there, and it returns the order that it would with only those marked. By default, up to 9 jobs get the best such order if there is one. With more jobs or fewer moves, the search can miss one. **To put the rush jobs first whatever that costs, supply them first:**
 
 ```stet
 order = shop.listed_order().sorted_by(job => not shop.jobs[job].is_rush)
 plan = flowshop.plan_from(shop, order)
 ```
 
-A plan whose rush jobs can't go first searches twice, and takes two to three times as long, or about five with 0 moves. A two-stage shop with a rush job doesn't get Johnson's rule, so it takes as long as any other shop of its size: about 30 s for 20,000 jobs.
+A plan whose rush jobs can't go first searches twice, and takes two to three times as long, or about five with 0 moves. If some were supplied first, it searches a third time. A two-stage shop with a rush job doesn't get Johnson's rule, so it takes as long as any other shop of its size: about 30 s for 20,000 jobs.
 
 ## What's proved
 These hold for every timetable that `plan`, `plan_from` or `replay` returns. core/rules.stet has the exact wording.
@@ -104,7 +104,7 @@ These hold for every plan:
 - Its timetable, with its finish and lateness, is exactly what replaying its order gives.
 - `supplied_finish` and `supplied_lateness` are what replaying the supplied order gives. The plan's finish is never later, and its total lateness is never more.
 - If the plan ties with the supplied order on both, that order is kept, unless the plan has the rush jobs first and the supplied order doesn't.
-- If the rush jobs are supplied first, the plan has them first.
+- Rush jobs that are supplied ahead of every ordinary job stay ahead of every ordinary job, whatever else is marked. So if they're all supplied first, the plan has them all first.
 - `is_optimal` is true exactly when the shop is a plain two-stage one. No timetable that keeps the rules then finishes sooner, in any order.
 
 Every plan is also compared with two simple orders. One is the supplied order with its rush jobs moved to the front. The other also sorts each group by due time, with jobs that have none last and ties as supplied. If either finishes no later than the supplied order, then:
@@ -128,7 +128,7 @@ Outside plain two-stage shops, nothing is proved about how good an order is, bey
 - A shop of up to 9 jobs gets its best order by default. Plans for up to 5, and three for 9, are compared with every order, with and without rush jobs, and `is_optimal` stays false.
 - The search reaches the optimum of Taillard's first benchmark, and the least lateness of 60 shops of 8 or 12 jobs. It can be far from the best where there are changeovers and many jobs of each of more than six kinds.
 - No order of up to six batches beats a plan, in the same sense as for the simple orders above.
-- The search can put the rush jobs first where neither simple order would do. They don't always go first (see [Rush jobs](#rush-jobs)), and a plan that gives up on them has the order that it would with no marks.
+- The search can put the rush jobs first where neither simple order would do. They don't always go first (see [Rush jobs](#rush-jobs)), and a plan that gives up on them has the order that it would with only the leading ones marked.
 - The same input gives the same plan.
 - A plan's time doesn't grow with the size of the rooms, or with ready times (test/growth.stet).
 - The text of a report, with its names and times, and the order of delays that begin together, compared with that model. A rush mark doesn't change that text.

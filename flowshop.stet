@@ -39,7 +39,7 @@ pub type ReportError = reports.ReportError
 pub data Options {
   // How many times the search may take a job out and put it back. Each takes time in proportion to
   // jobs × stages, or jobs² × stages with due times. With 0, an order is built but not improved.
-  // If the rush jobs can't go first, there's a second search, with as many moves again.
+  // If the rush jobs can't go first, there are up to two more searches, with as many moves each.
   moves: Size = 50_000,
 
   // The same shop, order and options always give the same plan. Another seed may find a better one.
@@ -85,8 +85,8 @@ pub fn plan(shop: Shop, options: Options = Options {}) -> Plan {
 // earliest finish. It keeps `order` unless that's beaten.
 //
 // The rush jobs go first, unless it finds no such order that finishes as early as `order` and has
-// as little lateness. It then plans again as if no job were marked. To be sure that they go first,
-// supply them first.
+// as little lateness. It then plans again as if the only rush jobs were those that `order` has
+// ahead of every ordinary job. So to be sure that they go first, supply them first.
 pub fn plan_from(shop: Shop, order: [Int], options: Options = Options {}) -> Plan fails OrderError {
   claim succeeds == has_each_job_once(order, shop.jobs.size)
   claim if succeeds { is_sound(shop, result) }
@@ -207,8 +207,8 @@ fn plan_rush_first(shop: Shop, order: [Int], options: Options) -> Plan fails Ord
 }
 
 // A plan never finishes later than the supplied order, or has more lateness, even for a rush job.
-// The search may have missed a way to put the rush jobs first, so this tries two more orders before
-// it ignores the marks.
+// The search may have missed a way to put the rush jobs first, so this tries a few more orders
+// before it settles for keeping the leading ones first.
 fn fall_back(shop: Shop, order: [Int], options: Options) -> Timetable fails OrderError {
   proved require has_each_job_once(order, shop.jobs.size)
   claim succeeds and is_replay(shop, result)
@@ -216,6 +216,7 @@ fn fall_back(shop: Shop, order: [Int], options: Options) -> Timetable fails Orde
     is_within(result, replay(shop, order).finish, replay(shop, order).total_lateness)
   }
 
+  claim if succeeds { keeps_the_lead(shop, result.order(), order) }
   claim if succeeds {
     has_rush_first(shop, result.order()) or keeps_on_a_tie(result, replay(shop, order))
   }
@@ -230,16 +231,29 @@ fn fall_back(shop: Shop, order: [Int], options: Options) -> Timetable fails Orde
   shortened = replay(shop, greedy.shorten(shop, by_due_time(shop, order), supplied.finish))
   if is_within(shortened, supplied.finish, supplied.total_lateness) { return shortened }
 
-  unhurried = unmarked_order(shop, order, options)
-  hurried = replay(shop, rush.moved_first(shop, unhurried))
-  if is_within(hurried, supplied.finish, supplied.total_lateness) { return hurried }
+  unmarked = order_if_marked(shop, order, 0, options)
+  if hurry(shop, unmarked, supplied) is some(hurried) { return hurried }
 
-  replay(shop, unhurried)
+  leaders = rush.count_leaders(shop, order)
+  led = if leaders == 0 { unmarked } else { order_if_marked(shop, order, leaders, options) }
+  proof rush.leaders_stay(shop, led, order, leaders)
+  hurry(shop, led, supplied) else replay(shop, led)
 }
 
-// The order that the shop would get if it had no rush jobs.
-fn unmarked_order(shop: Shop, order: [Int], options: Options) -> List<Int> fails OrderError {
+// Moves the rush jobs to the front. Returns none if that's later than the supplied order, or has
+// more lateness.
+fn hurry(shop: Shop, order: [Int], supplied: Timetable) -> Timetable? fails OrderError {
   proved require has_each_job_once(order, shop.jobs.size)
+
+  hurried = replay(shop, rush.moved_first(shop, order))
+  if is_within(hurried, supplied.finish, supplied.total_lateness) { hurried } else { none }
+}
+
+// The order that the shop would get if its rush jobs were just the first `count` that are supplied.
+fn order_if_marked(shop: Shop, order: [Int], count: Size, options: Options) -> List<Int>
+    fails OrderError {
+  proved require has_each_job_once(order, shop.jobs.size), count <= order.size
+  claim if succeeds { rush.are_ahead(order[..count], result) }
   claim succeeds and has_each_job_once(result, shop.jobs.size)
   claim if succeeds {
     is_within(replay(shop, result), replay(shop, order).finish, replay(shop, order).total_lateness)
@@ -249,12 +263,13 @@ fn unmarked_order(shop: Shop, order: [Int], options: Options) -> List<Int> fails
   claim never panics
   claim terminates
 
-  unmarked = shops.unmarked(shop)
-  chosen = plan_rush_first(unmarked, order, options).timetable.order()
+  remarked = shops.with_marks(shop, order[..count])
+  proof rush.marked_are_first(remarked, order, count)
+  chosen = plan_rush_first(remarked, order, options).timetable.order()
 
-  // Both orders get the same timetables in the marked shop, so they compare the same way there.
-  proof replay_ignores_marks(unmarked, shop, order)
-  proof replay_ignores_marks(unmarked, shop, chosen)
+  // Both orders get the same timetables in the real shop, so they compare the same way there.
+  proof replay_ignores_marks(remarked, shop, order)
+  proof replay_ignores_marks(remarked, shop, chosen)
   chosen
 }
 

@@ -142,12 +142,14 @@ pub fn changeover_time(shop: Shop, stage: Int, previous: Int?, job: Int) -> Int 
   tables.changeovers[shop.jobs[before].known_kind()][shop.jobs[job].known_kind()]
 }
 
-// The same shop, with no rush jobs.
-pub fn unmarked(shop: Shop) -> Shop {
-  claim differ_only_in_marks(result, shop) and every job in result.jobs { not job.is_rush }
+// The same shop, with just these as its rush jobs.
+pub fn with_marks(shop: Shop, marked: [Int]) -> Shop {
+  claim differ_only_in_marks(result, shop)
+  claim every at, job in result.jobs { job.is_rush == marked.has(at) }
   claim never panics
 
-  jobs = shop.jobs.map(job => Job { ..job, is_rush: false })
+  rush = Set.of(marked)
+  jobs = shop.listed_order().map(at => Job { ..shop.jobs[at], is_rush: rush.has(at) })
   proof marks.totals_still_fit(shop.stages, jobs, shop.jobs)
   Shop { stages: shop.stages, jobs }
 }
