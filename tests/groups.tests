@@ -1,4 +1,10 @@
-import flowshop { Job, Shop, Stage, Timetable, plan }
+import flowshop { Job, Options, Shop, Stage, Timetable, plan, plan_from, replay }
+import random
+import ./model
+import ./samples {
+  misleading_shop, mixed_shop, outcome, shuffled, stands_up_to, with_due_times, with_late_starts,
+  with_rush, with_some_rush,
+}
 
 fn ends(timetable: Timetable) -> List<Int> {
   timetable.rows.map(row => row.visits[row.visits.size - 1].end)
@@ -29,4 +35,66 @@ test "the groups don't run in turn if that finishes later" {
     [(0, 0), (1, 0), (0, 30)].map(((kind, ready)) => Job { name: "job", times: [10], kind, ready })
   timetable = plan(Shop([Stage { name: "press", changeovers: [[0, 1], [50, 0]] }], jobs)).timetable
   expect timetable.order() == [0, 2, 1] and timetable.finish == 51
+}
+
+// The order that these jobs would get in a shop of their own.
+fn alone(shop: Shop, group: [Int], order: [Int], options: Options) -> List<Int> {
+  members = group.sorted()
+  part = Shop(shop.stages, members.map(job => shop.jobs[job]))
+  chosen = plan_from(part, order.filter_map(job => members.find(job)), options)
+  chosen.timetable.order().map(job => members[job])
+}
+
+fn expect_groups_in_turn(shop: Shop, order: [Int], options: Options) {
+  groups = model.groups(shop, order)
+  if groups.size < 2 { return }
+  in_turn = groups.flat_map(group => alone(shop, group, order, options))
+  if not model.has_rush_first(shop, in_turn) { return }
+
+  chosen = plan_from(shop, order, options)
+  expect stands_up_to(shop, chosen, in_turn)
+  if outcome(chosen.timetable) == outcome(replay(shop, in_turn)) {
+    expect chosen.timetable.order() == in_turn
+  }
+}
+
+// The same shop, but its jobs arrive in a few waves, which may run into each other.
+fn in_waves(shop: Shop, seed: Int) -> Shop {
+  var rng = random.stream(seed, 5)
+  (waves, gap) = (rng.between(2, 5), rng.between(1, 150))
+  Shop(shop.stages, shop.jobs.map(job => Job { ..job, ready: gap * rng.below(waves) }))
+}
+
+test "running the groups in turn never beats a plan, and wins a tie" {
+  seed = each(0..120)
+  job_count = 2 + seed % 23
+  untimed = if seed % 3 == 0 {
+    misleading_shop(seed, job_count)
+  } else {
+    mixed_shop(seed, job_count)
+  }
+
+  arriving = each(in_waves(untimed, seed), with_late_starts(untimed, seed))
+  unmarked = each(arriving, with_due_times(arriving, seed))
+
+  // The groups can only have the rush jobs first if those arrive early.
+  order = shuffled(seed, job_count)
+  early = model.as_they_arrive(unmarked, order).first_items(4).filter(job => (job + seed) % 3 != 0)
+  shop = each(unmarked, with_rush(unmarked, early), with_some_rush(unmarked, seed))
+  expect_groups_in_turn(shop, order, Options { moves: each(0, 40), seed })
+}
+
+// As they arrive, the first job is done before the second is ready, and then changeovers hold up
+// all the rest. The same goes for the rest when they're alone, and so on.
+test "a group that splits again when it's alone gets the order that it would then" {
+  jobs = List.filled_by(each(2..=24), at => Job {
+    name: "job",
+    times: [10],
+    kind: at % 2,
+    ready: 20 * at,
+  })
+
+  unmarked = Shop([Stage { name: "press", changeovers: [[0, 50], [50, 0]] }], jobs)
+  shop = with_rush(unmarked, each([], [0], [0, 1, 4]))
+  expect_groups_in_turn(shop, shop.listed_order(), Options { moves: 100 })
 }

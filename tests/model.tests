@@ -45,6 +45,30 @@ pub fn batch_orders(shop: Shop, order: [Int]) -> List<List<Int>> {
   })
 }
 
+// Takes the first of the jobs that are ready soonest, again and again.
+pub fn as_they_arrive(shop: Shop, order: [Int]) -> List<Int> {
+  var waiting = copy order, sorted = List<Int>()
+  while waiting.find_min_by(job => shop.jobs[job].ready) is some(at) {
+    sorted.push(waiting.remove(at))
+  }
+
+  sorted
+}
+
+// Runs the jobs as they arrive, and begins a group at each one that's ready only after all those
+// before it have finished.
+pub fn groups(shop: Shop, order: [Int]) -> List<List<Int>> {
+  var found = List<List<Int>>()
+  rows = run(shop, as_they_arrive(shop, order)).rows
+  for at, row in rows {
+    ready = shop.jobs[row.job].ready
+    if rows[..at].all(ahead => ahead.visits.all(visit => visit.end < ready)) { found.push([]) }
+    found[found.size - 1].push(row.job)
+  }
+
+  found
+}
+
 // The earliest finish of any order.
 pub fn best_finish(shop: Shop) -> Int { best_finish_after(shop, []) }
 
