@@ -29,13 +29,15 @@ None.
 - A finished job with nowhere to go blocks its stage, even if no other job needs that stage yet.
 - One changeover or setup above 0 means that a shop isn't plain, even if today's jobs don't need it. So does any rush job, any due time, or any ready or free time above 0.
 - A shop of a few jobs has every order tried, if there are enough moves.
-- Among orders that finish no later than the supplied one, a plan seeks the least total lateness, and then the earliest finish. The supplied order is kept if it ties on both, unless the plan has the rush jobs first and it doesn't.
-- A plan runs the rush jobs before all the others, if it finds such an order that keeps rules 6 and 13. It chooses among those orders by the same aim, judged over the whole timetable, and on a tie each group stays as supplied.
+- Among orders that finish no later than the supplied one, a plan seeks the least total lateness, and then the earliest finish. The supplied order is kept if it ties on both, unless the plan has the rush jobs first and it doesn't, or the groups in turn tie too.
+- A plan runs the rush jobs before all the others, if it finds such an order that keeps rules 6 and 13. It chooses among those orders by the same aim, judged over the whole timetable. On a tie, the rush jobs and the others each stay as supplied, unless the groups in turn tie too.
 - A rush mark never outranks the supplied order's finish or lateness.
 - If the rush jobs can't all go first, the plan is the one that the shop would get if the only ones marked were those supplied ahead of every ordinary job. The plan doesn't say that this happened.
 - Where every order is tried, an allowed one with the rush jobs first is found if there is one. Elsewhere the search may miss it, but it always tries moving the rush jobs to the front of the supplied order, and gives up only after trying that with the unmarked shop's plan, and with the plan that it would settle for. That holds with 0 moves.
 - If any job has a due time, a plan is never worse by that aim than the supplied order sorted by due time with the rush jobs first, provided that this finishes no later than the supplied one. That holds with 0 moves too.
 - If a shop has a changeover above 0 and its jobs are of at most six kinds, a plan is compared with every order of their batches, provided that there's a move for each order. Setups alone don't count. A batch order that only ties with the search's isn't used.
+- A job that's ready at the very moment that those before it finish doesn't begin a group.
+- A group that's planned alone has the same stages, with their setups and free times, and its jobs keep their marks and the order that they're listed in. If it splits into groups when it's alone, the same rule applies to those.
 - A due time that can't be met is accepted, and shows as lateness.
 - A stage's room can be used before the stage is free. Its leftover work isn't in the timetable, so a shop with no jobs still finishes at 0.
 - If any job has a due time, a report lists the late jobs in running order and then their total, or says "No job is late."

@@ -77,8 +77,13 @@ If a shop has changeovers and its jobs are of at most six kinds, the plan is als
 
 If any job has a due time, each move times the rest of the order again for every place that it tries. A plan then takes time in proportion to (1 + moves) × jobs² × stages, so twice the jobs take four times as long. With the defaults and 5 stages, that was about 1 s for 30 jobs, 10 s for 100 and 40 s for 200. For many more, allow fewer moves.
 
+## Jobs that arrive later
+A job that arrives tomorrow shouldn't spoil today's plan. So the jobs are run *as they arrive*, which is sorted by ready time with ties as supplied, and a new *group* begins at each job that's ready only after all those before it have finished. If there are several groups, a plan considers running them in turn, each in the order that it would get alone, from its part of the supplied order and with the same options. If that has the rush jobs first, the plan is compared with it. It wins a tie in both finish and lateness, even against the supplied order.
+
+The groups don't run in turn if another order has less lateness or an earlier finish, or if the rush jobs go first and one of them is in a later group than an ordinary job. Then, as within one group, only the finish and the lateness count, so a stage may stand idle while a job is ready. Give a job a due time if it matters when that one ends.
+
 ## Rush jobs
-Mark a job that should simply go next, as in `Job { name: "Reprint", times: [5, 5], is_rush: true }`. A plan runs the rush jobs before all the others, even if that means waiting for one to be ready. It orders both groups by the usual aim, judged over the whole timetable. A replay and a report ignore the mark.
+Mark a job that should simply go next, as in `Job { name: "Reprint", times: [5, 5], is_rush: true }`. A plan runs the rush jobs before all the others, even if that means waiting for one to be ready. It orders both them and the others by the usual aim, judged over the whole timetable. A replay and a report ignore the mark.
 
 A plan still never finishes later than the supplied order, or has more total lateness. If it finds no order that has the rush jobs first within those limits, those that you supplied ahead of every ordinary job stay there, and it returns the order that it would with only those marked. By default, up to 9 jobs get the best such order if there is one. With more jobs or fewer moves, the search can miss one. **To put the rush jobs first whatever that costs, supply them first:**
 
@@ -103,11 +108,11 @@ These hold for every timetable that `plan`, `plan_from` or `replay` returns. cor
 These hold for every plan:
 - Its timetable, with its finish and lateness, is exactly what replaying its order gives.
 - `supplied_finish` and `supplied_lateness` are what replaying the supplied order gives. The plan's finish is never later, and its total lateness is never more.
-- If the plan ties with the supplied order on both, that order is kept, unless the plan has the rush jobs first and the supplied order doesn't.
+- If the plan ties with the supplied order on both, that order is kept, unless the plan has the rush jobs first and the supplied order doesn't, or the jobs arrive in several groups.
 - Rush jobs that are supplied ahead of every ordinary job stay ahead of every ordinary job, whatever else is marked. So if they're all supplied first, the plan has them all first.
 - `is_optimal` is true exactly when the shop is a plain two-stage one. No timetable that keeps the rules then finishes sooner, in any order.
 
-Every plan is also compared with two simple orders. One is the supplied order with its rush jobs moved to the front. The other also sorts each group by due time, with jobs that have none last and ties as supplied. If either finishes no later than the supplied order, then:
+Every plan is also compared with two simple orders. One is the supplied order with its rush jobs moved to the front. The other also sorts both them and the rest by due time, with jobs that have none last and ties as supplied. If either finishes no later than the supplied order, then:
 - The plan has no more total lateness than that simple order. If it has the same, it finishes no later. If it has less, it may finish later.
 - The plan has the rush jobs first, provided that the simple order has no more total lateness than the supplied one.
 
@@ -129,6 +134,7 @@ Outside plain two-stage shops, nothing is proved about how good an order is, bey
 - The search reaches the optimum of Taillard's first benchmark, and the least lateness of 60 shops of 8 or 12 jobs. It can be far from the best where there are changeovers and many jobs of each of more than six kinds.
 - No order of up to six batches beats a plan, in the same sense as for the simple orders above.
 - The search can put the rush jobs first where neither simple order would do. They don't always go first (see [Rush jobs](#rush-jobs)), and a plan that gives up on them has the order that it would with only the leading ones marked.
+- Running the groups in turn never beats a plan either, and wins a tie, if it has the rush jobs first. Otherwise a tie goes as it would with one group.
 - The same input gives the same plan.
 - A plan's time doesn't grow with the size of the rooms, or with ready times (test/growth.stet).
 - The text of a report, with its names and times, and the order of delays that begin together, compared with that model. A rush mark doesn't change that text.

@@ -21,6 +21,7 @@ import ./search/aim { by_due_time, can_be_scored, score_of }
 import ./search/batches
 import ./search/every_order
 import ./search/greedy { Candidate }
+import ./search/groups { Turns }
 import ./search/johnson
 import ./search/rush
 
@@ -82,7 +83,8 @@ pub fn plan(shop: Shop, options: Options = Options {}) -> Plan {
 }
 
 // Among orders that finish no later than `order`, this seeks the least total lateness, and then the
-// earliest finish. It keeps `order` unless that's beaten.
+// earliest finish. It keeps `order` unless that's beaten, or ties with running the jobs' groups in
+// turn, each as it would be planned alone.
 //
 // The rush jobs go first, unless it finds no such order that finishes as early as `order` and has
 // as little lateness. It then plans again as if the only rush jobs were those that `order` has
@@ -108,12 +110,12 @@ pub fn plan_from(shop: Shop, order: [Int], options: Options = Options {}) -> Pla
   claim never panics
   claim terminates
 
-  var chosen = plan_rush_first(shop, order, options)
-  if not is_within(chosen.timetable, chosen.supplied_finish, chosen.supplied_lateness) {
-    chosen.timetable = fall_back(shop, order, options)
-  }
+  replays.check_order(order, shop.jobs.size)
+  turns = groups.in_turn(shop, order, (group, supplied, inner) => {
+    choose(group, supplied, inner, options).timetable.order()
+  })
 
-  chosen
+  choose(shop, order, turns, options)
 }
 
 // Returns the timetable for an order, which has to have each job's number exactly once.
@@ -157,15 +159,37 @@ pub fn report(shop: Shop, timetable: Timetable) -> Text fails ReportError {
   reports.report(shop, timetable)
 }
 
+// Plans a shop, given the order that runs its groups in turn.
+fn choose(shop: Shop, order: [Int], turns: Turns?, options: Options) -> Plan fails OrderError {
+  proved require has_each_job_once(order, shop.jobs.size), groups.are_complete(turns, shop)
+
+  var chosen = plan_rush_first(shop, order, turns, options)
+  if not is_within(chosen.timetable, chosen.supplied_finish, chosen.supplied_lateness) {
+    chosen.timetable = fall_back(shop, order, options)
+  }
+
+  chosen
+}
+
 // Chooses among the orders that have the rush jobs first. If `order` isn't one of them, the plan
 // may be worse than that.
-fn plan_rush_first(shop: Shop, order: [Int], options: Options) -> Plan fails OrderError {
-  claim succeeds == has_each_job_once(order, shop.jobs.size)
+fn plan_rush_first(shop: Shop, order: [Int], turns: Turns?, options: Options) -> Plan
+    fails OrderError {
+  proved require has_each_job_once(order, shop.jobs.size), groups.are_complete(turns, shop)
+  claim succeeds
   claim if succeeds {
     is_replay(shop, result.timetable) and has_rush_first(shop, result.timetable.order())
   }
 
-  claim if succeeds { is_compared_with(shop, result, replay(shop, order)) }
+  claim if succeeds {
+    result.supplied_finish == replay(shop, order).finish
+      and result.supplied_lateness == replay(shop, order).total_lateness
+  }
+
+  claim if succeeds and turns is none and has_rush_first(shop, order) {
+    keeps_on_a_tie(result.timetable, replay(shop, order))
+  }
+
   claim if succeeds and has_rush_first(shop, order) {
     is_within(result.timetable, result.supplied_finish, result.supplied_lateness)
   }
@@ -202,6 +226,12 @@ fn plan_rush_first(shop: Shop, order: [Int], options: Options) -> Plan fails Ord
   prove if is_optimal { proposed.total_lateness == 0 }
   spec best_finish = proposed.finish
   timetable = better_of(timetable, proposed, supplied_finish)
+
+  // The groups in turn are kept on a tie.
+  if turns is some(known) and rush.are_first(shop, known.order) {
+    timetable = better_of(replay(shop, known.order), timetable, supplied_finish)
+  }
+
   prove if is_optimal { timetable.finish <= best_finish }
   Plan { timetable, supplied_finish, supplied_lateness, is_optimal }
 }
@@ -218,7 +248,9 @@ fn fall_back(shop: Shop, order: [Int], options: Options) -> Timetable fails Orde
 
   claim if succeeds { keeps_the_lead(shop, result.order(), order) }
   claim if succeeds {
-    has_rush_first(shop, result.order()) or keeps_on_a_tie(result, replay(shop, order))
+    has_rush_first(shop, result.order())
+      or groups.has_several(shop, order)
+      or keeps_on_a_tie(result, replay(shop, order))
   }
 
   claim never panics
@@ -259,17 +291,27 @@ fn order_if_marked(shop: Shop, order: [Int], count: Size, options: Options) -> L
     is_within(replay(shop, result), replay(shop, order).finish, replay(shop, order).total_lateness)
   }
 
-  claim if succeeds { keeps_on_a_tie(replay(shop, result), replay(shop, order)) }
+  claim if succeeds and not groups.has_several(shop, order) {
+    keeps_on_a_tie(replay(shop, result), replay(shop, order))
+  }
+
   claim never panics
   claim terminates
 
   remarked = shops.with_marks(shop, order[..count])
   proof rush.marked_are_first(remarked, order, count)
-  chosen = plan_rush_first(remarked, order, options).timetable.order()
+
+  // The rush jobs are supplied first, here and in each group, so there's no need to fall back.
+  turns = groups.in_turn(remarked, order, (group, supplied, inner) => {
+    plan_rush_first(group, supplied, inner, options).timetable.order()
+  })
+
+  chosen = plan_rush_first(remarked, order, turns, options).timetable.order()
 
   // Both orders get the same timetables in the real shop, so they compare the same way there.
   proof replay_ignores_marks(remarked, shop, order)
   proof replay_ignores_marks(remarked, shop, chosen)
+  proof groups.marks_are_ignored(remarked, shop, order)
   chosen
 }
 
@@ -320,9 +362,13 @@ pub spec fn is_planned_from(chosen: Plan, supplied: Timetable) -> Bool {
     and keeps_on_a_tie(chosen.timetable, supplied)
 }
 
-// The same, except that an order with the rush jobs first wins a tie with one without.
-pub spec fn is_compared_with(shop: Shop, chosen: Plan, supplied: Timetable) -> Bool {
-  if has_rush_first(shop, chosen.timetable.order()) and not has_rush_first(shop, supplied.order()) {
+// The same, except that an order with the rush jobs first wins a tie with one without, and that the
+// supplied order may lose a tie if the jobs arrive in several groups.
+pub spec fn is_compared_with(shop: Shop, chosen: Plan, supplied: Timetable) -> Bool
+    fails OrderError {
+  is_hurried =
+    has_rush_first(shop, chosen.timetable.order()) and not has_rush_first(shop, supplied.order())
+  if is_hurried or groups.has_several(shop, supplied.order()) {
     chosen.supplied_finish == supplied.finish
       and chosen.supplied_lateness == supplied.total_lateness
   } else {

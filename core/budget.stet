@@ -195,3 +195,36 @@ proof fn one_more_late_job(shop: Shop, jobs: [Int], last: Int) {
 
   if jobs.size > 0 { one_more_late_job(shop, jobs[..jobs.size - 1], last) }
 }
+
+// Some of a shop's jobs need no more time than all of them.
+pub proof fn some_jobs_fit(shop: Shop, jobs: [Int]) {
+  require has_no_job_twice(jobs, shop.jobs.size)
+  claim totals_fit(shop.stages, jobs.map(job => shop.jobs[job]))
+
+  all = range_list(0, shop.jobs.size)
+  rest = all.filter(job => not jobs.has(job))
+  orders.listed_order_is_complete(shop.jobs.size)
+  prove is_permutation(jobs + rest, all)
+  orders.picks_each_once(shop.jobs, jobs + rest)
+  (picked, others) = (jobs.map(job => shop.jobs[job]), rest.map(job => shop.jobs[job]))
+  prove (jobs + rest).map(job => shop.jobs[job]) == picked + others
+  part_fits(shop.stages, picked, others, shop.jobs)
+}
+
+proof fn part_fits(stages: [Stage], jobs: [Job], others: [Job], all: [Job]) {
+  require is_permutation(jobs + others, all), totals_fit(stages, all)
+  claim totals_fit(stages, jobs)
+
+  prove every job in jobs { all.has(job) }
+  prove available_by(stages, jobs) <= available_by(stages, all)
+  prove every at in 0..stages.size {
+    stage_total(stages, jobs, at) <= stage_total(stages, all, at)
+  } by {
+    permutation_sum(jobs + others, all, job => allowance(stages, job, at))
+    prove stage_total(stages, jobs, at) + stage_total(stages, others, at)
+      == stage_total(stages, all, at)
+  }
+
+  prove 0 <= total_time(stages, jobs) <= total_time(stages, all)
+  prove jobs.count(job => job.due is not none) <= all.count(job => job.due is not none)
+}

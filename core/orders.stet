@@ -38,3 +38,33 @@ pub proof fn partial_order_size(jobs: [Int], job_count: Int) {
 
   pigeonhole_in_range(jobs, job => job, 0, job_count)
 }
+
+pub proof fn part_has_no_job_twice(order: [Int], from: Int, to: Int, job_count: Int) {
+  require has_each_job_once(order, job_count), 0 <= from <= to <= order.size
+  claim has_no_job_twice(order[from..to], job_count)
+
+  prove order == order[..from] + order[from..to] + order[to..]
+}
+
+pub proof fn picks_each_once<T: Exact>(items: [T], positions: [Int]) {
+  require has_each_job_once(positions, items.size)
+  claim is_permutation(positions.map(at => items[at]), items)
+
+  if items.first() is some(first) {
+    listed_order_is_complete(items.size)
+    complete_orders_match(positions, range_list(0, items.size), items.size)
+    permutation_map(positions, range_list(0, items.size), at => items.get(at) else first)
+    prove identical(range_list(0, items.size).map(at => items.get(at) else first), items)
+    prove identical(positions.map(at => items.get(at) else first), positions.map(at => items[at]))
+  }
+}
+
+pub proof fn part_is_reordered(order: [Int], from: Int, to: Int, part: [Int], positions: [Int]) {
+  require 0 <= from <= to <= order.size, is_permutation(part, order[from..to])
+  require has_each_job_once(positions, part.size)
+  claim is_permutation(order[..from] + positions.map(at => part[at]) + order[to..], order)
+
+  picks_each_once(part, positions)
+  permutation_transitive(positions.map(at => part[at]), part, order[from..to])
+  prove order == order[..from] + order[from..to] + order[to..]
+}

@@ -65,7 +65,7 @@ pub fn replay(shop: Shop, order: [Int]) -> Timetable fails OrderError {
   timetable
 }
 
-fn check_order(order: [Int], job_count: Size) fails OrderError {
+pub fn check_order(order: [Int], job_count: Size) fails OrderError {
   claim succeeds == has_each_job_once(order, job_count)
 
   var is_listed = List.filled(job_count, false)

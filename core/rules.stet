@@ -211,3 +211,27 @@ pub spec fn is_due_sooner(shop: Shop, job: Int, other: Int) -> Bool {
   other_due = shop.jobs.get(other)?.due else return true
   due < other_due
 }
+
+// Some job is ready only after the one ahead of it, and so all those ahead of it, have finished.
+pub spec fn has_lull(shop: Shop, timetable: Timetable) -> Bool {
+  any at in 1..timetable.rows.size {
+    is_ready_after(shop, timetable.rows[at], timetable.rows[at - 1])
+  }
+}
+
+spec fn is_ready_after(shop: Shop, row: Row, ahead: Row) -> Bool {
+  job = shop.jobs.get(row.job) else return false
+  last = ahead.visits.last() else return false
+  job.ready > last.end
+}
+
+// The jobs are sorted by ready time, and those that tie are as supplied.
+pub spec fn is_sorted_by_arrival(shop: Shop, order: [Int], supplied: [Int]) -> Bool {
+  (every later in 0..order.size {
+    every earlier in 0..later { not is_ready_sooner(shop, order[later], order[earlier]) }
+  }) and keeps_ties(order, supplied, (job, other) => is_ready_sooner(shop, job, other))
+}
+
+pub spec fn is_ready_sooner(shop: Shop, job: Int, other: Int) -> Bool {
+  (shop.jobs.get(job)?.ready else 0) < (shop.jobs.get(other)?.ready else 0)
+}

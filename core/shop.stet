@@ -3,10 +3,11 @@
 // Times are whole numbers in any one unit. Jobs, stages and kinds are numbered from 0.
 
 import ./budget {
-  allowance, available_by, changeover_budget, changeover_is_budgeted, longest_before, stage_total,
-  total_covers_part, total_time, totals_fit,
+  allowance, available_by, changeover_budget, changeover_is_budgeted, longest_before, some_jobs_fit,
+  stage_total, total_covers_part, total_time, totals_fit,
 }
 import ./marks { differ_only_in_marks }
+import ./orders { has_no_job_twice }
 
 pub data Stage {
   name: Text,
@@ -112,6 +113,12 @@ pub fn Shop.has_due_times(self) -> Bool {
   @jobs.any(job => job.due is not none)
 }
 
+pub fn Shop.has_ready_times(self) -> Bool {
+  claim result == any job in @jobs { job.ready > 0 }
+
+  @jobs.any(job => job.ready > 0)
+}
+
 // The time that a stage needs before a job. With no previous job, that's its setup. Returns none if
 // the shop doesn't have that stage or those jobs.
 pub fn Shop.changeover(self, stage: Int, previous: Int?, job: Int) -> Int? {
@@ -152,6 +159,16 @@ pub fn with_marks(shop: Shop, marked: [Int]) -> Shop {
   jobs = shop.listed_order().map(at => Job { ..shop.jobs[at], is_rush: rush.has(at) })
   proof marks.totals_still_fit(shop.stages, jobs, shop.jobs)
   Shop { stages: shop.stages, jobs }
+}
+
+// Replaces a shop's jobs with these ones from another shop that has the same stages.
+pub fn take_jobs(edit shop: Shop, whole: Shop, jobs: [Int]) {
+  proved require shop.stages == whole.stages, has_no_job_twice(jobs, whole.jobs.size)
+  claim shop.stages == whole.stages and shop.jobs.size == jobs.size
+  claim never panics
+
+  proof some_jobs_fit(whole, jobs)
+  shop.jobs = jobs.map(job => whole.jobs[job])
 }
 
 // How late a job is, if it ends its last stage at this time.

@@ -1,6 +1,6 @@
 // What makes one order better than another.
 
-import ../core/rules { has_rush_first, is_sorted_by_due_time }
+import ../core/rules { has_rush_first, is_sorted_by_arrival, is_sorted_by_due_time }
 import ../core/shop { Shop }
 import ../core/timetable { Timetable }
 
@@ -53,4 +53,12 @@ pub fn by_due_time(shop: Shop, order: [Int]) -> List<Int> {
     known = shop.jobs[job]
     (not known.is_rush, known.due is none, known.due else 0)
   })
+}
+
+pub fn as_they_arrive(shop: Shop, order: [Int]) -> List<Int> {
+  proved require every job in order { 0 <= job < shop.jobs.size }
+  claim is_permutation(result, order) and is_sorted_by_arrival(shop, result, order)
+  claim never panics
+
+  order.sorted_by(job => shop.jobs[job].ready)
 }

@@ -2,8 +2,8 @@ import flowshop { Job, Options, Shop, Stage, Timetable, plan, plan_from, replay 
 import random
 import ./model
 import ./samples {
-  misleading_shop, mixed_shop, outcome, shuffled, stands_up_to, with_due_times, with_late_starts,
-  with_rush, with_some_rush,
+  groups_in_turn, misleading_shop, mixed_shop, outcome, shuffled, stands_up_to, with_due_times,
+  with_late_starts, with_rush, with_some_rush,
 }
 
 fn ends(timetable: Timetable) -> List<Int> {
@@ -37,19 +37,8 @@ test "the groups don't run in turn if that finishes later" {
   expect timetable.order() == [0, 2, 1] and timetable.finish == 51
 }
 
-// The order that these jobs would get in a shop of their own.
-fn alone(shop: Shop, group: [Int], order: [Int], options: Options) -> List<Int> {
-  members = group.sorted()
-  part = Shop(shop.stages, members.map(job => shop.jobs[job]))
-  chosen = plan_from(part, order.filter_map(job => members.find(job)), options)
-  chosen.timetable.order().map(job => members[job])
-}
-
 fn expect_groups_in_turn(shop: Shop, order: [Int], options: Options) {
-  groups = model.groups(shop, order)
-  if groups.size < 2 { return }
-  in_turn = groups.flat_map(group => alone(shop, group, order, options))
-  if not model.has_rush_first(shop, in_turn) { return }
+  in_turn = groups_in_turn(shop, order, options) else return
 
   chosen = plan_from(shop, order, options)
   expect stands_up_to(shop, chosen, in_turn)

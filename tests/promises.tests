@@ -2,7 +2,7 @@ import flowshop { Job, Options, Shop, Stage, plan, plan_from, report }
 import ./model
 import ./samples {
   JobCount, all_replays, each_timing, is_within, misleading_shop, mixed_shop, outcome, print_shop,
-  shuffled, taillard_shop, with_due_times, with_late_starts, with_some_rush,
+  shuffled, taillard_shop, winner_of_tie, with_due_times, with_late_starts, with_some_rush,
 }
 
 const no_search = Options { moves: 0 }
@@ -79,11 +79,13 @@ test "a plan is no worse than the supplied order, or than that order sorted by d
 ) {
   shop = each_timing(mixed_shop(seed, job_count), seed)
   order = shuffled(seed, job_count)
-  chosen = plan_from(shop, order, each(no_search, Options { moves: Int(moves), seed }))
+  options = each(no_search, Options { moves: Int(moves), seed })
+  chosen = plan_from(shop, order, options)
 
   supplied = model.run(shop, order)
   expect chosen.supplied_lateness == supplied.total_lateness
-  expect chosen.timetable == supplied or outcome(chosen.timetable) < outcome(supplied)
+  expect outcome(chosen.timetable) < outcome(supplied)
+    or chosen.timetable == winner_of_tie(shop, supplied, options)
 
   sorted = model.run(shop, soonest_first(shop, order))
   expect sorted.finish > supplied.finish or outcome(chosen.timetable) <= outcome(sorted)

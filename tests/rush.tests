@@ -2,7 +2,7 @@ import flowshop { Job, Options, Shop, Stage, Timetable, plan, plan_from, replay,
 import ./model
 import ./samples {
   JobCount, all_replays, each_timing, is_within, misleading_shop, mixed_shop, outcome, shop_of,
-  shuffled, with_rush, with_some_rush,
+  shuffled, winner_of_tie, with_rush, with_some_rush,
 }
 
 const no_search = Options { moves: 0 }
@@ -159,7 +159,8 @@ test "a few jobs get the best allowed order with the rush jobs first, or else wi
   timetable = plan_from(shop, supplied.order()).timetable
   expect rivals.has(timetable) and outcome(timetable) == rivals.map(outcome).min()
   if rivals.has(supplied) and outcome(supplied) == outcome(timetable) {
-    expect timetable == supplied
+    expect timetable
+      == winner_of_tie(if rushed.is_empty() { leading } else { shop }, supplied, Options {})
   }
 }
 

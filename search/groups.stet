@@ -1,0 +1,196 @@
+// Jobs that arrive in groups, with a lull between them. When the last group sets the finish, every
+// order of the others ties, so a search of the whole shop has no reason to run them promptly.
+
+import ../core/marks { differ_only_in_marks }
+import ../core/orders { has_no_job_twice }
+import ../core/replay { OrderError, replay }
+import ../core/rules { has_each_job_once, has_lull, is_ready_sooner }
+import ../core/shop { Shop, take_jobs }
+import ./aim { as_they_arrive }
+import ./rush
+
+// An order that runs a shop's groups in turn. `depth` is 1 if none of them splits again when it's
+// alone, and one more for each level of that.
+pub data Turns { order: List<Int>, depth: Size }
+
+// A group, by its positions among the jobs as they arrive.
+data Span { from: Size, to: Size } where from <= to
+
+// Runs the groups in turn, each in the order that `order_alone` chooses for a shop of just its
+// jobs. That's given the group's part of the supplied order, and what this function would return
+// for it. Returns none unless there are several groups, and they could have the rush jobs first.
+pub fn in_turn(
+  shop: Shop,
+  order: [Int],
+  order_alone: fn(Shop, [Int], Turns?) -> List<Int> fails OrderError,
+) -> Turns? fails OrderError {
+  proved require has_each_job_once(order, shop.jobs.size)
+  claim succeeds
+  claim if succeeds { are_complete(result, shop) }
+  claim if succeeds and result is not none { has_several(shop, order) }
+  claim never panics
+  claim terminates
+
+  if not shop.has_ready_times() { return none }
+  var running = as_they_arrive(shop, order)
+  levels = find_levels(shop, running)
+  if levels.is_empty() { return none }
+
+  // The smallest groups are planned first, so each finds its own groups already running in turn.
+  // One shop serves for them all, since its changeover tables may be large.
+  proof orders.complete_order_size(order, shop.jobs.size)
+  supplied_at = positions_by_value(order)
+  var alone = copy shop
+  for level, spans in reverse levels {
+    invariant is_permutation(running, order) and alone.stages == shop.stages
+
+    for span in spans {
+      invariant is_permutation(running, order) and alone.stages == shop.stages
+
+      jobs = running[span.from..span.to]
+      if jobs.size == 1 { continue }
+
+      // The jobs get new numbers, but are listed in the same order as in the whole shop.
+      members = jobs.sorted()
+      proof orders.part_has_no_job_twice(running, span.from, span.to, shop.jobs.size)
+      take_jobs(edit alone, shop, members)
+      depth =
+        levels[level + 1..].count(parts => parts.any(part => span.from <= part.from < span.to))
+      turns = if depth == 0 { none } else { some(Turns { order: ranks(jobs), depth }) }
+      chosen = order_alone(alone, positions_by_value(members.map(job => supplied_at[job])), turns)
+      put_back(edit running, span, members, chosen)
+    }
+  }
+
+  Turns { order: running, depth: levels.size }
+}
+
+// Reorders a group's jobs, where `chosen` has their positions in `members`.
+fn put_back(edit running: List<Int>, span: Span, members: [Int], chosen: [Int]) {
+  proved require span.to <= running.size, is_permutation(members, running[span.from..span.to])
+  proved require has_each_job_once(chosen, members.size)
+  claim is_permutation(running, old running)
+  claim never panics
+
+  proof orders.part_is_reordered(running, span.from, span.to, members, chosen)
+  running.replace_range(span.from, span.to, chosen.map(at => members[at]))
+}
+
+// The first level has the shop's groups. One of those may split again when it's alone, with no
+// changeover from the group before, and such parts make the next level.
+fn find_levels(shop: Shop, arrivals: [Int]) -> List<List<Span>> fails OrderError {
+  proved require has_each_job_once(arrivals, shop.jobs.size)
+  claim succeeds
+  claim if succeeds {
+    every spans in result { are_within(spans, arrivals.size) }
+  }
+
+  claim if succeeds and not result.is_empty() { has_lull(shop, replay(shop, arrivals)) }
+  claim never panics
+  claim terminates
+
+  var spans = split(shop, arrivals, 0)
+  if spans.is_empty() { return [] }
+
+  // The groups get smaller at each level, so there are fewer levels than jobs.
+  var levels = List<List<Span>>(), alone = copy shop
+  for _ in 0..arrivals.size {
+    invariant alone.stages == shop.stages and are_within(spans, arrivals.size)
+    invariant every level in levels { are_within(level, arrivals.size) }
+
+    var parts = List<Span>()
+    for span in spans {
+      invariant alone.stages == shop.stages and are_within(parts, arrivals.size)
+
+      proof orders.part_has_no_job_twice(arrivals, span.from, span.to, shop.jobs.size)
+      take_jobs(edit alone, shop, arrivals[span.from..span.to])
+      proof orders.listed_order_is_complete(alone.jobs.size)
+      parts.append(split(alone, alone.listed_order(), span.from))
+    }
+
+    levels.push(replace(edit spans, parts))
+    if spans.is_empty() { break }
+  }
+
+  levels
+}
+
+// A shop's groups, with their positions counted from `offset`. There are none unless there are
+// several, and no rush job is in a later one than an ordinary job.
+fn split(shop: Shop, arrivals: [Int], offset: Size) -> List<Span> fails OrderError {
+  proved require has_each_job_once(arrivals, shop.jobs.size), offset + arrivals.size <= 1 << 56
+  claim succeeds
+  claim if succeeds { are_within(result, offset + arrivals.size) }
+  claim if succeeds and not result.is_empty() { has_lull(shop, replay(shop, arrivals)) }
+  claim never panics
+
+  timetable = replay(shop, arrivals)
+  first_ordinary = rush.count_leaders(shop, arrivals)
+  last_rush = arrivals.find_last_where(job => shop.jobs[job].is_rush) else 0
+
+  var spans = List<Span>(), from = 0
+  for at in 1..arrivals.size {
+    invariant are_within(spans, offset + arrivals.size)
+    invariant (from == 0 and spans.is_empty()) or has_lull(shop, timetable)
+
+    finish = timetable.rows[at - 1].visits[shop.stages.size - 1].end
+    if shop.jobs[arrivals[at]].ready > finish {
+      if first_ordinary < at <= last_rush { return [] }
+      spans.push(Span { from: offset + from, to: offset + at })
+      from = at
+    }
+  }
+
+  if from > 0 {
+    spans.push(Span { from: offset + from, to: offset + arrivals.size })
+  }
+
+  spans
+}
+
+// Where the smallest value is, then the next smallest, and so on.
+fn positions_by_value(values: [Int]) -> List<Int> {
+  claim has_each_job_once(result, values.size) and result.size == values.size
+  claim never panics
+
+  proof orders.listed_order_is_complete(values.size)
+  positions = List.filled_by(values.size, at => Int(at))
+  prove positions == range_list(0, values.size)
+  positions.sorted_by(at => values[at])
+}
+
+// Where each value would be if they were sorted.
+fn ranks(values: [Int]) -> List<Int> { positions_by_value(positions_by_value(values)) }
+
+pub spec fn has_several(shop: Shop, order: [Int]) -> Bool fails OrderError {
+  has_each_job_once(order, shop.jobs.size)
+    and has_lull(shop, replay(shop, as_they_arrive(shop, order)))
+}
+
+pub spec fn are_complete(turns: Turns?, shop: Shop) -> Bool {
+  if turns is some(known) { has_each_job_once(known.order, shop.jobs.size) }
+}
+
+spec fn are_within(spans: [Span], job_count: Int) -> Bool {
+  every span in spans { span.to <= job_count }
+}
+
+pub proof fn marks_are_ignored(shop: Shop, other: Shop, order: [Int]) {
+  require differ_only_in_marks(shop, other), has_each_job_once(order, shop.jobs.size)
+  claim has_several(shop, order) == has_several(other, order)
+
+  arrivals = as_they_arrive(shop, order)
+  prove every job in order {
+    every rival in order {
+      is_ready_sooner(shop, job, rival) == is_ready_sooner(other, job, rival)
+    }
+  }
+
+  stable_sorts_agree(
+    arrivals,
+    as_they_arrive(other, order),
+    order,
+    (job, rival) => is_ready_sooner(shop, job, rival),
+  )
+  marks.timetables_agree(shop, other, replay(shop, arrivals), replay(other, arrivals))
+}
