@@ -38,6 +38,7 @@ None.
 - If a shop has a changeover above 0 and its jobs are of at most six kinds, a plan is compared with every order of their batches, provided that there's a move for each order. Setups alone don't count. A batch order that only ties with the search's isn't used.
 - A job that's ready at the very moment that those before it finish doesn't begin a group.
 - A group that's planned alone has the same stages, with their setups and free times, and its jobs keep their marks and the order that they're listed in. If it splits into groups when it's alone, the same rule applies to those.
+- If a shop's groups nest d levels deep, the search of the whole shop gets its moves divided by 1 + d / 4, rounded down. That doesn't affect trying every order of a few jobs, or of the batches.
 - A due time that can't be met is accepted, and shows as lateness.
 - A stage's room can be used before the stage is free. Its leftover work isn't in the timetable, so a shop with no jobs still finishes at 0.
 - If any job has a due time, a report lists the late jobs in running order and then their total, or says "No job is late."

@@ -25,6 +25,10 @@ import ./search/groups { Turns }
 import ./search/johnson
 import ./search/rush
 
+// 300 jobs in as many levels of groups took about five times as long as one search with this, and
+// 100 times with a full search at each level. Their orders were about as good.
+const levels_per_share = 4
+
 pub type Stage = shops.Stage
 pub type Job = shops.Job
 pub type Shop = shops.Shop
@@ -41,6 +45,7 @@ pub data Options {
   // How many times the search may take a job out and put it back. Each takes time in proportion to
   // jobs × stages, or jobs² × stages with due times. With 0, an order is built but not improved.
   // If the rush jobs can't go first, there are up to two more searches, with as many moves each.
+  // Each group of jobs that's planned alone gets its own too.
   moves: Size = 50_000,
 
   // The same shop, order and options always give the same plan. Another seed may find a better one.
@@ -216,7 +221,7 @@ fn plan_rush_first(shop: Shop, order: [Int], turns: Turns?, options: Options) ->
 
   exact = johnson.best_order(shop)
   is_optimal = exact is not none
-  proposal = exact else search(shop, order, timetable, supplied_finish, options)
+  proposal = exact else search(shop, order, turns, timetable, supplied_finish, options)
   proposed = replay(shop, proposal) catch e { panic("the search lost track of its jobs: {e}") }
   prove jobs_of(proposed.rows) == proposal
   prove if is_optimal { is_unbeatable(shop, proposed.finish) } by {
@@ -327,18 +332,32 @@ fn better_of(take kept: Timetable, take rival: Timetable, cap: Int) -> Timetable
 
 // Tries every order if there are enough moves. Otherwise it improves whichever is better of the
 // known order and one that's built afresh, and compares that with running the kinds in batches.
-fn search(shop: Shop, order: [Int], known: Timetable, cap: Int, options: Options) -> List<Int>
-    fails OrderError {
-  proved require has_each_job_once(order, shop.jobs.size)
+fn search(
+  shop: Shop,
+  order: [Int],
+  turns: Turns?,
+  known: Timetable,
+  cap: Int,
+  options: Options,
+) -> List<Int> fails OrderError {
+  proved require has_each_job_once(order, shop.jobs.size), groups.are_complete(turns, shop)
   proved require has_each_job_once(known.order(), shop.jobs.size), can_be_scored(known)
   proved require has_rush_first(shop, known.order())
   claim succeeds and has_each_job_once(result, shop.jobs.size) and has_rush_first(shop, result)
 
   if every_order.best_order(shop, cap, options.moves) is some(best) { return best }
 
-  better = better_of(known, replay(shop, greedy.build(shop)), cap)
+  // Groups can nest about as deep as there are jobs, and each level has had a search. So that the
+  // time doesn't multiply, a deep shop carries on from their order, with a share of the moves.
+  (rival, moves) = match turns {
+    some(inner) if inner.depth >= levels_per_share and rush.are_first(shop, inner.order) =>
+      (copy inner.order, options.moves / (1 + inner.depth / levels_per_share))
+    else => (greedy.build(shop), options.moves)
+  }
+
+  better = better_of(known, replay(shop, rival), cap)
   start = Candidate { order: better.order(), score: score_of(better) }
-  improved = greedy.improve(shop, start, cap, options.moves, options.seed).order
+  improved = greedy.improve(shop, start, cap, moves, options.seed).order
   batched = batches.best_order(shop, order, cap, options.moves) else return improved
   better_of(replay(shop, improved), replay(shop, batched), cap).order()
 }

@@ -40,17 +40,26 @@ fn many_kinds(kinds: Size) -> Shop {
   Shop([stage, stage, stage], jobs)
 }
 
-fn time_to_plan(shop: Shop) -> Duration {
+// Each job is done before the next is ready, unless changeovers hold it up. So the first job is a
+// group, and the rest are another that splits in the same way when it's alone.
+fn arriving_steadily(gap: Int) -> Shop {
+  changeovers = List.filled_by(8, from => List.filled_by(8, to => if from == to { 0 } else { 50 }))
+  jobs =
+    List.filled_by(200, at => Job { name: "job {at}", times: [10], kind: at % 8, ready: gap * at })
+  Shop([Stage { name: "stage", changeovers }], jobs)
+}
+
+fn time_to_plan(shop: Shop, moves: Size) -> Duration {
   began = Clock.monotonic()
-  _ = flowshop.plan(shop, Options { moves: 1000 })
+  _ = flowshop.plan(shop, Options { moves })
   Clock.monotonic() - began
 }
 
 // A busy machine can slow down any one run, so there are three tries.
-fn compare(what: Str, shop: Shop, simpler: Shop, ratio: Int = 4) {
+fn compare(what: Str, shop: Shop, simpler: Shop, ratio: Int = 4, moves: Size = 1000) {
   for _ in 0..3 {
-    usual = time_to_plan(simpler)
-    time = time_to_plan(shop)
+    usual = time_to_plan(simpler, moves)
+    time = time_to_plan(shop, moves)
     Console.print("{what}: {time}, and {usual} without")
     if time <= usual * ratio { return }
   }
@@ -62,6 +71,13 @@ fn main() {
   compare("changeovers at every stage", long_line([[1]]), long_line([]))
   for room in [0, 1, 50, 500, 2000] { compare("a room for {room}", batches(room), batches(none)) }
   compare("ready times", arriving_in_turn(batches(none)), batches(none))
+  compare(
+    "groups within groups",
+    arriving_steadily(20),
+    arriving_steadily(10),
+    ratio: 10,
+    moves: 50_000,
+  )
 
   // A large table doesn't fit in the cache, which costs up to about 7 times, however large it is.
   compare("a kind for each job", many_kinds(1000), many_kinds(1), ratio: 25)

@@ -1,5 +1,7 @@
 import flowshop { Job, Options, Shop, Stage, Timetable, plan, plan_from, replay }
 import random
+import ../search/aim { score_of }
+import ../search/greedy { Candidate }
 import ./model
 import ./samples {
   groups_in_turn, misleading_shop, mixed_shop, outcome, shuffled, stands_up_to, with_due_times,
@@ -86,4 +88,20 @@ test "a group that splits again when it's alone gets the order that it would the
   unmarked = Shop([Stage { name: "press", changeovers: [[0, 50], [50, 0]] }], jobs)
   shop = with_rush(unmarked, each([], [0], [0, 1, 4]))
   expect_groups_in_turn(shop, shop.listed_order(), Options { moves: 100 })
+}
+
+test "groups that nest deeply share the moves, but do as well as one full search, in these shops" {
+  var rng = random.new(each(0..4))
+  changeovers = List.filled_by(20, from => {
+    List.filled_by(20, to => if from == to { 0 } else { rng.between(40, 90) })
+  })
+
+  jobs =
+    List.filled_by(100, at => Job { name: "job", times: [10], kind: rng.below(20), ready: 30 * at })
+  shop = Shop([Stage { name: "press", changeovers }], jobs)
+  chosen = plan(shop, Options { moves: 10_000 })
+  built = replay(shop, greedy.build(shop))
+  start = Candidate { order: built.order(), score: score_of(built) }
+  searched = greedy.improve(shop, start, chosen.supplied_finish, 10_000, 0)
+  expect chosen.timetable.finish <= searched.score.finish
 }
