@@ -145,3 +145,17 @@ test "nothing overflows when times are as large as they may be" (seed: Int, job_
   timetable = plan(Shop(stages, jobs), Options { moves: 100 }).timetable
   expect timetable.finish == scale * model.run(small, timetable.order()).finish
 }
+
+test "equal jobs that arrive steadily run as they arrive" {
+  (stage_count, finish) = each((1, 1000), (3, 1020))
+  jobs = List.filled_by(100, at => Job {
+    name: "job {at}",
+    times: List.filled(stage_count, 10),
+    ready: 10 * (37 * at % 100),
+  })
+
+  shop = Shop(List.filled(stage_count, Stage { name: "stage" }), jobs)
+  timetable = plan(shop, each(Options {}, Options { moves: 0 })).timetable
+  expect timetable.finish == finish
+    and timetable.order() == model.as_they_arrive(shop, shop.listed_order())
+}
