@@ -17,7 +17,7 @@ import ./core/rules {
 }
 import ./core/shop as shops
 import ./core/timetable as timetables
-import ./search/aim { by_due_time, can_be_scored, score_of }
+import ./search/aim { by_due_time, can_be_scored, first_come, score_of }
 import ./search/batches
 import ./search/every_order
 import ./search/greedy { Candidate }
@@ -73,6 +73,11 @@ pub fn plan(shop: Shop, options: Options = Options {}) -> Plan {
       and rushes_as_well_as(shop, result, replay(shop, by_due_time(shop, shop.listed_order())))
   }
 
+  claim if shop.has_ready_times() {
+    is_not_beaten_by(result, replay(shop, first_come(shop, shop.listed_order())))
+      and rushes_as_well_as(shop, result, replay(shop, first_come(shop, shop.listed_order())))
+  }
+
   claim if has_rush_first(shop, shop.listed_order()) {
     has_rush_first(shop, result.timetable.order())
   }
@@ -101,6 +106,11 @@ pub fn plan_from(shop: Shop, order: [Int], options: Options = Options {}) -> Pla
   claim if succeeds and shop.has_due_times() {
     is_not_beaten_by(result, replay(shop, by_due_time(shop, order)))
       and rushes_as_well_as(shop, result, replay(shop, by_due_time(shop, order)))
+  }
+
+  claim if succeeds and shop.has_ready_times() {
+    is_not_beaten_by(result, replay(shop, first_come(shop, order)))
+      and rushes_as_well_as(shop, result, replay(shop, first_come(shop, order)))
   }
 
   claim if succeeds and has_rush_first(shop, order) {

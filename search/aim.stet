@@ -3,6 +3,7 @@
 import ../core/rules { has_rush_first, is_sorted_by_arrival, is_sorted_by_due_time }
 import ../core/shop { Shop }
 import ../core/timetable { Timetable }
+import ./rush
 
 // Neither time is negative, so the difference between two scores always fits.
 pub data Score { lateness: Int, finish: Int } where lateness >= 0 and finish >= 0
@@ -61,4 +62,11 @@ pub fn as_they_arrive(shop: Shop, order: [Int]) -> List<Int> {
   claim never panics
 
   order.sorted_by(job => shop.jobs[job].ready)
+}
+
+// First come, first served, with the rush jobs then moved to the front.
+pub fn first_come(shop: Shop, order: [Int]) -> List<Int> {
+  proved require every job in order { 0 <= job < shop.jobs.size }
+
+  rush.moved_first(shop, as_they_arrive(shop, order))
 }

@@ -2,8 +2,8 @@ import flowshop { Job, Options, Shop, Stage, plan, plan_from, replay, report }
 import ../search/every_order
 import ./model
 import ./samples {
-  JobCount, each_timing, misleading_shop, mixed_shop, shop_of, shuffled, taillard_shop,
-  with_late_starts,
+  JobCount, each_timing, misleading_shop, mixed_shop, shop_of, shuffled, stands_up_to,
+  taillard_shop, with_due_times, with_late_starts, with_some_rush,
 }
 
 test "a better order is found" {
@@ -158,4 +158,15 @@ test "equal jobs that arrive steadily run as they arrive" {
   timetable = plan(shop, each(Options {}, Options { moves: 0 })).timetable
   expect timetable.finish == finish
     and timetable.order() == model.as_they_arrive(shop, shop.listed_order())
+}
+
+test "running the jobs as they arrive never beats a plan" {
+  seed = each(0..100)
+  job_count = 10 + seed % 20
+  arriving = with_late_starts(mixed_shop(seed, job_count), seed)
+  unmarked = each(arriving, with_due_times(arriving, seed))
+  shop = each(unmarked, with_some_rush(unmarked, seed))
+  order = shuffled(seed, job_count)
+  chosen = plan_from(shop, order, Options { moves: each(0, 30) })
+  expect stands_up_to(shop, chosen, model.rush_moved_first(shop, model.as_they_arrive(shop, order)))
 }
