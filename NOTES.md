@@ -21,6 +21,7 @@ None.
 15. The changeover that I look up is the one that a timetable uses.
 16. Marking a job as a rush job never changes the timetable of an order that I replay.
 17. Rush jobs that I supply ahead of every ordinary job stay ahead of every ordinary job, whatever else is marked.
+18. By the usual aim, a plan is never beaten by an order that it's compared with.
 
 ## Other rules
 - A changeover may be done before its job arrives or is ready. One that needs the job itself belongs in that job's time.
@@ -35,7 +36,8 @@ None.
 - If the rush jobs can't all go first, the plan is the one that the shop would get if the only ones marked were those supplied ahead of every ordinary job. The plan doesn't say that this happened.
 - Where every order is tried, an allowed one with the rush jobs first is found if there is one. Elsewhere the search may miss it, but it always tries moving the rush jobs to the front of the supplied order, and gives up only after trying that with the unmarked shop's plan, and with the plan that it would settle for. That holds with 0 moves.
 - If any job has a due time, a plan is never worse by that aim than the supplied order sorted by due time with the rush jobs first, provided that this finishes no later than the supplied one. That holds with 0 moves too.
-- If a shop has a changeover above 0 and its jobs are of at most six kinds, a plan is compared with every order of their batches, provided that there's a move for each order. Setups alone don't count. A batch order that only ties with the search's isn't used.
+- If a shop has a changeover above 0 and its jobs are of at most six kinds, a plan is compared with every order of their batches, provided that there's a move for each order. Setups alone don't count.
+- Neither an order of the batches nor first come, first served is used if it only ties with the search's order.
 - A job that's ready at the very moment that those before it finish doesn't begin a group.
 - A group that's planned alone has the same stages, with their setups and free times, and its jobs keep their marks and the order that they're listed in. If it splits into groups when it's alone, the same rule applies to those.
 - If a shop's groups nest d levels deep, the search of the whole shop gets its moves divided by 1 + d / 4, rounded down. That doesn't affect trying every order of a few jobs, or of the batches.

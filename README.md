@@ -114,7 +114,7 @@ These hold for every plan:
 - Rush jobs that are supplied ahead of every ordinary job stay ahead of every ordinary job, whatever else is marked. So if they're all supplied first, the plan has them all first.
 - `is_optimal` is true exactly when the shop is a plain two-stage one. No timetable that keeps the rules then finishes sooner, in any order.
 
-Every plan is also compared with two simple orders. One is the supplied order with its rush jobs moved to the front. The other also sorts both them and the rest by due time, with jobs that have none last and ties as supplied. If either finishes no later than the supplied order, then:
+Every plan is also compared with three simple orders, even with 0 moves. The first is the supplied order with its rush jobs moved to the front. The second also sorts both them and the rest by due time, with jobs that have none last. The third sorts them by ready time instead, which is first come, first served. Ties are as supplied. If one of these finishes no later than the supplied order, then:
 - The plan has no more total lateness than that simple order. If it has the same, it finishes no later. If it has less, it may finish later.
 - The plan has the rush jobs first, provided that the simple order has no more total lateness than the supplied one.
 
@@ -130,12 +130,12 @@ And these hold for the calls:
 The proofs take Stet's own libraries on trust. They don't cover running out of memory, or how long a call takes. Stet repeats some of the proofs for a program that imports the package, which adds about a minute to its first release.
 
 ## What's only tested
-Outside plain two-stage shops, nothing is proved about how good an order is, beyond the comparisons above with the supplied order and the two simple ones.
+Outside plain two-stage shops, nothing is proved about how good an order is, beyond the comparisons above with the supplied order and the three simple ones.
 - Best insertion finds the best place, compared with trying each place in a model that runs tick by tick, and in a replay where rooms are large.
 - A shop of up to 9 jobs gets its best order by default. Plans for up to 5, and three for 9, are compared with every order, with and without rush jobs, and `is_optimal` stays false.
 - The search reaches the optimum of Taillard's first benchmark, and the least lateness of 60 shops of 8 or 12 jobs. It can be far from the best where there are changeovers and many jobs of each of more than six kinds.
 - No order of up to six batches beats a plan, in the same sense as for the simple orders above.
-- The search can put the rush jobs first where neither simple order would do. They don't always go first (see [Rush jobs](#rush-jobs)), and a plan that gives up on them has the order that it would with only the leading ones marked.
+- The search can put the rush jobs first where no simple order would do. They don't always go first (see [Rush jobs](#rush-jobs)), and a plan that gives up on them has the order that it would with only the leading ones marked.
 - Running the groups in turn never beats a plan either, and wins a tie, if it has the rush jobs first. Otherwise a tie goes as it would with one group.
 - The same input gives the same plan.
 - A plan's time doesn't grow with the size of the rooms, or with ready times (test/growth.stet).

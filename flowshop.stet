@@ -217,6 +217,10 @@ fn plan_rush_first(shop: Shop, order: [Int], turns: Turns?, options: Options) ->
     is_not_beaten_by(result, replay(shop, by_due_time(shop, order)))
   }
 
+  claim if succeeds and shop.has_ready_times() {
+    is_not_beaten_by(result, replay(shop, first_come(shop, order)))
+  }
+
   claim if succeeds { result.is_optimal == is_plain_two_stage(shop) }
   claim if succeeds and result.is_optimal { is_unbeatable(shop, result.timetable.finish) }
   claim never panics
@@ -241,6 +245,9 @@ fn plan_rush_first(shop: Shop, order: [Int], turns: Turns?, options: Options) ->
   prove if is_optimal { proposed.total_lateness == 0 }
   spec best_finish = proposed.finish
   timetable = better_of(timetable, proposed, supplied_finish)
+  if shop.has_ready_times() {
+    timetable = better_of(timetable, replay(shop, first_come(shop, order)), supplied_finish)
+  }
 
   // The groups in turn are kept on a tie.
   if turns is some(known) and rush.are_first(shop, known.order) {
