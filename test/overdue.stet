@@ -1,0 +1,45 @@
+// If only one job has a due time, missing it shouldn't make a plan take much longer.
+
+import flowshop { Job, Options, Shop, Stage, Timetable }
+
+data Wrong { what: Text }
+
+fn with_due_time(shop: Shop, job: Int, due: Int) -> Shop {
+  var jobs = copy shop.jobs
+  jobs[job].due = due
+  Shop(shop.stages, jobs)
+}
+
+fn timed_plan(shop: Shop, options: Options) -> (Timetable, Duration) {
+  began = Clock.monotonic()
+  timetable = flowshop.plan(shop, options).timetable
+  (timetable, Clock.monotonic() - began)
+}
+
+// Returns the plan for a job that's late by 1 if it runs first. A busy machine can slow down any
+// one run, so there are three tries.
+fn plan_overdue(what: Str, shop: Shop, job: Int, options: Options) -> Timetable {
+  first = flowshop.replay(shop, shop.listed_order().sorted_by(other => other != job))
+  end = first.rows[0].visits[shop.stages.size - 1].end
+  for _ in 0..3 {
+    (_, usual) = timed_plan(with_due_time(shop, job, end), options)
+    (timetable, time) = timed_plan(with_due_time(shop, job, end - 1), options)
+    Console.print("{what}: {time}, and {usual} if it could be on time")
+    if time <= usual * 2 { return timetable }
+  }
+
+  fail Wrong { what: "{what} is too slow" }
+}
+
+fn plain_shop() -> Shop {
+  jobs =
+    List.filled_by(500, at => Job { name: "job {at}", times: [1 + 37 * at % 99, 1 + 53 * at % 97] })
+  Shop([Stage { name: "first" }, Stage { name: "second" }], jobs)
+}
+
+fn main() {
+  timetable = plan_overdue("a plain shop", plain_shop(), 0, Options {})
+  if (timetable.rows[0].job, timetable.total_lateness, timetable.finish) != (0, 1, 24_928) {
+    fail Wrong { what: "not the best order" }
+  }
+}
