@@ -75,7 +75,9 @@ If a shop has changeovers and its jobs are of at most six kinds, the plan is als
 
 `options` can be left out. `Options { moves: 50_000, seed: 0 }` is the default, where a move is one reinsertion. `moves` is a `Size`, so check a number from outside with `Size.of`. The same input always gives the same plan. A plan takes time in proportion to (jobs + moves) × jobs × stages. With the defaults, bench/main.stet took about 0.1 s for 20 jobs on 5 stages, 8 s for 500 on 20, and 75 s for 5,000 on 20. Johnson's rule took 1 s for a million jobs.
 
-If any job has a due time, each move times the rest of the order again for every place that it tries. A plan then takes time in proportion to (1 + moves) × jobs² × stages, so twice the jobs take four times as long. With the defaults and 5 stages, that was about 1 s for 30 jobs, 10 s for 100 and 40 s for 200. For many more, allow fewer moves.
+If any job has a due time, each move times the order again for every place that it tries, as far as the last job that has one. A plan then takes time in proportion to as much as (1 + moves) × jobs² × stages, so twice the jobs take four times as long. With the defaults and 5 stages, that was about 1 s for 30 jobs, 10 s for 100 and 40 s for 200. For many more, allow fewer moves.
+
+If only one job has a due time, and it's late even if it runs first, a plan takes about as long as when it could just be on time. That was under 1 s for 500 jobs on two stages. A shop is still slow if a job with a due time runs far from the front: because many jobs have one, or it's ready or due late, or many rush jobs are ahead of it. Those 500 jobs took 10 to 15 s when that one job arrived halfway through, or ran behind 250 rush jobs.
 
 ## Jobs that arrive later
 A job that arrives tomorrow shouldn't spoil today's plan. So the jobs are run *as they arrive*, which is sorted by ready time with ties as supplied, and a new *group* begins at each job that's ready only after all those before it have finished. If there are several groups, a plan considers running them in turn, each in the order that it would get alone, from its part of the supplied order and with the same options. If that has the rush jobs first, the plan is compared with it. It wins a tie in both finish and lateness, even against the supplied order.
@@ -138,6 +140,6 @@ Outside plain two-stage shops, nothing is proved about how good an order is, bey
 - The search can put the rush jobs first where no simple order would do. They don't always go first (see [Rush jobs](#rush-jobs)), and a plan that gives up on them has the order that it would with only the leading ones marked.
 - Running the groups in turn never beats a plan either, and wins a tie, if it has the rush jobs first. Otherwise a tie goes as it would with one group.
 - The same input gives the same plan.
-- A plan's time doesn't grow with the size of the rooms, or with ready times (test/growth.stet).
+- A plan's time doesn't grow with the size of the rooms, or with ready times that make one group, and deep levels of groups don't multiply it (test/growth.stet). One overdue job doesn't double it (test/overdue.stet).
 - The text of a report, with its names and times, and the order of delays that begin together, compared with that model. A rush mark doesn't change that text.
 - Which fault an error names, and its job or stage.

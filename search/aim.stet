@@ -27,13 +27,14 @@ pub fn Score.beats(self, other: Score, cap: Int) -> Bool {
   (max(@finish, cap), @lateness, @finish) < (max(other.finish, cap), other.lateness, other.finish)
 }
 
-// No order that finishes after this can beat the score.
-pub fn Score.latest_rival(self, cap: Int) -> Int {
+// No order that has at least this much lateness, and finishes after the result, can beat the score.
+pub fn Score.latest_rival(self, cap: Int, least_lateness: Int) -> Int {
   claim every other: Score {
-    if other.beats(self, cap) { other.finish <= result }
+    if other.lateness >= least_lateness and other.beats(self, cap) { other.finish <= result }
   }
 
-  if @lateness == 0 { @finish - 1 } else { max(@finish, cap) }
+  if @lateness > least_lateness { return max(@finish, cap) }
+  if @lateness == least_lateness or @finish > cap { @finish - 1 } else { -1 }
 }
 
 // How much worse this is than another score, in whichever time decides between them.

@@ -9,6 +9,7 @@ part sequence_proofs, tally
 
 import ../core/budget {
   budget, budget_fits, changeover_budget, horizon, lateness_budget, lateness_fits, work_budget,
+  worst_lateness,
 }
 import ../core/orders { has_no_job_twice }
 import ../core/rules { has_rush_first, is_more_urgent }
@@ -128,6 +129,7 @@ fn Sequence.best_place(edit self, job: Int) -> Place {
 
   proof budget_fits(@shop, @order + [job])
 
+  floor = if @tally is some(tally) { tally.floor(@front, @order, job) } else { Floor {} }
   (first, last) = @places_for(job)
   var best = Place { position: first, score: worst_score }
   for position in first..=last {
@@ -145,7 +147,7 @@ fn Sequence.best_place(edit self, job: Int) -> Place {
     )
 
     // The cheaper checks come first, since the finish alone can rule a place out.
-    latest = best.score.latest_rival(@cap)
+    latest = best.score.latest_rival(@cap, floor.at(position))
     var finish = @finish_by_stages(job, position)
     if finish > latest { continue }
 
@@ -154,7 +156,7 @@ fn Sequence.best_place(edit self, job: Int) -> Place {
     if finish > latest { continue }
 
     lateness = if edit @tally is some(tally) {
-      tally.lateness_with(@order, job, position)
+      tally.lateness_with(@order[..max(position, floor.settled)], job, position)
     } else {
       0
     }

@@ -40,6 +40,25 @@ test "a job goes where trying every place would put it" (seed: Int, job_count: J
   }
 }
 
+test "it goes there too if only one job has a due time, which may be long past" (
+  seed: Int,
+  job_count: JobCount,
+  due: u8,
+) {
+  untimed = mixed_shop(seed, job_count)
+  started = each(untimed, with_late_starts(untimed, seed))
+  var jobs = copy started.jobs
+  if edit jobs.first() is some(job) { job.due = each(0, Int(due)) }
+
+  shop = Shop(started.stages, jobs)
+  var sequence = capped_as_listed(shop)
+  for job in shuffled(seed, job_count) {
+    expected = plain_insert(shop, sequence, job)
+    score = sequence.insert_best(job)
+    expect (sequence.order, score) == expected
+  }
+}
+
 test "no stale time is used after jobs are removed" (seed: Int, job_count: JobCount) {
   shop = each_timing(mixed_shop(seed, job_count), seed)
   var sequence = capped_as_listed(shop), rng = random.new(seed)
