@@ -1,7 +1,7 @@
 # Notes
 
 ## Open questions about the spec
-None.
+- **Should a group be split again, if it has several groups when it's alone?** We assume so, since it has to get the order that it would get alone. Where changeovers hold up a steady stream of jobs, that can go as many levels deep as there are jobs. Such a shop takes several times as long to plan, and the levels share the moves so that it isn't a hundred times.
 
 ## Rules that must always hold
 1. No stage holds two jobs at once, or holds a job during a changeover.
@@ -40,7 +40,7 @@ None.
 - Neither an order of the batches nor first come, first served is used if it only ties with the search's order.
 - A job that's ready at the very moment that those before it finish doesn't begin a group.
 - A group that's planned alone has the same stages, with their setups and free times, and its jobs keep their marks and the order that they're listed in. If it splits into groups when it's alone, the same rule applies to those.
-- If a shop's groups nest d levels deep, the search of the whole shop gets its moves divided by 1 + d / 4, rounded down. That doesn't affect trying every order of a few jobs, or of the batches.
+- If a shop's groups nest d levels deep, the search of the whole shop gets its moves divided by 1 + d / 4, rounded down, unless that leaves fewer than 8. That doesn't affect trying every order of a few jobs, or of the batches.
 - A due time that can't be met is accepted, and shows as lateness.
 - A stage's room can be used before the stage is free. Its leftover work isn't in the timetable, so a shop with no jobs still finishes at 0.
 - If any job has a due time, a report lists the late jobs in running order and then their total, or says "No job is late."

@@ -84,7 +84,7 @@ A job that arrives tomorrow shouldn't spoil today's plan. So the jobs are run *a
 
 The groups don't run in turn if another order has less lateness or an earlier finish, or if the rush jobs go first and one of them is in a later group than an ordinary job. Then, as within one group, only the finish and the lateness count, so a stage may stand idle while a job is ready. Give a job a due time if it matters when that one ends.
 
-Planning each group as well as the whole shop takes about twice as long. Where changeovers hold up a steady stream of jobs, a group can split again when it's alone, and so on for as many levels as there are jobs. From four levels on, a search carries on from the groups' order and doesn't build a new one, and gets only a share of the moves. Such plans took up to about six times as long as one search, for 30 to 2,000 jobs.
+Planning each group as well as the whole shop takes about twice as long. Where changeovers hold up a steady stream of jobs, a group can split again when it's alone, and so on for as many levels as there are jobs. From four levels on, a search carries on from the groups' order and doesn't build a new one, and gets only a share of the moves. Such plans took up to about six times as long as one search, for 30 to 2,000 jobs with the default moves. Their orders were about as good, but up to 8% later with two moves for each level. With fewer than that, every level builds its own order, which took 0.6 s for 500 such jobs and about 30 s for 2,000.
 
 ## Rush jobs
 Mark a job that should simply go next, as in `Job { name: "Reprint", times: [5, 5], is_rush: true }`. A plan runs the rush jobs before all the others, even if that means waiting for one to be ready. It orders both them and the others by the usual aim, judged over the whole timetable. A replay and a report ignore the mark.

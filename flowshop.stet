@@ -25,10 +25,6 @@ import ./search/groups { Turns }
 import ./search/johnson
 import ./search/rush
 
-// 300 jobs in as many levels of groups took about five times as long as one search with this, and
-// 100 times with a full search at each level. Their orders were about as good.
-const levels_per_share = 4
-
 pub type Stage = shops.Stage
 pub type Job = shops.Job
 pub type Shop = shops.Shop
@@ -348,7 +344,8 @@ fn better_of(take kept: Timetable, take rival: Timetable, cap: Int) -> Timetable
 }
 
 // Tries every order if there are enough moves. Otherwise it improves whichever is better of the
-// known order and one that's built afresh, and compares that with running the kinds in batches.
+// known order and one that's built afresh, or the groups' if they nest deeply. It then compares
+// that with running the kinds in batches.
 fn search(
   shop: Shop,
   order: [Int],
@@ -364,12 +361,12 @@ fn search(
 
   if every_order.best_order(shop, cap, options.moves) is some(best) { return best }
 
-  // Groups can nest about as deep as there are jobs, and each level has had a search. So that the
-  // time doesn't multiply, a deep shop carries on from their order, with a share of the moves.
-  (rival, moves) = match turns {
-    some(inner) if inner.depth >= levels_per_share and rush.are_first(shop, inner.order) =>
-      (copy inner.order, options.moves / (1 + inner.depth / levels_per_share))
-    else => (greedy.build(shop), options.moves)
+  (rival, moves) = if turns is some(inner)
+      and inner.share_of(options.moves) is some(share)
+      and rush.are_first(shop, inner.order) {
+    (copy inner.order, share)
+  } else {
+    (greedy.build(shop), options.moves)
   }
 
   better = better_of(known, replay(shop, rival), cap)

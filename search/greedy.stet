@@ -12,7 +12,7 @@ import ./sequence { Sequence }
 // How many jobs each round takes out, and the size of a typical accepted setback, as a share of one
 // job's time at one stage. Ruiz and Stützle use 4 and 0.04, but on Taillard's shops these did
 // better where there's no room or jobs can't wait, and about as well elsewhere.
-const jobs_per_round = 8
+pub const jobs_per_round = 8
 const setback_share = 0.1
 
 pub data Candidate { order: List<Int>, score: Score }

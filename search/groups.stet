@@ -7,11 +7,25 @@ import ../core/replay { OrderError, replay }
 import ../core/rules { has_each_job_once, has_lull, is_ready_sooner }
 import ../core/shop { Shop, take_jobs }
 import ./aim { as_they_arrive }
+import ./greedy { jobs_per_round }
 import ./rush
+
+// 300 jobs in as many levels of groups took about five times as long as one search with this, and
+// 100 times with a full search at each level. Their orders were about as good.
+const levels_per_share = 4
 
 // An order that runs a shop's groups in turn. `depth` is 1 if none of them splits again when it's
 // alone, and one more for each level of that.
 pub data Turns { order: List<Int>, depth: Size }
+
+// Groups can nest about as deep as there are jobs, and each level has had a search. So that the
+// time doesn't multiply, the search of a deep shop carries on from this order with a share of the
+// moves. Returns none if it needs a search of its own, as it does if that share is too small to
+// help.
+pub fn Turns.share_of(self, moves: Size) -> Size? {
+  share = moves / (1 + @depth / levels_per_share)
+  if @depth >= levels_per_share and share >= jobs_per_round { share } else { none }
+}
 
 // A group, by its positions among the jobs as they arrive.
 data Span { from: Size, to: Size } where from <= to

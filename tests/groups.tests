@@ -87,10 +87,10 @@ test "a group that splits again when it's alone gets the order that it would the
 
   unmarked = Shop([Stage { name: "press", changeovers: [[0, 50], [50, 0]] }], jobs)
   shop = with_rush(unmarked, each([], [0], [0, 1, 4]))
-  expect_groups_in_turn(shop, shop.listed_order(), Options { moves: 100 })
+  expect_groups_in_turn(shop, shop.listed_order(), Options { moves: each(0, 100) })
 }
 
-test "groups that nest deeply share the moves, but do as well as one full search, in these shops" {
+test "groups that nest deeply do as well as one full search, in these shops" {
   var rng = random.new(each(0..4))
   changeovers = List.filled_by(20, from => {
     List.filled_by(20, to => if from == to { 0 } else { rng.between(40, 90) })
@@ -99,9 +99,10 @@ test "groups that nest deeply share the moves, but do as well as one full search
   jobs =
     List.filled_by(100, at => Job { name: "job", times: [10], kind: rng.below(20), ready: 30 * at })
   shop = Shop([Stage { name: "press", changeovers }], jobs)
-  chosen = plan(shop, Options { moves: 10_000 })
+  moves = each(0, 10, 10_000)
+  chosen = plan(shop, Options { moves })
   built = replay(shop, greedy.build(shop))
   start = Candidate { order: built.order(), score: score_of(built) }
-  searched = greedy.improve(shop, start, chosen.supplied_finish, 10_000, 0)
+  searched = greedy.improve(shop, start, chosen.supplied_finish, moves, 0)
   expect chosen.timetable.finish <= searched.score.finish
 }
