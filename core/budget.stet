@@ -217,13 +217,6 @@ proof fn part_fits(stages: [Stage], jobs: [Job], others: [Job], all: [Job]) {
 
   prove every job in jobs { all.has(job) }
   prove available_by(stages, jobs) <= available_by(stages, all)
-  prove every at in 0..stages.size {
-    stage_total(stages, jobs, at) <= stage_total(stages, all, at)
-  } by {
-    permutation_sum(jobs + others, all, job => allowance(stages, job, at))
-    prove stage_total(stages, jobs, at) + stage_total(stages, others, at)
-      == stage_total(stages, all, at)
-  }
 
   prove 0 <= total_time(stages, jobs) <= total_time(stages, all)
   prove jobs.count(job => job.due is not none) <= all.count(job => job.due is not none)

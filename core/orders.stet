@@ -42,8 +42,6 @@ pub proof fn partial_order_size(jobs: [Int], job_count: Int) {
 pub proof fn part_has_no_job_twice(order: [Int], from: Int, to: Int, job_count: Int) {
   require has_each_job_once(order, job_count), 0 <= from <= to <= order.size
   claim has_no_job_twice(order[from..to], job_count)
-
-  prove order == order[..from] + order[from..to] + order[to..]
 }
 
 pub proof fn picks_each_once<T: Exact>(items: [T], positions: [Int]) {
@@ -65,6 +63,4 @@ pub proof fn part_is_reordered(order: [Int], from: Int, to: Int, part: [Int], po
   claim is_permutation(order[..from] + positions.map(at => part[at]) + order[to..], order)
 
   picks_each_once(part, positions)
-  permutation_transitive(positions.map(at => part[at]), part, order[from..to])
-  prove order == order[..from] + order[from..to] + order[to..]
 }

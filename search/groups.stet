@@ -59,8 +59,6 @@ pub fn in_turn(
     invariant is_permutation(running, order) and alone.stages == shop.stages
 
     for span in spans {
-      invariant is_permutation(running, order) and alone.stages == shop.stages
-
       jobs = running[span.from..span.to]
       if jobs.size == 1 { continue }
 
@@ -110,13 +108,9 @@ fn find_levels(shop: Shop, arrivals: [Int]) -> List<List<Span>> fails OrderError
   var levels = List<List<Span>>(), alone = copy shop
   for _ in 0..arrivals.size {
     invariant alone.stages == shop.stages and are_within(spans, arrivals.size)
-    invariant every level in levels { are_within(level, arrivals.size) }
 
     var parts = List<Span>()
     for span in spans {
-      invariant alone.stages == shop.stages and are_within(parts, arrivals.size)
-
-      proof orders.part_has_no_job_twice(arrivals, span.from, span.to, shop.jobs.size)
       take_jobs(edit alone, shop, arrivals[span.from..span.to])
       proof orders.listed_order_is_complete(alone.jobs.size)
       parts.append(split(alone, alone.listed_order(), span.from))
@@ -144,7 +138,6 @@ fn split(shop: Shop, arrivals: [Int], offset: Size) -> List<Span> fails OrderErr
 
   var spans = List<Span>(), from = 0
   for at in 1..arrivals.size {
-    invariant are_within(spans, offset + arrivals.size)
     invariant (from == 0 and spans.is_empty()) or has_lull(shop, timetable)
 
     finish = timetable.rows[at - 1].visits[shop.stages.size - 1].end
@@ -167,7 +160,6 @@ fn positions_by_value(values: [Int]) -> List<Int> {
   claim has_each_job_once(result, values.size) and result.size == values.size
   claim never panics
 
-  proof orders.listed_order_is_complete(values.size)
   positions = List.filled_by(values.size, at => Int(at))
   prove positions == range_list(0, values.size)
   positions.sorted_by(at => values[at])

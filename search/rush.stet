@@ -47,9 +47,6 @@ pub proof fn marked_are_first(shop: Shop, order: [Int], count: Int) {
 
   prove every at, job in order { is_rush_job(shop, job) == (at < count) } by {
     prove order.count_of(job) == order[..count].count_of(job) + order[count..].count_of(job)
-    prove if at >= count {
-      order[count..][at - count] == job and order[count..].count_of(job) > 0
-    }
   }
 }
 
@@ -57,9 +54,4 @@ pub proof fn leaders_stay(shop: Shop, order: [Int], supplied: [Int], count: Int)
   require 0 <= count <= supplied.size, are_ahead(supplied[..count], order)
   require every at in 0..supplied.size { is_leading(shop, supplied, at) == (at < count) }
   claim keeps_the_lead(shop, order, supplied)
-
-  prove every job in supplied[..count] { is_rush_job(shop, job) }
-  prove every place, job in order {
-    if supplied[..count].has(job) { is_leading(shop, order, place) }
-  }
 }

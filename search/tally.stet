@@ -66,10 +66,7 @@ fn Tally.floor(self, front: Side, order: [Int], job: Int) -> Floor {
     invariant 0
       <= floor.anywhere
       <= worst_lateness(@side.line.shop, job) + lateness_budget(@side.line.shop, order[..at])
-    invariant floor.settled <= at
 
-    prove lateness_budget(@side.line.shop, order[..at + 1])
-      <= lateness_budget(@side.line.shop, order)
     floor.anywhere += @unavoidable[other]
     if @dues[other] is not none { floor.settled = at + 1 }
   }
