@@ -51,7 +51,7 @@ Times are whole numbers in any one unit, and the clock starts at 0. Jobs, stages
 | Call | What it does |
 |-|-|
 | `Shop(stages, jobs)` | Checks the description. A `ShopError` says what's wrong with it. A negative ready or due time is `negative_time(job)`, and a negative free time is `negative_changeover(stage)`. |
-| `shop.has_due_times()` | Whether any job has a due time. |
+| `shop.has_due_times()`, `shop.has_ready_times()` | Whether any job has a due time, or a ready time above 0. |
 | `shop.changeover(stage, previous, job)` | The time that a stage needs between two jobs, or its setup if `previous` is none. It returns none for a stage or job that the shop doesn't have. |
 | `plan(shop, options)` | Returns a `Plan`, with the chosen `timetable`, the `supplied_finish` and `supplied_lateness` of the jobs as listed, and `is_optimal`. |
 | `plan_from(shop, order, options)` | The same, for an order that you supply as job numbers, such as an earlier plan's. An `OrderError` names a job that's unknown, repeated or missing. |
@@ -82,7 +82,7 @@ If only one job has a due time, and it's late even if it runs first, a plan take
 ## Jobs that arrive later
 A job that arrives tomorrow shouldn't spoil today's plan. So the jobs are run *as they arrive*, which is sorted by ready time with ties as supplied, and a new *group* begins at each job that's ready only after all those before it have finished. If there are several groups, a plan considers running them in turn, each in the order that it would get alone, from its part of the supplied order and with the same options. If that has the rush jobs first, the plan is compared with it. It wins a tie in both finish and lateness, even against the supplied order.
 
-The groups don't run in turn if another order has less lateness or an earlier finish, or if the rush jobs go first and one of them is in a later group than an ordinary job. Then, as within one group, only the finish and the lateness count, so a stage may stand idle while a job is ready. Give a job a due time if it matters when that one ends.
+The groups don't run in turn if that finishes later than the supplied order, or another order is better by the usual aim, or the rush jobs go first and one of them is in a later group than an ordinary job. Then, as within one group, only the finish and the lateness count, so a stage may stand idle while a job is ready. Give a job a due time if it matters when that one ends.
 
 Planning each group as well as the whole shop takes about twice as long. Where changeovers hold up a steady stream of jobs, a group can split again when it's alone, and so on for as many levels as there are jobs. From four levels on, a search carries on from the groups' order and doesn't build a new one, and gets only a share of the moves. Such plans took up to about six times as long as one search, for 30 to 2,000 jobs with the default moves. Their orders were about as good, but up to 8% later with two moves for each level. With fewer than that, every level builds its own order, which took 0.6 s for 500 such jobs and about 30 s for 2,000.
 
@@ -136,10 +136,10 @@ Outside plain two-stage shops, nothing is proved about how good an order is, bey
 - Best insertion finds the best place, compared with trying each place in a model that runs tick by tick, and in a replay where rooms are large.
 - A shop of up to 9 jobs gets its best order by default. Plans for up to 5, and three for 9, are compared with every order, with and without rush jobs, and `is_optimal` stays false.
 - The search reaches the optimum of Taillard's first benchmark, and the least lateness of 60 shops of 8 or 12 jobs. It can be far from the best where there are changeovers and many jobs of each of more than six kinds.
-- No order of up to six batches beats a plan, in the same sense as for the simple orders above.
+- With changeovers and the default moves, no order of up to six batches beats a plan, in the same sense as for the simple orders above.
 - The search can put the rush jobs first where no simple order would do. They don't always go first (see [Rush jobs](#rush-jobs)), and a plan that gives up on them has the order that it would with only the leading ones marked.
 - Running the groups in turn never beats a plan either, and wins a tie, if it has the rush jobs first. Otherwise a tie goes as it would with one group.
 - The same input gives the same plan.
-- A plan's time doesn't grow with the size of the rooms, or with ready times that make one group, and deep levels of groups don't multiply it (test/growth.stet). One overdue job doesn't double it (test/overdue.stet).
+- A plan's time doesn't grow with the size of the rooms, or with ready times that make one group. With 200 levels of groups, it's less than ten times that with one (test/growth.stet). One overdue job doesn't double it (test/overdue.stet).
 - The text of a report, with its names and times, and the order of delays that begin together, compared with that model. A rush mark doesn't change that text.
 - Which fault an error names, and its job or stage.
