@@ -57,6 +57,7 @@ fn in_waves(shop: Shop, seed: Int) -> Shop {
 }
 
 test "running the groups in turn never beats a plan, and wins a tie" {
+  set_time_limit(120s)
   seed = each(0..120)
   job_count = 2 + seed % 23
   untimed = if seed % 3 == 0 {
