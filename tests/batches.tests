@@ -20,6 +20,16 @@ test "three batches are put in their best order" {
   expect timetable.order().map(job => job / 10) == [2, 0, 1].flat_map(kind => List.filled(10, kind))
 }
 
+test "three batches need a move for each of their six orders" {
+  shop = ten_of_each_kind(1, [[0, 5, 60], [5, 0, 60], [5, 60, 0]], 1)
+  listed = shop.listed_order()
+  enough = plan(shop, Options { moves: 6 }).timetable
+  expect enough.order() == listed[20..] + listed[..20] and enough.finish == 40
+
+  too_few = plan(shop, Options { moves: 5 }).timetable
+  expect too_few.order() == listed and too_few.finish == 95
+}
+
 test "a rush job goes first if reordering the batches allows that" {
   changeovers: List<List<Int>> = [
     [0, 30, 60, 50],

@@ -39,6 +39,62 @@ test "the groups don't run in turn if that finishes later" {
   expect timetable.order() == [0, 2, 1] and timetable.finish == 51
 }
 
+// The first two jobs finish at 13 as they're listed, and at 8 the other way round.
+fn with_third_job(ready: Int) -> Shop {
+  jobs = [
+    Job { name: "A", times: [6, 1] },
+    Job { name: "B", times: [1, 6] },
+    Job { name: "C", times: [1, 1], ready },
+  ]
+
+  Shop([Stage { name: "first" }, Stage { name: "second" }], jobs)
+}
+
+test "a job that's ready just as the others finish doesn't begin a group" {
+  (ready, order, finish) = each((13, [0, 1, 2], 15), (14, [1, 0, 2], 16))
+  chosen = plan(with_third_job(ready))
+  expect chosen.timetable.order() == order
+  expect chosen.timetable.finish == finish == chosen.supplied_finish
+}
+
+test "a rush job in a later group goes first only if the supplied order leaves time for that" {
+  shop = with_rush(with_third_job(14), [2])
+  listed = plan(shop).timetable
+  expect listed.order() == [1, 0, 2] and listed.finish == 16
+
+  led = plan_from(shop, [2, 0, 1])
+  expect led.supplied_finish == 28
+  expect led.timetable.order() == [2, 1, 0] and led.timetable.finish == 23
+}
+
+test "a group that a changeover holds together splits again when it's alone" {
+  stages = [Stage { name: "first", changeovers: [[0, 50], [50, 0]] }, Stage { name: "second" }]
+  jobs = [
+    Job { name: "A", times: [1, 1], kind: 0 },
+    Job { name: "B", times: [6, 1], kind: 1, ready: 20 },
+    Job { name: "C", times: [1, 6], kind: 1, ready: 20 },
+    Job { name: "D", times: [1, 1], kind: 1, ready: 40 },
+    Job { name: "E", times: [1, 1], kind: 1, ready: 1000 },
+  ]
+
+  chosen = plan(Shop(stages, jobs))
+  expect chosen.timetable.order() == [0, 2, 1, 3, 4]
+  expect chosen.timetable.finish == 1002 == chosen.supplied_finish
+}
+
+test "a plan that keeps only the leading rush jobs first still runs its groups in turn" {
+  jobs = [
+    Job { name: "A", times: [6, 1], is_rush: true },
+    Job { name: "B", times: [1, 6], is_rush: true },
+    Job { name: "C", times: [5, 1] },
+    Job { name: "D", times: [1, 5] },
+    Job { name: "E", times: [1, 1], ready: 30, is_rush: true },
+  ]
+
+  timetable = plan(Shop([Stage { name: "first" }, Stage { name: "second" }], jobs)).timetable
+  expect timetable.order() == [1, 0, 3, 2, 4] and timetable.finish == 32
+}
+
 fn expect_groups_in_turn(shop: Shop, order: [Int], options: Options) {
   in_turn = groups_in_turn(shop, order, options) else return
 

@@ -27,6 +27,21 @@ test "a plan has the least lateness of the orders that finish in time" {
   expect chosen.timetable.order() is [0, 2, 1] | [2, 0, 1]
 }
 
+test "supplying the jobs sorted by due time can add lateness" {
+  jobs = [
+    Job { name: "A", times: [4, 7, 5], due: 19 },
+    Job { name: "B", times: [2, 8, 3], due: 40 },
+    Job { name: "C", times: [3, 2, 4], due: 19 },
+  ]
+
+  shop = Shop(List.filled(3, Stage { name: "stage" }), jobs)
+  listed = plan(shop).timetable
+  expect listed.order() == [2, 0, 1] and outcome(listed) == (0, 25)
+
+  sorted = plan_from(shop, [0, 2, 1]).timetable
+  expect sorted.order() == [0, 2, 1] and outcome(sorted) == (1, 24) and sorted.rows[1].lateness == 1
+}
+
 test "a few jobs get the best of all the orders that finish no later than the supplied one" {
   for seed in 0..600 {
     job_count = 1 + seed % 5
@@ -178,4 +193,13 @@ test "nothing overflows when the lateness is as large as it may be" (
   timetable = plan(shop, Options { moves: 100 }).timetable
   ends = model.run(small, timetable.order()).rows.sum(row => row.visits[0].end)
   expect timetable.total_lateness == count * ready + ends
+}
+
+test "times in Unix nanoseconds are refused at the sixth due time" {
+  second = 1_000_000_000
+  free = 1_799_400_000 * second
+  stages = [Stage { name: "press", free }]
+  job = Job { name: "job", times: [60 * second], due: free + 3600 * second }
+  expect outcome(plan(Shop(stages, List.filled(5, job))).timetable) == (0, free + 300 * second)
+  expect Shop(stages, List.filled(6, job)) fails :too_long
 }

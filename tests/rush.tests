@@ -46,6 +46,18 @@ test "a plan runs a rush job first" {
   expect spans(timetable) == ["0-20, 20-50", "20-45, 50-55", "50-55, 55-70"]
 }
 
+test "a new mark does nothing to an earlier plan's order, unless that job is supplied first" {
+  unmarked = with_rush(rush_manual_shop(), [])
+  earlier = plan(unmarked).timetable
+  expect earlier.order() == [2, 1, 0] and earlier.finish == 60
+
+  shop = with_rush(unmarked, [0])
+  expect plan_from(shop, earlier.order()).timetable == earlier
+
+  led = plan_from(shop, [0, 2, 1]).timetable
+  expect led.order() == [0, 2, 1] and led.finish == 80
+}
+
 test "a rush job comes before Johnson's rule" {
   chosen = plan(with_rush(shop_of([[6, 1], [1, 6], [4, 2]]), [2]))
   expect chosen.timetable.order() == [2, 1, 0] and chosen.timetable.finish == 13
