@@ -36,9 +36,9 @@ proof fn rows_are_no_later(shop: Shop, timetable: Timetable, other: Timetable, c
   }
 }
 
-// The job neither starts the stage before it's ready, nor arrives before there's a place for it.
+// The job neither starts the stage before that's prepared, nor arrives before it has a place there.
 spec fn is_in_time(shop: Shop, ahead: [Row], row: Row, stage: Int) -> Bool {
-  row.visits[stage].start >= ready_at(shop, ahead, row.job, stage)
+  row.visits[stage].start >= prepared_at(shop, ahead, row.job, stage)
     and row.visits[stage].arrive >= place_at(shop, ahead, row.job, stage)
 }
 

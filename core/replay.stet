@@ -12,7 +12,7 @@ import ./rules {
 }
 import ./shop { Shop, changeover_time, lateness_at }
 import ./timetable { Row, Timetable, Visit }
-import ./timing { are_prompt, exit_at, is_prompt, moves_at_once, place_at, ready_at }
+import ./timing { are_prompt, exit_at, is_prompt, moves_at_once, place_at, prepared_at }
 
 pub type OrderError = unknown_job(job: Int) | repeated_job(job: Int) | missing_job(job: Int)
 
@@ -90,7 +90,7 @@ fn next_row(shop: Shop, rows: [Row], job: Int) -> Row {
   claim tells_its_lateness(shop, result)
   claim result.visits[shop.stages.size - 1].leave == result.visits[shop.stages.size - 1].end
   claim every visit in result.visits {
-    visit.leave <= ready_by(shop, rows, job) + work_budget(shop, job)
+    visit.leave <= prepared_by(shop, rows, job) + work_budget(shop, job)
   }
 
   claim never panics
@@ -109,9 +109,9 @@ fn next_row(shop: Shop, rows: [Row], job: Int) -> Row {
     invariant stage == shop.stages.size or arrive >= place_at(shop, rows, job, stage)
     invariant if stage == shop.stages.size { visits[stage - 1].leave == visits[stage - 1].end }
 
-    invariant arrive <= ready_by(shop, rows, job) + shop.jobs[job].times[..stage].sum()
+    invariant arrive <= prepared_by(shop, rows, job) + shop.jobs[job].times[..stage].sum()
 
-    start = max(arrive, ready_time(shop, rows, job, stage))
+    start = max(arrive, prepared_time(shop, rows, job, stage))
     end = start + time
     leave = max(end, exit_time(shop, rows, job, stage))
     changeover = changeover_time(shop, stage, rows.last()?.job, job)
@@ -124,37 +124,37 @@ fn next_row(shop: Shop, rows: [Row], job: Int) -> Row {
 }
 
 // When a job starts its first stage. One that can't wait is held back until every stage will be
-// ready by the time that it gets there.
+// prepared by the time that it gets there.
 fn release_time(shop: Shop, rows: [Row], job: Int) -> Int {
   proved require can_run_next(shop, rows, job)
-  claim ready_at(shop, rows, job, 0) <= result <= ready_by(shop, rows, job)
+  claim prepared_at(shop, rows, job, 0) <= result <= prepared_by(shop, rows, job)
   claim result >= shop.jobs[job].ready
   claim never panics
   claim shop.jobs[job].can_wait or every stage in 0..shop.stages.size {
-    result + shop.jobs[job].times[..stage].sum() >= ready_at(shop, rows, job, stage)
+    result + shop.jobs[job].times[..stage].sum() >= prepared_at(shop, rows, job, stage)
   }
 
   claim if shop.jobs[job].can_wait {
-    result == max(shop.jobs[job].ready, ready_at(shop, rows, job, 0))
+    result == max(shop.jobs[job].ready, prepared_at(shop, rows, job, 0))
   } else {
     result == shop.jobs[job].ready or any stage in 0..shop.stages.size {
-      result + shop.jobs[job].times[..stage].sum() == ready_at(shop, rows, job, stage)
+      result + shop.jobs[job].times[..stage].sum() == prepared_at(shop, rows, job, stage)
     }
   }
 
   if shop.jobs[job].can_wait {
-    return max(shop.jobs[job].ready, ready_time(shop, rows, job, 0))
+    return max(shop.jobs[job].ready, prepared_time(shop, rows, job, 0))
   }
 
   var release = shop.jobs[job].ready, lead = 0
   for stage, time in shop.jobs[job].times {
     invariant lead == shop.jobs[job].times[..stage].sum()
     invariant every done in 0..stage {
-      release + shop.jobs[job].times[..done].sum() >= ready_at(shop, rows, job, done)
+      release + shop.jobs[job].times[..done].sum() >= prepared_at(shop, rows, job, done)
     }
 
     prove shop.jobs[job].times[..stage + 1].sum() <= work_budget(shop, job)
-    release = max(release, ready_time(shop, rows, job, stage) - lead)
+    release = max(release, prepared_time(shop, rows, job, stage) - lead)
     lead += time
   }
 
@@ -162,9 +162,10 @@ fn release_time(shop: Shop, rows: [Row], job: Int) -> Int {
 }
 
 // When a stage is empty and has been changed over for a job.
-fn ready_time(shop: Shop, rows: [Row], job: Int, stage: Int) -> Int {
+fn prepared_time(shop: Shop, rows: [Row], job: Int, stage: Int) -> Int {
   proved require can_run_next(shop, rows, job), 0 <= stage < shop.stages.size
-  claim result == ready_at(shop, rows, job, stage) and 0 <= result <= ready_by(shop, rows, job)
+  claim result == prepared_at(shop, rows, job, stage)
+    and 0 <= result <= prepared_by(shop, rows, job)
   claim never panics
 
   previous =
@@ -176,13 +177,13 @@ fn ready_time(shop: Shop, rows: [Row], job: Int, stage: Int) -> Int {
 // When a job has somewhere to go after a stage.
 fn exit_time(shop: Shop, rows: [Row], job: Int, stage: Int) -> Int {
   proved require can_run_next(shop, rows, job), 0 <= stage < shop.stages.size
-  claim result == exit_at(shop, rows, job, stage) and result <= ready_by(shop, rows, job)
+  claim result == exit_at(shop, rows, job, stage) and result <= prepared_by(shop, rows, job)
   claim never panics
 
   next = stage + 1
   if next == shop.stages.size { return 0 }
   places = shop.stages[next].room_before else return 0
-  if places == 0 { return ready_time(shop, rows, job, next) }
+  if places == 0 { return prepared_time(shop, rows, job, next) }
 
   // Jobs leave a room in order, so there's a place once the one that's `places` ahead has started.
   if places > rows.size { 0 } else { rows[rows.size - places].visits[next].start }

@@ -26,11 +26,11 @@ spec fn can_run_next(shop: Shop, rows: [Row], job: Int) -> Bool {
   are_sound(shop, rows)
     and 0 <= job < shop.jobs.size
     and are_gone_by(rows, horizon(shop, jobs_of(rows)))
-    and ready_by(shop, rows, job) + work_budget(shop, job) <= Int.max_value()
+    and prepared_by(shop, rows, job) + work_budget(shop, job) <= Int.max_value()
 }
 
-// Every stage is ready for the job by this time.
-spec fn ready_by(shop: Shop, rows: [Row], job: Int) -> Int {
+// Every stage is prepared for the job by this time.
+spec fn prepared_by(shop: Shop, rows: [Row], job: Int) -> Int {
   horizon(shop, jobs_of(rows)) + changeover_budget(shop, job)
 }
 

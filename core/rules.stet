@@ -193,8 +193,8 @@ pub spec fn is_more_urgent(shop: Shop, job: Int, other: Int) -> Bool {
 
 pub spec fn is_rush_job(shop: Shop, job: Int) -> Bool { shop.jobs.get(job)?.is_rush else false }
 
-// The rush jobs are first. In each group, jobs with no due time are last, and those that tie are as
-// supplied.
+// The rush jobs are first. Both they and the others are sorted by due time, with jobs that have
+// none last, and ties as supplied.
 pub spec fn is_sorted_by_due_time(shop: Shop, order: [Int], supplied: [Int]) -> Bool {
   (every later in 0..order.size {
     every earlier in 0..later { not sorts_before(shop, order[later], order[earlier]) }

@@ -94,7 +94,7 @@ fn find_levels(shop: Shop, arrivals: [Int]) -> List<List<Span>> fails OrderError
   proved require has_each_job_once(arrivals, shop.jobs.size)
   claim succeeds
   claim if succeeds {
-    every spans in result { are_within(spans, arrivals.size) }
+    every spans in result { all_end_by(spans, arrivals.size) }
   }
 
   claim if succeeds and not result.is_empty() { has_lull(shop, replay(shop, arrivals)) }
@@ -107,7 +107,7 @@ fn find_levels(shop: Shop, arrivals: [Int]) -> List<List<Span>> fails OrderError
   // The groups get smaller at each level, so there are fewer levels than jobs.
   var levels = List<List<Span>>(), alone = copy shop
   for _ in 0..arrivals.size {
-    invariant alone.stages == shop.stages and are_within(spans, arrivals.size)
+    invariant alone.stages == shop.stages and all_end_by(spans, arrivals.size)
 
     var parts = List<Span>()
     for span in spans {
@@ -128,7 +128,7 @@ fn find_levels(shop: Shop, arrivals: [Int]) -> List<List<Span>> fails OrderError
 fn split(shop: Shop, arrivals: [Int], offset: Size) -> List<Span> fails OrderError {
   proved require has_each_job_once(arrivals, shop.jobs.size), offset + arrivals.size <= 1 << 56
   claim succeeds
-  claim if succeeds { are_within(result, offset + arrivals.size) }
+  claim if succeeds { all_end_by(result, offset + arrivals.size) }
   claim if succeeds and not result.is_empty() { has_lull(shop, replay(shop, arrivals)) }
   claim never panics
 
@@ -177,8 +177,8 @@ pub spec fn are_complete(turns: Turns?, shop: Shop) -> Bool {
   if turns is some(known) { has_each_job_once(known.order, shop.jobs.size) }
 }
 
-spec fn are_within(spans: [Span], job_count: Int) -> Bool {
-  every span in spans { span.to <= job_count }
+spec fn all_end_by(spans: [Span], end: Int) -> Bool {
+  every span in spans { span.to <= end }
 }
 
 pub proof fn marks_are_ignored(shop: Shop, other: Shop, order: [Int]) {

@@ -9,7 +9,7 @@ import ../core/rules {
 }
 import ../core/shop { Shop, Stage }
 import ../core/timetable { Row, Timetable }
-import ../core/timing { are_prompt, exit_at, is_prompt, ready_at }
+import ../core/timing { are_prompt, exit_at, is_prompt, prepared_at }
 
 // Returns none unless the shop is plain, since the rule can be wrong for any other.
 pub fn best_order(shop: Shop) -> List<Int>? {

@@ -206,8 +206,8 @@ pub inline fn Line.time_job(
   edit leave: [Int],
 ) {
   require start.size == @stage_count, leave.size == @stage_count
-  spec ready_by = limit + gap_budget(@shop, @direction, previous, job)
-  spec done_by = ready_by + work_budget(@shop, job)
+  spec prepared_by = limit + gap_budget(@shop, @direction, previous, job)
+  spec done_by = prepared_by + work_budget(@shop, job)
   proved require 0 <= job < @shop.jobs.size
   proved require limit >= head_start(@shop, @direction), done_by <= Int.max_value()
   proved require if previous is some(other) { 0 <= other < @shop.jobs.size and position > 0 }
@@ -221,20 +221,20 @@ pub inline fn Line.time_job(
   prove times == row_at(@times, width, job)
   rooms = @rooms_after[..width]
 
-  // Until a stage is reached below, `start` holds the time at which it's ready.
+  // Until a stage is reached below, `start` holds the time at which it's prepared.
   if previous is some(other) {
     changeovers = @changeovers_between(other, job)
     free = leaves[(position - 1) * width..][..width]
     columns = @columns[..width]
     for stage in 0..width {
-      invariant every done in 0..stage { 0 <= start[done] <= ready_by }
+      invariant every done in 0..stage { 0 <= start[done] <= prepared_by }
 
       start[stage] = free[stage] + changeovers[columns[stage]]
     }
   } else {
     setups = @setups[job * width..][..width]
     for stage in 0..width {
-      invariant every done in 0..stage { 0 <= start[done] <= ready_by }
+      invariant every done in 0..stage { 0 <= start[done] <= prepared_by }
 
       start[stage] = @free[stage] + setups[stage]
     }
@@ -243,9 +243,9 @@ pub inline fn Line.time_job(
   var now = @ready[job]
   if not @can_wait[job] { now = max(now, release_time(start, times)) }
   for stage in 0..width {
-    invariant 0 <= now <= ready_by + times[..stage].sum()
+    invariant 0 <= now <= prepared_by + times[..stage].sum()
     invariant every done in 0..stage { 0 <= start[done] <= done_by and 0 <= leave[done] <= done_by }
-    invariant every later in stage..width { 0 <= start[later] <= ready_by }
+    invariant every later in stage..width { 0 <= start[later] <= prepared_by }
 
     prove 0 <= times[..stage].sum() <= times[..stage + 1].sum() <= work_budget(@shop, job)
     now = max(now, start[stage])
@@ -263,17 +263,17 @@ pub inline fn Line.time_job(
   }
 }
 
-// The first time from which a job would find every stage ready.
-fn release_time(ready: [Int], times: [Int]) -> Int {
-  require ready.size == times.size
-  proved require every time in ready + times { time >= 0 }
+// The first time from which a job would find every stage prepared.
+fn release_time(prepared: [Int], times: [Int]) -> Int {
+  require prepared.size == times.size
+  proved require every time in prepared + times { time >= 0 }
   proved require times.sum() <= Int.max_value()
-  claim result == 0 or (result > 0 and any time in ready { result <= time })
+  claim result == 0 or (result > 0 and any time in prepared { result <= time })
   claim never panics
 
   var release = 0, lead = 0
   for stage, time in times {
-    release = max(release, ready[stage] - lead)
+    release = max(release, prepared[stage] - lead)
     lead += time
   }
 

@@ -76,7 +76,8 @@ pub fn Sequence.new(shop: Shop, cap: Int? = none) -> Sequence {
   }
 }
 
-// Puts a job in the first of its group's places that give the best score, and returns that score.
+// Of the places that keep the rush jobs first, this puts a job in the first one that gives the best
+// score, and returns that score.
 pub fn Sequence.insert_best(edit self, job: Int) -> Score {
   proved require 0 <= job < @shop.jobs.size, not @order.has(job)
   claim @shop == old @shop and is_permutation(@order, old @order + [job])
@@ -119,7 +120,7 @@ fn Sequence.forget_beyond(edit self, ahead: Size, behind: Size) {
 fn Sequence.best_place(edit self, job: Int) -> Place {
   proved require 0 <= job < @shop.jobs.size, not @order.has(job)
   claim @shop == old @shop and @order == old @order
-  claim result.position <= @order.size and is_in_its_group(@shop, @order, job, result.position)
+  claim result.position <= @order.size and keeps_rush_first(@shop, @order, job, result.position)
   claim never panics
 
   @front.catch_up(@order)
@@ -172,7 +173,7 @@ fn Sequence.best_place(edit self, job: Int) -> Place {
 fn Sequence.places_for(self, job: Int) -> (Size, Size) {
   proved require 0 <= job < @shop.jobs.size
   claim result.0 <= result.1 <= @order.size
-  claim every position in result.0..=result.1 { is_in_its_group(@shop, @order, job, position) }
+  claim every position in result.0..=result.1 { keeps_rush_first(@shop, @order, job, position) }
   claim never panics
 
   rush_count = @order.partition_point(other => @is_rush[other])
@@ -316,7 +317,7 @@ fn job_at(direction: Direction, order: [Int], position: Int) -> Int {
 }
 
 // With the job at this position, no rush job would be behind one that isn't.
-spec fn is_in_its_group(shop: Shop, order: [Int], job: Int, position: Int) -> Bool {
+spec fn keeps_rush_first(shop: Shop, order: [Int], job: Int, position: Int) -> Bool {
   every at, other in order {
     if at < position {
       not is_more_urgent(shop, job, other)

@@ -114,7 +114,7 @@ fn walk(shop: Shop, ahead: [Row], job: Int, release: Int) -> List<Visit> {
   var visits = List<Visit>(), now = release
   for stage in 0..shop.stages.size {
     entered = now
-    while not is_ready(shop, ahead, job, stage, now) { now += 1 }
+    while not is_prepared(shop, ahead, job, stage, now) { now += 1 }
 
     start = now
     now += shop.jobs[job].times[stage]
@@ -138,10 +138,10 @@ fn has_pause(visits: [Visit]) -> Bool {
 fn can_enter(shop: Shop, ahead: [Row], job: Int, stage: Int, now: Int) -> Bool {
   places = shop.stages[stage].room_before else return true
   waiting = ahead.count(row => row.visits[stage].arrive <= now < row.visits[stage].start)
-  waiting < places or is_ready(shop, ahead, job, stage, now)
+  waiting < places or is_prepared(shop, ahead, job, stage, now)
 }
 
-fn is_ready(shop: Shop, ahead: [Row], job: Int, stage: Int, now: Int) -> Bool {
+fn is_prepared(shop: Shop, ahead: [Row], job: Int, stage: Int, now: Int) -> Bool {
   began = now - changeover_time(shop, ahead, job, stage)
   began >= shop.stages[stage].free and ahead.all(row => row.visits[stage].leave <= began)
 }

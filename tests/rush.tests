@@ -78,7 +78,7 @@ test "a tie goes to the rush job, and otherwise to the supplied order" {
   expect plan_from(with_rush(shop, [0, 1]), order).timetable.order() == order
 }
 
-test "on a tie, each group stays as supplied" {
+test "on a tie, the rush jobs and the others each stay as supplied" {
   shop = with_rush(shop_of([[1], [2], [3], [4], [5]]), [0, 3])
   chosen = plan_from(shop, [2, 3, 4, 0, 1], each(no_search, Options {}))
   expect chosen.timetable.order() == [3, 0, 2, 4, 1]
