@@ -49,13 +49,13 @@ pub spec fn is_unbeatable(shop: Shop, finish: Int) -> Bool {
 // Everything is available at 0, and nothing is due or a rush job.
 pub spec fn is_plain_two_stage(shop: Shop) -> Bool {
   shop.stages.size == 2
-    and (every stage in shop.stages { needs_no_changeovers(stage) and stage.free == 0 })
+    and (every stage in shop.stages { needs_no_changeover_or_setup(stage) and stage.free == 0 })
     and (every job in shop.jobs { job.can_wait and job.ready == 0 and job.due is none })
     and (every job in shop.jobs { not job.is_rush })
     and if shop.stages[1].room_before is some(places) { places >= shop.jobs.size - 1 }
 }
 
-pub spec fn needs_no_changeovers(stage: Stage) -> Bool {
+pub spec fn needs_no_changeover_or_setup(stage: Stage) -> Bool {
   (every time in stage.setups { time == 0 }) and every row in stage.changeovers {
     every time in row { time == 0 }
   }

@@ -149,6 +149,13 @@ pub fn changeover_time(shop: Shop, stage: Int, previous: Int?, job: Int) -> Int 
   tables.changeovers[shop.jobs[before].known_kind()][shop.jobs[job].known_kind()]
 }
 
+// Whether any changeover is above 0. Setups don't count.
+pub fn has_changeovers(stage: Stage) -> Bool {
+  stage.changeovers.any(row => row.any(time => time > 0))
+}
+
+pub fn has_setups(stage: Stage) -> Bool { stage.setups.any(time => time > 0) }
+
 // The same shop, with just these as its rush jobs.
 pub fn with_marks(shop: Shop, marked: [Int]) -> Shop {
   claim differ_only_in_marks(result, shop)

@@ -3,7 +3,7 @@
 
 import ../core/replay { OrderError, replay }
 import ../core/rules { has_each_job_once, has_rush_first }
-import ../core/shop { Shop }
+import ../core/shop { Shop, has_changeovers }
 import ./aim { score_of, worst_score }
 import ./every_order { count_orders, numbered_order }
 import ./line { number_kinds }
@@ -22,9 +22,7 @@ pub fn best_order(shop: Shop, order: [Int], cap: Int, moves: Size) -> List<Int>?
   claim never panics
   claim terminates
 
-  if not shop.stages.any(stage => stage.changeovers.any(row => row.any(time => time > 0))) {
-    return none
-  }
+  if not shop.stages.any(stage => has_changeovers(stage)) { return none }
 
   (kinds, examples) = number_kinds(shop, true)
   count = try count_orders(examples.size)

@@ -5,9 +5,9 @@ part johnson_proofs
 import ../core/orders
 import ../core/rules {
   changeover_needed, does_its_work, has_each_job_once, is_plain_two_stage, is_unbeatable, jobs_of,
-  keeps_rules, needs_no_changeovers,
+  keeps_rules, needs_no_changeover_or_setup,
 }
-import ../core/shop { Shop, Stage }
+import ../core/shop { Shop, has_changeovers, has_setups }
 import ../core/timetable { Row, Timetable }
 import ../core/timing { are_prompt, exit_at, is_prompt, prepared_at }
 
@@ -40,12 +40,10 @@ fn is_plain(shop: Shop) -> Bool {
   // The first job never waits, so a room that holds all of the others is as good as unlimited.
   can_fill = second.room_before is some(places) and places < shop.jobs.size - 1
   not can_fill
-    and shop.stages.all(stage => not has_changeovers(stage) and stage.free == 0)
+    and shop.stages.all(
+      stage => not has_changeovers(stage) and not has_setups(stage) and stage.free == 0
+    )
     and shop.jobs.all(
       job => job.can_wait and job.ready == 0 and job.due is none and not job.is_rush
     )
-}
-
-fn has_changeovers(stage: Stage) -> Bool {
-  stage.setups.any(time => time > 0) or stage.changeovers.any(row => row.any(time => time > 0))
 }

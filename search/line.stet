@@ -42,9 +42,9 @@ pub type Line {
   claim @rooms_after.last() == unlimited and every places in @rooms_after { places >= 0 }
   claim every column in @columns { 0 <= column < @column_count }
   claim every kind in @kinds { 0 <= kind < @kind_count }
-  claim has_times(@shop, @times, @shop.jobs.size)
-  claim has_setups(@shop, @direction, @setups, @shop.jobs.size)
-  claim has_changeovers(@shop, @direction, @changeovers, @kinds, @kind_count, @column_count)
+  claim holds_times(@shop, @times, @shop.jobs.size)
+  claim holds_setups(@shop, @direction, @setups, @shop.jobs.size)
+  claim holds_changeovers(@shop, @direction, @changeovers, @kinds, @kind_count, @column_count)
 
 pub fn Line.new(shop: Shop, direction: Direction) -> Line {
   claim result.shop == shop and result.direction == direction
@@ -90,12 +90,12 @@ pub fn Line.new(shop: Shop, direction: Direction) -> Line {
 fn flat_times(shop: Shop, stages: [Int]) -> List<Int> {
   proved require is_permutation(stages, range_list(0, shop.stages.size))
   proved require stages.size == shop.stages.size, are_all_below(stages, shop.stages.size)
-  claim has_times(shop, result, shop.jobs.size)
+  claim holds_times(shop, result, shop.jobs.size)
   claim never panics
 
   var times = List<Int>()
   for index, job in shop.jobs {
-    invariant has_times(shop, times, index)
+    invariant holds_times(shop, times, index)
 
     spec before = times
     for at, stage in stages {
@@ -113,7 +113,7 @@ fn flat_times(shop: Shop, stages: [Int]) -> List<Int> {
 
 fn flat_setups(shop: Shop, direction: Direction, stages: [Int]) -> List<Int> {
   proved require stages.size == shop.stages.size, are_all_below(stages, shop.stages.size)
-  claim has_setups(shop, direction, result, shop.jobs.size)
+  claim holds_setups(shop, direction, result, shop.jobs.size)
   claim never panics
 
   var setups = List<Int>()
@@ -139,7 +139,7 @@ fn flat_changeovers(
 ) -> List<Int> {
   proved require are_all_below(changing, shop.stages.size), are_all_below(examples, shop.jobs.size)
   spec width = changing.size + 1
-  claim has_pairs(shop, direction, result, width, examples, examples.size, 0)
+  claim holds_pairs(shop, direction, result, width, examples, examples.size, 0)
   claim never panics
 
   var changeovers = List<Int>()

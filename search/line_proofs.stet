@@ -47,7 +47,7 @@ proof fn row_is_added(before: [Int], after: [Int], width: Int, count: Int) {
   claim every at in 0..count { row_at(after, width, at) == row_at(before, width, at) }
 }
 
-spec fn has_times(shop: Shop, times: [Int], job_count: Int) -> Bool {
+spec fn holds_times(shop: Shop, times: [Int], job_count: Int) -> Bool {
   times.size == job_count * shop.stages.size and every job in 0..job_count {
     is_shared_out(row_at(times, shop.stages.size, job), work_budget(shop, job))
   }
@@ -62,13 +62,13 @@ proof fn times_add_up(times: [Int], stages: [Int]) {
   claim is_shared_out(stages.map(stage => times.get(stage) else 0), times.sum())
 }
 
-spec fn has_setups(shop: Shop, direction: Direction, setups: [Int], job_count: Int) -> Bool {
+spec fn holds_setups(shop: Shop, direction: Direction, setups: [Int], job_count: Int) -> Bool {
   setups.size == job_count * shop.stages.size and every job in 0..job_count {
     are_within(row_at(setups, shop.stages.size, job), gap_budget(shop, direction, none, job))
   }
 }
 
-spec fn has_changeovers(
+spec fn holds_changeovers(
   shop: Shop,
   direction: Direction,
   changeovers: [Int],
@@ -87,7 +87,7 @@ spec fn has_changeovers(
 }
 
 // The table has all the pairs of examples that come before this row and column.
-spec fn has_pairs(
+spec fn holds_pairs(
   shop: Shop,
   direction: Direction,
   changeovers: [Int],
@@ -121,13 +121,13 @@ proof fn pair_is_added(
   column: Int,
 ) {
   require 0 <= row < examples.size, 0 <= column < examples.size, width > 0
-  require has_pairs(shop, direction, before, width, examples, row, column)
+  require holds_pairs(shop, direction, before, width, examples, row, column)
   require before.is_prefix_of(after), after.size == before.size + width
   require is_pair(
     after[before.size..],
     gap_budget(shop, direction, examples[row], examples[column]),
   )
-  claim has_pairs(shop, direction, after, width, examples, row, column + 1)
+  claim holds_pairs(shop, direction, after, width, examples, row, column + 1)
 
   row_is_added(before, after, width, row * examples.size + column)
 }
@@ -151,8 +151,8 @@ proof fn examples_stand_for_kinds(
   examples: [Int],
 ) {
   require width > 0, are_numbered(shop, width > 1, kinds, examples)
-  require has_pairs(shop, direction, changeovers, width, examples, examples.size, 0)
-  claim has_changeovers(shop, direction, changeovers, kinds, examples.size, width)
+  require holds_pairs(shop, direction, changeovers, width, examples, examples.size, 0)
+  claim holds_changeovers(shop, direction, changeovers, kinds, examples.size, width)
 
   if width == 1 {
     prove every previous in 0..kinds.size {

@@ -70,7 +70,7 @@ pub fn Sequence.new(shop: Shop, cap: Int? = none) -> Sequence {
     start: List.filled(shop.stages.size, 0),
     leave: List.filled(shop.stages.size, 0),
     windows: List.filled(shop.stages.size, Window()),
-    arrivals: if shop.jobs.any(job => job.ready > 0) { Window() } else { none },
+    arrivals: if shop.has_ready_times() { Window() } else { none },
     tally: if cap is not none and shop.has_due_times() { Tally(shop) } else { none },
     cap: cap else 0,
   }
