@@ -17,13 +17,14 @@ import ./core/rules {
 }
 import ./core/shop as shops
 import ./core/timetable as timetables
-import ./search/aim { by_due_time, can_be_scored, first_come, score_of }
+import ./search/aim { can_be_scored, score_of }
 import ./search/batches
 import ./search/every_order
 import ./search/greedy { Candidate }
 import ./search/groups { Turns }
 import ./search/johnson
 import ./search/rush
+import ./search/simple_orders { by_due_time, first_come }
 
 pub type Stage = shops.Stage
 pub type Job = shops.Job

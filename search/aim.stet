@@ -1,9 +1,6 @@
 // What makes one order better than another.
 
-import ../core/rules { has_rush_first, is_sorted_by_arrival, is_sorted_by_due_time }
-import ../core/shop { Shop }
 import ../core/timetable { Timetable }
-import ./rush
 
 // Neither time is negative, so the difference between two scores always fits.
 pub data Score { lateness: Int, finish: Int } where lateness >= 0 and finish >= 0
@@ -43,31 +40,4 @@ pub fn Score.setback(self, other: Score, cap: Int) -> Int {
 
   is_by_lateness = max(@finish, cap) == max(other.finish, cap) and @lateness != other.lateness
   if is_by_lateness { @lateness - other.lateness } else { @finish - other.finish }
-}
-
-pub fn by_due_time(shop: Shop, order: [Int]) -> List<Int> {
-  proved require every job in order { 0 <= job < shop.jobs.size }
-  claim is_permutation(result, order) and is_sorted_by_due_time(shop, result, order)
-  claim has_rush_first(shop, result)
-  claim never panics
-
-  order.sorted_by(job => {
-    known = shop.jobs[job]
-    (not known.is_rush, known.due is none, known.due else 0)
-  })
-}
-
-pub fn as_they_arrive(shop: Shop, order: [Int]) -> List<Int> {
-  proved require every job in order { 0 <= job < shop.jobs.size }
-  claim is_permutation(result, order) and is_sorted_by_arrival(shop, result, order)
-  claim never panics
-
-  order.sorted_by(job => shop.jobs[job].ready)
-}
-
-// First come, first served, with the rush jobs then moved to the front.
-pub fn first_come(shop: Shop, order: [Int]) -> List<Int> {
-  proved require every job in order { 0 <= job < shop.jobs.size }
-
-  rush.moved_first(shop, as_they_arrive(shop, order))
 }

@@ -6,9 +6,9 @@ import ../core/orders { has_no_job_twice }
 import ../core/replay { OrderError, replay }
 import ../core/rules { has_each_job_once, has_lull, is_ready_sooner }
 import ../core/shop { Shop, take_jobs }
-import ./aim { as_they_arrive }
 import ./greedy { jobs_per_round }
 import ./rush
+import ./simple_orders { as_they_arrive }
 
 // 300 jobs in as many levels of groups took about five times as long as one search with this, and
 // 100 times with a full search at each level. Their orders were about as good.
