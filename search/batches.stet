@@ -5,8 +5,8 @@ import ../core/replay { OrderError, replay }
 import ../core/rules { has_each_job_once, has_rush_first }
 import ../core/shop { Shop, has_changeovers }
 import ./aim { score_of, worst_score }
-import ./every_order { count_orders, numbered_order }
-import ./line { number_kinds }
+import ./kinds { Kinds }
+import ./permutations { count_orders, numbered_order }
 
 const most_kinds = 6
 
@@ -24,14 +24,15 @@ pub fn best_order(shop: Shop, order: [Int], cap: Int, moves: Size) -> List<Int>?
 
   if not shop.stages.any(stage => has_changeovers(stage)) { return none }
 
-  (kinds, examples) = number_kinds(shop, true)
-  count = try count_orders(examples.size)
-  if examples.size > most_kinds or count > moves { return none }
+  kinds = Kinds.in_use(shop)
+  kind_count = kinds.examples.size
+  count = try count_orders(kind_count)
+  if kind_count > most_kinds or count > moves { return none }
 
   var best: List<Int>? = none, best_score = worst_score
   for number in 0..count {
-    turns = numbered_order(examples.size, number)
-    batched = order.sorted_by(job => (not shop.jobs[job].is_rush, turns[kinds[job]]))
+    place_of = numbered_order(kind_count, number)
+    batched = order.sorted_by(job => (not shop.jobs[job].is_rush, place_of[kinds.of_job[job]]))
     score = score_of(replay(shop, batched))
     if score.beats(best_score, cap) { (best, best_score) = (batched, score) }
   }

@@ -5,6 +5,7 @@ import ../core/orders
 import ../core/rules { has_each_job_once, has_rush_first }
 import ../core/shop { Shop }
 import ./aim { worst_score }
+import ./permutations { count_orders, numbered_order }
 import ./rush
 import ./sequence { Sequence }
 
@@ -36,28 +37,4 @@ pub fn best_order(shop: Shop, cap: Int, moves: Size) -> List<Int>? {
   }
 
   best
-}
-
-// Returns none if there are more than an Int holds.
-pub fn count_orders(job_count: Size) -> Int? {
-  var count = 1
-  for places in 1..=job_count { count = try count.checked_mul(places) }
-
-  count
-}
-
-// Each number below `count_orders(job_count)` gives a different order. Its digits say where each
-// job goes among those before it.
-pub fn numbered_order(job_count: Size, number: Int) -> List<Int> {
-  proved require number >= 0
-  claim has_each_job_once(result, job_count) and result.size == job_count
-  claim never panics
-
-  var order = List<Int>(), rest = number
-  for job in 0..job_count {
-    order.insert(job - rest % (job + 1), job)
-    rest /= job + 1
-  }
-
-  order
 }

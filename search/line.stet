@@ -8,6 +8,7 @@ part line_proofs
 
 import ../core/budget { available_by, changeover_budget, work_budget }
 import ../core/shop { Shop, changeover_time }
+import ./kinds { Kinds, are_in_range, match_examples }
 
 pub type Direction = forward | backward
 
@@ -66,7 +67,13 @@ pub fn Line.new(shop: Shop, direction: Direction) -> Line {
     columns[stage] = at + 1
   }
 
-  (kinds, examples) = number_kinds(shop, not changing.is_empty())
+  // Without changeovers the kinds don't matter, and the table needs only one row.
+  Kinds { of_job: kinds, examples } = if changing.is_empty() {
+    Kinds.ignored(shop)
+  } else {
+    Kinds.in_use(shop)
+  }
+
   changeovers = flat_changeovers(shop, direction, changing, examples)
   proof examples_stand_for_kinds(shop, direction, changing.size + 1, changeovers, kinds, examples)
   Line {
@@ -157,26 +164,6 @@ fn flat_changeovers(
   }
 
   changeovers
-}
-
-// Numbers just the kinds that are in use. Returns each job's number, and a job of each kind.
-pub fn number_kinds(shop: Shop, kinds_matter: Bool) -> (List<Int>, List<Int>) {
-  claim result.0.size == shop.jobs.size and are_numbered(shop, kinds_matter, result.0, result.1)
-  claim never panics
-
-  var numbers = Map<Int?, Int>(), kinds = List<Int>(), examples = List<Int>()
-  for index, job in shop.jobs {
-    invariant kinds.size == index and are_numbered(shop, kinds_matter, kinds, examples)
-    invariant every kind, number in numbers {
-      0 <= number < examples.size and (not kinds_matter or shop.jobs[examples[number]].kind == kind)
-    }
-
-    number = numbers.get_or_insert(if kinds_matter { job.kind } else { none }, examples.size)
-    if number == examples.size { examples.push(index) }
-    kinds.push(number)
-  }
-
-  (kinds, examples)
 }
 
 // The changeovers between two jobs, to be read through `columns`.

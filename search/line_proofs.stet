@@ -132,15 +132,6 @@ proof fn pair_is_added(
   row_is_added(before, after, width, row * examples.size + column)
 }
 
-spec fn are_numbered(shop: Shop, kinds_matter: Bool, kinds: [Int], examples: [Int]) -> Bool {
-  kinds.size <= shop.jobs.size
-    and are_all_below(examples, shop.jobs.size)
-    and are_all_below(kinds, examples.size)
-    and every job, kind in kinds {
-      not kinds_matter or shop.jobs[examples[kind]].kind == shop.jobs[job].kind
-    }
-}
-
 // Jobs of one kind have the same budget. If kinds don't matter, the table only has its zeros.
 proof fn examples_stand_for_kinds(
   shop: Shop,
@@ -150,7 +141,8 @@ proof fn examples_stand_for_kinds(
   kinds: [Int],
   examples: [Int],
 ) {
-  require width > 0, are_numbered(shop, width > 1, kinds, examples)
+  require width > 0, are_in_range(shop, kinds, examples)
+  require width == 1 or match_examples(shop, kinds, examples)
   require holds_pairs(shop, direction, changeovers, width, examples, examples.size, 0)
   claim holds_changeovers(shop, direction, changeovers, kinds, examples.size, width)
 
