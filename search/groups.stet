@@ -7,7 +7,7 @@ import ../core/replay { OrderError, replay }
 import ../core/rules { has_each_job_once, has_lull, is_ready_sooner }
 import ../core/shop { Shop, take_jobs }
 import ./greedy { jobs_per_round }
-import ./rush
+import ./nesting { Span, find_levels, innermost_first }
 import ./simple_orders { as_they_arrive }
 
 // 300 jobs in as many levels of groups took about five times as long as one search with this, and
@@ -26,9 +26,6 @@ pub fn Turns.share_of(self, moves: Size) -> Size? {
   share = moves / (1 + @depth / levels_per_share)
   if @depth >= levels_per_share and share >= jobs_per_round { share } else { none }
 }
-
-// A group, by its positions among the jobs as they arrive.
-data Span { from: Size, to: Size } where from <= to
 
 // Runs the groups in turn, each in the order that `order_alone` chooses for a shop of just its
 // jobs. That's given the group's part of the supplied order, and what this function would return
@@ -55,23 +52,19 @@ pub fn in_turn(
   proof orders.complete_order_size(order, shop.jobs.size)
   supplied_at = positions_by_value(order)
   var alone = copy shop
-  for level, spans in reverse levels {
+  for group in innermost_first(levels, proof_only(running.size)) {
     invariant is_permutation(running, order) and alone.stages == shop.stages
 
-    for span in spans {
-      jobs = running[span.from..span.to]
-      if jobs.size == 1 { continue }
+    (span, depth) = (group.span, group.depth)
+    jobs = running[span.from..span.to]
 
-      // The jobs get new numbers, but are listed in the same order as in the whole shop.
-      members = jobs.sorted()
-      proof orders.part_has_no_job_twice(running, span.from, span.to, shop.jobs.size)
-      take_jobs(edit alone, shop, members)
-      depth =
-        levels[level + 1..].count(parts => parts.any(part => span.from <= part.from < span.to))
-      turns = if depth == 0 { none } else { some(Turns { order: ranks(jobs), depth }) }
-      chosen = order_alone(alone, positions_by_value(members.map(job => supplied_at[job])), turns)
-      put_back(edit running, span, members, chosen)
-    }
+    // The jobs get new numbers, but are listed in the same order as in the whole shop.
+    members = jobs.sorted()
+    proof orders.part_has_no_job_twice(running, span.from, span.to, shop.jobs.size)
+    take_jobs(edit alone, shop, members)
+    turns = if depth == 0 { none } else { some(Turns { order: ranks(jobs), depth }) }
+    chosen = order_alone(alone, positions_by_value(members.map(job => supplied_at[job])), turns)
+    put_back(edit running, span, members, chosen)
   }
 
   Turns { order: running, depth: levels.size }
@@ -86,73 +79,6 @@ fn put_back(edit running: List<Int>, span: Span, members: [Int], chosen: [Int]) 
 
   proof orders.part_is_reordered(running, span.from, span.to, members, chosen)
   running.replace_range(span.from, span.to, chosen.map(at => members[at]))
-}
-
-// The first level has the shop's groups. One of those may split again when it's alone, with no
-// changeover from the group before, and such parts make the next level.
-fn find_levels(shop: Shop, arrivals: [Int]) -> List<List<Span>> fails OrderError {
-  proved require has_each_job_once(arrivals, shop.jobs.size)
-  claim succeeds
-  claim if succeeds {
-    every spans in result { all_end_by(spans, arrivals.size) }
-  }
-
-  claim if succeeds and not result.is_empty() { has_lull(shop, replay(shop, arrivals)) }
-  claim never panics
-  claim terminates
-
-  var spans = split(shop, arrivals, 0)
-  if spans.is_empty() { return [] }
-
-  // The groups get smaller at each level, so there are fewer levels than jobs.
-  var levels = List<List<Span>>(), alone = copy shop
-  for _ in 0..arrivals.size {
-    invariant alone.stages == shop.stages and all_end_by(spans, arrivals.size)
-
-    var parts = List<Span>()
-    for span in spans {
-      take_jobs(edit alone, shop, arrivals[span.from..span.to])
-      proof orders.listed_order_is_complete(alone.jobs.size)
-      parts.append(split(alone, alone.listed_order(), span.from))
-    }
-
-    levels.push(replace(edit spans, parts))
-    if spans.is_empty() { break }
-  }
-
-  levels
-}
-
-// A shop's groups, with their positions counted from `offset`. There are none unless there are
-// several, and no rush job is in a later one than an ordinary job.
-fn split(shop: Shop, arrivals: [Int], offset: Size) -> List<Span> fails OrderError {
-  proved require has_each_job_once(arrivals, shop.jobs.size), offset + arrivals.size <= 1 << 56
-  claim succeeds
-  claim if succeeds { all_end_by(result, offset + arrivals.size) }
-  claim if succeeds and not result.is_empty() { has_lull(shop, replay(shop, arrivals)) }
-  claim never panics
-
-  timetable = replay(shop, arrivals)
-  first_ordinary = rush.count_leaders(shop, arrivals)
-  last_rush = arrivals.find_last_where(job => shop.jobs[job].is_rush) else 0
-
-  var spans = List<Span>(), from = 0
-  for at in 1..arrivals.size {
-    invariant (from == 0 and spans.is_empty()) or has_lull(shop, timetable)
-
-    finish = timetable.rows[at - 1].visits[shop.stages.size - 1].end
-    if shop.jobs[arrivals[at]].ready > finish {
-      if first_ordinary < at <= last_rush { return [] }
-      spans.push(Span { from: offset + from, to: offset + at })
-      from = at
-    }
-  }
-
-  if from > 0 {
-    spans.push(Span { from: offset + from, to: offset + arrivals.size })
-  }
-
-  spans
 }
 
 // Where the smallest value is, then the next smallest, and so on.
@@ -175,10 +101,6 @@ pub spec fn has_several(shop: Shop, order: [Int]) -> Bool fails OrderError {
 
 pub spec fn are_complete(turns: Turns?, shop: Shop) -> Bool {
   if turns is some(known) { has_each_job_once(known.order, shop.jobs.size) }
-}
-
-spec fn all_end_by(spans: [Span], end: Int) -> Bool {
-  every span in spans { span.to <= end }
 }
 
 pub proof fn marks_are_ignored(shop: Shop, other: Shop, order: [Int]) {
