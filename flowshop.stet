@@ -20,8 +20,8 @@ import ./core/timetable as timetables
 import ./search/aim { can_be_scored, score_of }
 import ./search/batches
 import ./search/every_order
-import ./search/greedy { Candidate }
-import ./search/groups { Turns }
+import ./search/greedy { Candidate, jobs_per_round }
+import ./search/groups { InTurn }
 import ./search/johnson
 import ./search/rush
 import ./search/simple_orders { by_due_time, first_come }
@@ -123,11 +123,11 @@ pub fn plan_from(shop: Shop, order: [Int], options: Options = Options {}) -> Pla
   claim terminates
 
   replays.check_order(order, shop.jobs.size)
-  turns = groups.in_turn(shop, order, (group, supplied, inner) => {
+  in_turn = groups.run_in_turn(shop, order, (group, supplied, inner) => {
     choose(group, supplied, inner, options).timetable.order()
   })
 
-  choose(shop, order, turns, options)
+  choose(shop, order, in_turn, options)
 }
 
 // Returns the timetable for an order, which has to have each job's number exactly once.
@@ -172,10 +172,10 @@ pub fn report(shop: Shop, timetable: Timetable) -> Text fails ReportError {
 }
 
 // Plans a shop, given the order that runs its groups in turn.
-fn choose(shop: Shop, order: [Int], turns: Turns?, options: Options) -> Plan fails OrderError {
-  proved require has_each_job_once(order, shop.jobs.size), groups.are_complete(turns, shop)
+fn choose(shop: Shop, order: [Int], in_turn: InTurn?, options: Options) -> Plan fails OrderError {
+  proved require has_each_job_once(order, shop.jobs.size), groups.is_complete(in_turn, shop)
 
-  var chosen = plan_rush_first(shop, order, turns, options)
+  var chosen = plan_rush_first(shop, order, in_turn, options)
   if not is_within(chosen.timetable, chosen.supplied_finish, chosen.supplied_lateness) {
     chosen.timetable = fall_back(shop, order, options)
   }
@@ -185,9 +185,9 @@ fn choose(shop: Shop, order: [Int], turns: Turns?, options: Options) -> Plan fai
 
 // Chooses among the orders that have the rush jobs first. If `order` isn't one of them, the plan
 // may be worse than that.
-fn plan_rush_first(shop: Shop, order: [Int], turns: Turns?, options: Options) -> Plan
+fn plan_rush_first(shop: Shop, order: [Int], in_turn: InTurn?, options: Options) -> Plan
     fails OrderError {
-  proved require has_each_job_once(order, shop.jobs.size), groups.are_complete(turns, shop)
+  proved require has_each_job_once(order, shop.jobs.size), groups.is_complete(in_turn, shop)
   claim succeeds
   claim if succeeds {
     is_replay(shop, result.timetable) and has_rush_first(shop, result.timetable.order())
@@ -198,7 +198,7 @@ fn plan_rush_first(shop: Shop, order: [Int], turns: Turns?, options: Options) ->
       and result.supplied_lateness == replay(shop, order).total_lateness
   }
 
-  claim if succeeds and turns is none and has_rush_first(shop, order) {
+  claim if succeeds and in_turn is none and has_rush_first(shop, order) {
     keeps_on_a_tie(result.timetable, replay(shop, order))
   }
 
@@ -232,7 +232,7 @@ fn plan_rush_first(shop: Shop, order: [Int], turns: Turns?, options: Options) ->
 
   exact = johnson.best_order(shop)
   is_optimal = exact is not none
-  proposal = exact else search(shop, order, turns, timetable, supplied_finish, options)
+  proposal = exact else search(shop, order, in_turn, timetable, supplied_finish, options)
   proposed = replay(shop, proposal) catch e { panic("the search lost track of its jobs: {e}") }
   prove jobs_of(proposed.rows) == proposal
   prove if is_optimal { is_unbeatable(shop, proposed.finish) } by {
@@ -247,7 +247,7 @@ fn plan_rush_first(shop: Shop, order: [Int], turns: Turns?, options: Options) ->
   }
 
   // The groups in turn are kept on a tie.
-  if turns is some(known) and rush.are_first(shop, known.order) {
+  if in_turn is some(known) and rush.are_first(shop, known.order) {
     timetable = better_of(replay(shop, known.order), timetable, supplied_finish)
   }
 
@@ -321,11 +321,11 @@ fn order_if_marked(shop: Shop, order: [Int], count: Size, options: Options) -> L
   proof rush.marked_are_first(remarked, order, count)
 
   // The rush jobs are supplied first, here and in each group, so there's no need to fall back.
-  turns = groups.in_turn(remarked, order, (group, supplied, inner) => {
+  in_turn = groups.run_in_turn(remarked, order, (group, supplied, inner) => {
     plan_rush_first(group, supplied, inner, options).timetable.order()
   })
 
-  chosen = plan_rush_first(remarked, order, turns, options).timetable.order()
+  chosen = plan_rush_first(remarked, order, in_turn, options).timetable.order()
 
   // Both orders get the same timetables in the real shop, so they compare the same way there.
   proof replay_ignores_marks(remarked, shop, order)
@@ -350,20 +350,20 @@ fn better_of(take kept: Timetable, take rival: Timetable, cap: Int) -> Timetable
 fn search(
   shop: Shop,
   order: [Int],
-  turns: Turns?,
+  in_turn: InTurn?,
   known: Timetable,
   cap: Int,
   options: Options,
 ) -> List<Int> fails OrderError {
-  proved require has_each_job_once(order, shop.jobs.size), groups.are_complete(turns, shop)
+  proved require has_each_job_once(order, shop.jobs.size), groups.is_complete(in_turn, shop)
   proved require has_each_job_once(known.order(), shop.jobs.size), can_be_scored(known)
   proved require has_rush_first(shop, known.order())
   claim succeeds and has_each_job_once(result, shop.jobs.size) and has_rush_first(shop, result)
 
   if every_order.best_order(shop, cap, options.moves) is some(best) { return best }
 
-  (rival, moves) = if turns is some(inner)
-      and inner.share_of(options.moves) is some(share)
+  (rival, moves) = if in_turn is some(inner)
+      and share_of_moves(options.moves, inner.depth) is some(share)
       and rush.are_first(shop, inner.order) {
     (copy inner.order, share)
   } else {
@@ -375,6 +375,19 @@ fn search(
   improved = greedy.improve(shop, start, cap, moves, options.seed).order
   batched = batches.best_order(shop, order, cap, options.moves) else return improved
   better_of(replay(shop, improved), replay(shop, batched), cap).order()
+}
+
+// 300 jobs in as many levels of groups took about five times as long as one search with this, and
+// 100 times with a full search at each level. Their orders were about as good.
+const levels_per_share = 4
+
+// Groups can nest about as deep as there are jobs, and each level has had a search. So that the
+// time doesn't multiply, the search of a deep shop carries on from the groups' order with a share
+// of the moves. Returns none if it needs a search of its own, as it does if that share is too small
+// to help.
+fn share_of_moves(moves: Size, depth: Size) -> Size? {
+  share = moves / (1 + depth / levels_per_share)
+  if depth >= levels_per_share and share >= jobs_per_round { share } else { none }
 }
 
 // What every plan promises.

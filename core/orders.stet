@@ -56,11 +56,3 @@ pub proof fn picks_each_once<T: Exact>(items: [T], positions: [Int]) {
     prove identical(positions.map(at => items.get(at) else first), positions.map(at => items[at]))
   }
 }
-
-pub proof fn part_is_reordered(order: [Int], from: Int, to: Int, part: [Int], positions: [Int]) {
-  require 0 <= from <= to <= order.size, is_permutation(part, order[from..to])
-  require has_each_job_once(positions, part.size)
-  claim is_permutation(order[..from] + positions.map(at => part[at]) + order[to..], order)
-
-  picks_each_once(part, positions)
-}
