@@ -64,23 +64,9 @@ pub data Plan {
 // Does what `plan_from` does, for the order in which the shop's jobs are listed.
 pub fn plan(shop: Shop, options: Options = Options {}) -> Plan {
   claim is_sound(shop, result)
-  claim is_compared_with(shop, result, replay(shop, shop.listed_order()))
-  claim if shop.has_due_times() {
-    is_not_beaten_by(result, replay(shop, by_due_time(shop, shop.listed_order())))
-      and rushes_as_well_as(shop, result, replay(shop, by_due_time(shop, shop.listed_order())))
-  }
-
-  claim if shop.has_ready_times() {
-    is_not_beaten_by(result, replay(shop, first_come(shop, shop.listed_order())))
-      and rushes_as_well_as(shop, result, replay(shop, first_come(shop, shop.listed_order())))
-  }
-
-  claim if has_rush_first(shop, shop.listed_order()) {
-    has_rush_first(shop, result.timetable.order())
-  }
-
+  claim is_measured_against(shop, result, replay(shop, shop.listed_order()))
+  claim stands_up_to_simple_orders(shop, result, shop.listed_order())
   claim keeps_the_lead(shop, result.timetable.order(), shop.listed_order())
-  claim rushes_as_well_as(shop, result, replay(shop, rush.moved_first(shop, shop.listed_order())))
   claim never panics
   claim terminates
 
@@ -99,26 +85,9 @@ pub fn plan(shop: Shop, options: Options = Options {}) -> Plan {
 pub fn plan_from(shop: Shop, order: [Int], options: Options = Options {}) -> Plan fails OrderError {
   claim succeeds == has_each_job_once(order, shop.jobs.size)
   claim if succeeds { is_sound(shop, result) }
-  claim if succeeds { is_compared_with(shop, result, replay(shop, order)) }
-  claim if succeeds and shop.has_due_times() {
-    is_not_beaten_by(result, replay(shop, by_due_time(shop, order)))
-      and rushes_as_well_as(shop, result, replay(shop, by_due_time(shop, order)))
-  }
-
-  claim if succeeds and shop.has_ready_times() {
-    is_not_beaten_by(result, replay(shop, first_come(shop, order)))
-      and rushes_as_well_as(shop, result, replay(shop, first_come(shop, order)))
-  }
-
-  claim if succeeds and has_rush_first(shop, order) {
-    has_rush_first(shop, result.timetable.order())
-  }
-
+  claim if succeeds { is_measured_against(shop, result, replay(shop, order)) }
+  claim if succeeds { stands_up_to_simple_orders(shop, result, order) }
   claim if succeeds { keeps_the_lead(shop, result.timetable.order(), order) }
-  claim if succeeds {
-    rushes_as_well_as(shop, result, replay(shop, rush.moved_first(shop, order)))
-  }
-
   claim never panics
   claim terminates
 
@@ -402,25 +371,33 @@ pub spec fn is_sound(shop: Shop, chosen: Plan) -> Bool fails OrderError {
     and if chosen.is_optimal { is_unbeatable(shop, chosen.timetable.finish) }
 }
 
-// The plan tells the supplied order's finish and lateness, and keeps that order if it ties on both.
-pub spec fn is_planned_from(chosen: Plan, supplied: Timetable) -> Bool {
-  chosen.supplied_finish == supplied.finish
-    and chosen.supplied_lateness == supplied.total_lateness
-    and keeps_on_a_tie(chosen.timetable, supplied)
-}
-
-// The same, except that an order with the rush jobs first wins a tie with one without, and that the
-// supplied order may lose a tie if the jobs arrive in several groups.
-pub spec fn is_compared_with(shop: Shop, chosen: Plan, supplied: Timetable) -> Bool
+// The plan tells the supplied order's finish and lateness. It keeps that order if it ties on both,
+// unless only the plan has the rush jobs first, or the jobs arrive in several groups.
+pub spec fn is_measured_against(shop: Shop, chosen: Plan, supplied: Timetable) -> Bool
     fails OrderError {
   is_hurried =
     has_rush_first(shop, chosen.timetable.order()) and not has_rush_first(shop, supplied.order())
-  if is_hurried or groups.has_several(shop, supplied.order()) {
-    chosen.supplied_finish == supplied.finish
-      and chosen.supplied_lateness == supplied.total_lateness
-  } else {
-    is_planned_from(chosen, supplied)
-  }
+  chosen.supplied_finish == supplied.finish
+    and chosen.supplied_lateness == supplied.total_lateness
+    and (is_hurried
+      or groups.has_several(shop, supplied.order())
+      or keeps_on_a_tie(chosen.timetable, supplied))
+}
+
+// Each simple order is the supplied one with its rush jobs first, and then sorted or not.
+pub spec fn stands_up_to_simple_orders(shop: Shop, chosen: Plan, order: [Int]) -> Bool
+    fails OrderError {
+  has_each_job_once(order, shop.jobs.size)
+    and stands_up_to(shop, chosen, replay(shop, rush.moved_first(shop, order)))
+    and (not shop.has_due_times()
+      or stands_up_to(shop, chosen, replay(shop, by_due_time(shop, order))))
+    and (not shop.has_ready_times()
+      or stands_up_to(shop, chosen, replay(shop, first_come(shop, order))))
+}
+
+// What README.md means by saying that a plan is compared with another order.
+pub spec fn stands_up_to(shop: Shop, chosen: Plan, other: Timetable) -> Bool {
+  is_not_beaten_by(chosen, other) and rushes_as_well_as(shop, chosen, other)
 }
 
 spec fn keeps_on_a_tie(timetable: Timetable, supplied: Timetable) -> Bool {
