@@ -13,16 +13,15 @@ import ./core/replay as replays
 import ./core/report as reports
 import ./core/rules {
   has_each_job_once, has_rush_first, is_earliest, is_no_worse, is_plain_two_stage, is_unbeatable,
-  jobs_of, keeps_rules, keeps_the_lead, tells_lateness,
+  keeps_on_a_tie, keeps_rules, keeps_the_lead, tells_lateness,
 }
 import ./core/shop as shops
 import ./core/timetable as timetables
-import ./search/aim { can_be_scored, score_of }
-import ./search/batches
-import ./search/every_order
-import ./search/greedy { Candidate, jobs_per_round }
+import ./search/contest { best_rush_first }
+import ./search/greedy
 import ./search/groups { InTurn }
 import ./search/johnson
+import ./search/options
 import ./search/rush
 import ./search/simple_orders { by_due_time, first_come }
 
@@ -37,17 +36,7 @@ pub type Delay = timetables.Delay
 pub type DelayKind = timetables.DelayKind
 pub type OrderError = replays.OrderError
 pub type ReportError = reports.ReportError
-
-pub data Options {
-  // How many times the search may take a job out and put it back. Each takes time in proportion to
-  // jobs × stages, or jobs² × stages with due times. With 0, an order is built but not improved.
-  // If the rush jobs can't go first, there are up to two more searches, with as many moves each.
-  // Each group of jobs that's planned alone gets its own too.
-  moves: Size = 50_000,
-
-  // The same shop, order and options always give the same plan. Another seed may find a better one.
-  seed: Int = 0,
-}
+pub type Options = options.Options
 
 pub data Plan {
   // The chosen order's timetable. Its `order()` and `finish` are the answer.
@@ -144,84 +133,16 @@ pub fn report(shop: Shop, timetable: Timetable) -> Text fails ReportError {
 fn choose(shop: Shop, order: [Int], in_turn: InTurn?, options: Options) -> Plan fails OrderError {
   proved require has_each_job_once(order, shop.jobs.size), groups.is_complete(in_turn, shop)
 
-  var chosen = plan_rush_first(shop, order, in_turn, options)
-  if not is_within(chosen.timetable, chosen.supplied_finish, chosen.supplied_lateness) {
-    chosen.timetable = fall_back(shop, order, options)
+  supplied = replay(shop, order)
+  (supplied_finish, supplied_lateness) = (supplied.finish, supplied.total_lateness)
+  best = best_rush_first(shop, supplied, in_turn, options)
+  timetable = if is_within(best, supplied_finish, supplied_lateness) {
+    best
+  } else {
+    fall_back(shop, order, options)
   }
 
-  chosen
-}
-
-// Chooses among the orders that have the rush jobs first. If `order` isn't one of them, the plan
-// may be worse than that.
-fn plan_rush_first(shop: Shop, order: [Int], in_turn: InTurn?, options: Options) -> Plan
-    fails OrderError {
-  proved require has_each_job_once(order, shop.jobs.size), groups.is_complete(in_turn, shop)
-  claim succeeds
-  claim if succeeds {
-    is_replay(shop, result.timetable) and has_rush_first(shop, result.timetable.order())
-  }
-
-  claim if succeeds {
-    result.supplied_finish == replay(shop, order).finish
-      and result.supplied_lateness == replay(shop, order).total_lateness
-  }
-
-  claim if succeeds and in_turn is none and has_rush_first(shop, order) {
-    keeps_on_a_tie(result.timetable, replay(shop, order))
-  }
-
-  claim if succeeds and has_rush_first(shop, order) {
-    is_within(result.timetable, result.supplied_finish, result.supplied_lateness)
-  }
-
-  claim if succeeds {
-    is_not_beaten_by(result, replay(shop, rush.moved_first(shop, order)))
-  }
-
-  claim if succeeds and shop.has_due_times() {
-    is_not_beaten_by(result, replay(shop, by_due_time(shop, order)))
-  }
-
-  claim if succeeds and shop.has_ready_times() {
-    is_not_beaten_by(result, replay(shop, first_come(shop, order)))
-  }
-
-  claim if succeeds { result.is_optimal == is_plain_two_stage(shop) }
-  claim if succeeds and result.is_optimal { is_unbeatable(shop, result.timetable.finish) }
-  claim never panics
-  claim terminates
-
-  var timetable = replay(shop, order)
-  (supplied_finish, supplied_lateness) = (timetable.finish, timetable.total_lateness)
-  if not rush.are_first(shop, order) { timetable = replay(shop, rush.moved_first(shop, order)) }
-  if shop.has_due_times() {
-    timetable = better_of(timetable, replay(shop, by_due_time(shop, order)), supplied_finish)
-  }
-
-  exact = johnson.best_order(shop)
-  is_optimal = exact is not none
-  proposal = exact else search(shop, order, in_turn, timetable, supplied_finish, options)
-  proposed = replay(shop, proposal) catch e { panic("the search lost track of its jobs: {e}") }
-  prove jobs_of(proposed.rows) == proposal
-  prove if is_optimal { is_unbeatable(shop, proposed.finish) } by {
-    johnson.no_order_is_better(shop, proposed)
-  }
-
-  prove if is_optimal { proposed.total_lateness == 0 }
-  spec best_finish = proposed.finish
-  timetable = better_of(timetable, proposed, supplied_finish)
-  if shop.has_ready_times() {
-    timetable = better_of(timetable, replay(shop, first_come(shop, order)), supplied_finish)
-  }
-
-  // The groups in turn are kept on a tie.
-  if in_turn is some(known) and rush.are_first(shop, known.order) {
-    timetable = better_of(replay(shop, known.order), timetable, supplied_finish)
-  }
-
-  prove if is_optimal { timetable.finish <= best_finish }
-  Plan { timetable, supplied_finish, supplied_lateness, is_optimal }
+  Plan { timetable, supplied_finish, supplied_lateness, is_optimal: johnson.is_plain(shop) }
 }
 
 // A plan never finishes later than the supplied order, or has more lateness, even for a rush job.
@@ -291,10 +212,10 @@ fn order_if_marked(shop: Shop, order: [Int], count: Size, options: Options) -> L
 
   // The rush jobs are supplied first, here and in each group, so there's no need to fall back.
   in_turn = groups.run_in_turn(remarked, order, (group, supplied, inner) => {
-    plan_rush_first(group, supplied, inner, options).timetable.order()
+    best_rush_first(group, replay(group, supplied), inner, options).order()
   })
 
-  chosen = plan_rush_first(remarked, order, in_turn, options).timetable.order()
+  chosen = best_rush_first(remarked, replay(remarked, order), in_turn, options).order()
 
   // Both orders get the same timetables in the real shop, so they compare the same way there.
   proof replay_ignores_marks(remarked, shop, order)
@@ -305,58 +226,6 @@ fn order_if_marked(shop: Shop, order: [Int], count: Size, options: Options) -> L
 
 fn is_within(timetable: Timetable, finish: Int, lateness: Int) -> Bool {
   timetable.finish <= finish and timetable.total_lateness <= lateness
-}
-
-fn better_of(take kept: Timetable, take rival: Timetable, cap: Int) -> Timetable {
-  proved require can_be_scored(kept), can_be_scored(rival)
-
-  if score_of(rival).beats(score_of(kept), cap) { rival } else { kept }
-}
-
-// Tries every order if there are enough moves. Otherwise it improves whichever is better of the
-// known order and one that's built afresh, or the groups' if they nest deeply. It then compares
-// that with running the kinds in batches.
-fn search(
-  shop: Shop,
-  order: [Int],
-  in_turn: InTurn?,
-  known: Timetable,
-  cap: Int,
-  options: Options,
-) -> List<Int> fails OrderError {
-  proved require has_each_job_once(order, shop.jobs.size), groups.is_complete(in_turn, shop)
-  proved require has_each_job_once(known.order(), shop.jobs.size), can_be_scored(known)
-  proved require has_rush_first(shop, known.order())
-  claim succeeds and has_each_job_once(result, shop.jobs.size) and has_rush_first(shop, result)
-
-  if every_order.best_order(shop, cap, options.moves) is some(best) { return best }
-
-  (rival, moves) = if in_turn is some(inner)
-      and share_of_moves(options.moves, inner.depth) is some(share)
-      and rush.are_first(shop, inner.order) {
-    (copy inner.order, share)
-  } else {
-    (greedy.build(shop), options.moves)
-  }
-
-  better = better_of(known, replay(shop, rival), cap)
-  start = Candidate { order: better.order(), score: score_of(better) }
-  improved = greedy.improve(shop, start, cap, moves, options.seed).order
-  batched = batches.best_order(shop, order, cap, options.moves) else return improved
-  better_of(replay(shop, improved), replay(shop, batched), cap).order()
-}
-
-// 300 jobs in as many levels of groups took about five times as long as one search with this, and
-// 100 times with a full search at each level. Their orders were about as good.
-const levels_per_share = 4
-
-// Groups can nest about as deep as there are jobs, and each level has had a search. So that the
-// time doesn't multiply, the search of a deep shop carries on from the groups' order with a share
-// of the moves. Returns none if it needs a search of its own, as it does if that share is too small
-// to help.
-fn share_of_moves(moves: Size, depth: Size) -> Size? {
-  share = moves / (1 + depth / levels_per_share)
-  if depth >= levels_per_share and share >= jobs_per_round { share } else { none }
 }
 
 // What every plan promises.
@@ -400,10 +269,6 @@ pub spec fn stands_up_to(shop: Shop, chosen: Plan, other: Timetable) -> Bool {
   is_not_beaten_by(chosen, other) and rushes_as_well_as(shop, chosen, other)
 }
 
-spec fn keeps_on_a_tie(timetable: Timetable, supplied: Timetable) -> Bool {
-  if is_no_worse(supplied, timetable) { timetable == supplied }
-}
-
 // The other timetable is no better than the plan's, unless it finishes after the supplied order.
 pub spec fn is_not_beaten_by(chosen: Plan, other: Timetable) -> Bool {
   other.finish > chosen.supplied_finish or is_no_worse(chosen.timetable, other)
@@ -418,6 +283,5 @@ pub spec fn rushes_as_well_as(shop: Shop, chosen: Plan, other: Timetable) -> Boo
 
 // The timetable has each of the shop's jobs once, and is exactly what replaying its order gives.
 pub spec fn is_replay(shop: Shop, timetable: Timetable) -> Bool fails OrderError {
-  has_each_job_once(timetable.order(), shop.jobs.size)
-    and timetable == replay(shop, timetable.order())
+  replays.is_replay(shop, timetable)
 }

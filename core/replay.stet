@@ -65,6 +65,11 @@ pub fn replay(shop: Shop, order: [Int]) -> Timetable fails OrderError {
   timetable
 }
 
+pub spec fn is_replay(shop: Shop, timetable: Timetable) -> Bool fails OrderError {
+  has_each_job_once(timetable.order(), shop.jobs.size)
+    and timetable == replay(shop, timetable.order())
+}
+
 pub fn check_order(order: [Int], job_count: Size) fails OrderError {
   claim succeeds == has_each_job_once(order, job_count)
 

@@ -162,6 +162,21 @@ pub spec fn is_no_worse(timetable: Timetable, other: Timetable) -> Bool {
     or (timetable.total_lateness == other.total_lateness and timetable.finish <= other.finish)
 }
 
+// The rival is no better, unless it finishes after `cap`.
+pub spec fn is_unbeaten_within(cap: Int, timetable: Timetable, rival: Timetable) -> Bool {
+  rival.finish > cap or is_no_worse(timetable, rival)
+}
+
+// It finishes no later than the supplied timetable, and has no more total lateness.
+pub spec fn is_allowed(timetable: Timetable, supplied: Timetable) -> Bool {
+  timetable.finish <= supplied.finish and timetable.total_lateness <= supplied.total_lateness
+}
+
+// It's the supplied timetable, unless it's better.
+pub spec fn keeps_on_a_tie(timetable: Timetable, supplied: Timetable) -> Bool {
+  if is_no_worse(supplied, timetable) { timetable == supplied }
+}
+
 // No rush job runs after a job that isn't one.
 pub spec fn has_rush_first(shop: Shop, order: [Int]) -> Bool {
   every later in 0..order.size {

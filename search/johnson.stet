@@ -32,7 +32,7 @@ pub fn best_order(shop: Shop) -> List<Int>? {
   order
 }
 
-fn is_plain(shop: Shop) -> Bool {
+pub fn is_plain(shop: Shop) -> Bool {
   claim result == is_plain_two_stage(shop)
 
   [_, second] = shop.stages else return false
