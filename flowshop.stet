@@ -17,11 +17,10 @@ import ./core/rules {
 }
 import ./core/shop as shops
 import ./core/timetable as timetables
-import ./search/contest { best_rush_first }
-import ./search/greedy
-import ./search/groups { InTurn }
+import ./search/groups
 import ./search/johnson
 import ./search/options
+import ./search/planner
 import ./search/rush
 import ./search/simple_orders { by_due_time, first_come }
 
@@ -80,12 +79,10 @@ pub fn plan_from(shop: Shop, order: [Int], options: Options = Options {}) -> Pla
   claim never panics
   claim terminates
 
-  replays.check_order(order, shop.jobs.size)
-  in_turn = groups.run_in_turn(shop, order, (group, supplied, inner) => {
-    choose(group, supplied, inner, options).timetable.order()
-  })
-
-  choose(shop, order, in_turn, options)
+  supplied = replay(shop, order)
+  (supplied_finish, supplied_lateness) = (supplied.finish, supplied.total_lateness)
+  timetable = planner.best_timetable(shop, supplied, options)
+  Plan { timetable, supplied_finish, supplied_lateness, is_optimal: johnson.is_plain(shop) }
 }
 
 // Returns the timetable for an order, which has to have each job's number exactly once.
@@ -115,7 +112,7 @@ pub proof fn replay_ignores_marks(shop: Shop, other: Shop, order: [Int]) {
   claim if differ_only_in_marks(shop, other) and has_each_job_once(order, shop.jobs.size) {
     replay(shop, order) == replay(other, order)
   } by {
-    marks.timetables_agree(shop, other, replay(shop, order), replay(other, order))
+    marks.replays_agree(shop, other, order)
   }
 }
 
@@ -127,105 +124,6 @@ pub fn report(shop: Shop, timetable: Timetable) -> Text fails ReportError {
   claim terminates
 
   reports.report(shop, timetable)
-}
-
-// Plans a shop, given the order that runs its groups in turn.
-fn choose(shop: Shop, order: [Int], in_turn: InTurn?, options: Options) -> Plan fails OrderError {
-  proved require has_each_job_once(order, shop.jobs.size), groups.is_complete(in_turn, shop)
-
-  supplied = replay(shop, order)
-  (supplied_finish, supplied_lateness) = (supplied.finish, supplied.total_lateness)
-  best = best_rush_first(shop, supplied, in_turn, options)
-  timetable = if is_within(best, supplied_finish, supplied_lateness) {
-    best
-  } else {
-    fall_back(shop, order, options)
-  }
-
-  Plan { timetable, supplied_finish, supplied_lateness, is_optimal: johnson.is_plain(shop) }
-}
-
-// A plan never finishes later than the supplied order, or has more lateness, even for a rush job.
-// The search may have missed a way to put the rush jobs first, so this tries a few more orders
-// before it settles for keeping the leading ones first.
-fn fall_back(shop: Shop, order: [Int], options: Options) -> Timetable fails OrderError {
-  proved require has_each_job_once(order, shop.jobs.size)
-  claim succeeds and is_replay(shop, result)
-  claim if succeeds {
-    is_within(result, replay(shop, order).finish, replay(shop, order).total_lateness)
-  }
-
-  claim if succeeds { keeps_the_lead(shop, result.order(), order) }
-  claim if succeeds {
-    has_rush_first(shop, result.order())
-      or groups.has_several(shop, order)
-      or keeps_on_a_tie(result, replay(shop, order))
-  }
-
-  claim never panics
-  claim terminates
-
-  supplied = replay(shop, order)
-
-  // With few moves, the sorted order often finishes too late and the built one has too much
-  // lateness, though an order between the two would do.
-  shortened = replay(shop, greedy.shorten(shop, by_due_time(shop, order), supplied.finish))
-  if is_within(shortened, supplied.finish, supplied.total_lateness) { return shortened }
-
-  unmarked = order_if_marked(shop, order, 0, options)
-  if hurry(shop, unmarked, supplied) is some(hurried) { return hurried }
-
-  leaders = rush.count_leaders(shop, order)
-  led = if leaders == 0 { unmarked } else { order_if_marked(shop, order, leaders, options) }
-  proof rush.leaders_stay(shop, led, order, leaders)
-  hurry(shop, led, supplied) else replay(shop, led)
-}
-
-// Moves the rush jobs to the front. Returns none if that's later than the supplied order, or has
-// more lateness.
-fn hurry(shop: Shop, order: [Int], supplied: Timetable) -> Timetable? fails OrderError {
-  proved require has_each_job_once(order, shop.jobs.size)
-
-  hurried = replay(shop, rush.moved_first(shop, order))
-  if is_within(hurried, supplied.finish, supplied.total_lateness) { hurried } else { none }
-}
-
-// The order that the shop would get if its rush jobs were just the first `count` that are supplied.
-fn order_if_marked(shop: Shop, order: [Int], count: Size, options: Options) -> List<Int>
-    fails OrderError {
-  proved require has_each_job_once(order, shop.jobs.size), count <= order.size
-  claim if succeeds { rush.are_ahead(order[..count], result) }
-  claim succeeds and has_each_job_once(result, shop.jobs.size)
-  claim if succeeds {
-    is_within(replay(shop, result), replay(shop, order).finish, replay(shop, order).total_lateness)
-  }
-
-  claim if succeeds and not groups.has_several(shop, order) {
-    keeps_on_a_tie(replay(shop, result), replay(shop, order))
-  }
-
-  claim never panics
-  claim terminates
-
-  remarked = shops.with_marks(shop, order[..count])
-  proof rush.marked_are_first(remarked, order, count)
-
-  // The rush jobs are supplied first, here and in each group, so there's no need to fall back.
-  in_turn = groups.run_in_turn(remarked, order, (group, supplied, inner) => {
-    best_rush_first(group, replay(group, supplied), inner, options).order()
-  })
-
-  chosen = best_rush_first(remarked, replay(remarked, order), in_turn, options).order()
-
-  // Both orders get the same timetables in the real shop, so they compare the same way there.
-  proof replay_ignores_marks(remarked, shop, order)
-  proof replay_ignores_marks(remarked, shop, chosen)
-  proof groups.marks_are_ignored(remarked, shop, order)
-  chosen
-}
-
-fn is_within(timetable: Timetable, finish: Int, lateness: Int) -> Bool {
-  timetable.finish <= finish and timetable.total_lateness <= lateness
 }
 
 // What every plan promises.

@@ -1,7 +1,10 @@
 // Why marking a job as a rush job changes neither a shop's limits nor any of its timetables.
 
 import ./budget { stage_total, totals_fit }
-import ./rules { have_same_order, is_earliest, is_no_later, keeps_rules, tells_lateness }
+import ./replay { replay }
+import ./rules {
+  has_each_job_once, have_same_order, is_earliest, is_no_later, keeps_rules, tells_lateness,
+}
 import ./shop { Job, Shop, Stage }
 import ./timetable { Timetable }
 
@@ -26,8 +29,15 @@ pub proof fn totals_still_fit(stages: [Stage], jobs: [Job], others: [Job]) {
   }
 }
 
+pub proof fn replays_agree(shop: Shop, other: Shop, order: [Int]) {
+  require differ_only_in_marks(shop, other), has_each_job_once(order, shop.jobs.size)
+  claim replay(shop, order) == replay(other, order)
+
+  timetables_agree(shop, other, replay(shop, order), replay(other, order))
+}
+
 // Each timetable keeps the other shop's rules too, so neither does anything sooner than the other.
-pub proof fn timetables_agree(shop: Shop, other: Shop, ours: Timetable, theirs: Timetable) {
+proof fn timetables_agree(shop: Shop, other: Shop, ours: Timetable, theirs: Timetable) {
   require differ_only_in_marks(shop, other), have_same_order(ours.rows, theirs.rows)
   require keeps_rules(shop, ours), is_earliest(shop, ours), tells_lateness(shop, ours)
   require keeps_rules(other, theirs), is_earliest(other, theirs), tells_lateness(other, theirs)

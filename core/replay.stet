@@ -70,7 +70,7 @@ pub spec fn is_replay(shop: Shop, timetable: Timetable) -> Bool fails OrderError
     and timetable == replay(shop, timetable.order())
 }
 
-pub fn check_order(order: [Int], job_count: Size) fails OrderError {
+fn check_order(order: [Int], job_count: Size) fails OrderError {
   claim succeeds == has_each_job_once(order, job_count)
 
   var is_listed = List.filled(job_count, false)

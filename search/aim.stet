@@ -17,6 +17,11 @@ pub fn score_of(timetable: Timetable) -> Score {
   Score { lateness: timetable.total_lateness, finish: timetable.finish }
 }
 
+// A plan may never finish later than the supplied order, or have more lateness.
+pub fn Score.is_within(self, supplied: Score) -> Bool {
+  @finish <= supplied.finish and @lateness <= supplied.lateness
+}
+
 // `cap` is the supplied order's finish. Among orders that finish by then, the least lateness wins,
 // and then the earliest finish. A search may pass through others, which are worse the later they
 // finish.

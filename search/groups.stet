@@ -90,5 +90,5 @@ pub proof fn marks_are_ignored(shop: Shop, other: Shop, order: [Int]) {
     order,
     (job, rival) => is_ready_sooner(shop, job, rival),
   )
-  marks.timetables_agree(shop, other, replay(shop, arrivals), replay(other, arrivals))
+  marks.replays_agree(shop, other, arrivals)
 }
