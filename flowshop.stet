@@ -81,7 +81,7 @@ pub fn plan_from(shop: Shop, order: [Int], options: Options = Options {}) -> Pla
 
   supplied = replay(shop, order)
   (supplied_finish, supplied_lateness) = (supplied.finish, supplied.total_lateness)
-  timetable = planner.best_timetable(shop, supplied, options)
+  timetable = planner.best_timetable(shop, order, supplied, options)
   Plan { timetable, supplied_finish, supplied_lateness, is_optimal: johnson.is_plain(shop) }
 }
 

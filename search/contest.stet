@@ -34,27 +34,29 @@ fn Contest.enter(edit self, take rival: Timetable, tie: Tie) {
   if takes_the_lead { @leader = rival }
 }
 
-// The best timetable that's found with the rush jobs first. If the supplied order doesn't have them
-// first, this may finish later than that does, or have more lateness.
+// The best timetable that's found with the rush jobs first. `supplied` is the timetable of `order`.
+// If that doesn't have them first, the result may finish later, or have more lateness.
 pub fn best_rush_first(
   shop: Shop,
+  order: [Int],
   take supplied: Timetable,
   in_turn: InTurn?,
   options: Options,
 ) -> Timetable fails OrderError {
-  proved require is_replay(shop, supplied), groups.is_complete(in_turn, shop)
-  spec given = old supplied
+  proved require has_each_job_once(order, shop.jobs.size), supplied == replay(shop, order)
+  proved require groups.is_complete(in_turn, shop)
   claim succeeds and is_replay(shop, result) and has_rush_first(shop, result.order())
-  claim if succeeds and has_rush_first(shop, given.order()) {
-    is_allowed(result, given) and (in_turn is not none or keeps_on_a_tie(result, given))
+  claim if succeeds and has_rush_first(shop, order) { is_allowed(result, replay(shop, order)) }
+  claim if succeeds and has_rush_first(shop, order) and in_turn is none {
+    keeps_on_a_tie(result, replay(shop, order))
   }
 
-  claim if succeeds { is_unbeaten_by_simple_orders(shop, result, given) }
+  claim if succeeds { is_unbeaten_by_simple_orders(shop, order, result) }
   claim if succeeds and is_plain_two_stage(shop) { is_unbeatable(shop, result.finish) }
   claim never panics
   claim terminates
 
-  (order, cap) = (supplied.order(), supplied.finish)
+  cap = supplied.finish
   var contest = Contest { leader: supplied, cap }
   if not rush.are_first(shop, order) {
     contest.leader = replay(shop, rush.moved_first(shop, order))
@@ -148,14 +150,11 @@ fn share_of_moves(moves: Size, depth: Size) -> Size? {
 }
 
 // None of the simple orders is better, unless it finishes after the supplied one.
-pub spec fn is_unbeaten_by_simple_orders(
-  shop: Shop,
-  timetable: Timetable,
-  supplied: Timetable,
-) -> Bool fails OrderError {
-  (order, cap) = (supplied.order(), supplied.finish)
-  has_each_job_once(order, shop.jobs.size)
-    and is_unbeaten_within(cap, timetable, replay(shop, rush.moved_first(shop, order)))
+spec fn is_unbeaten_by_simple_orders(shop: Shop, order: [Int], timetable: Timetable) -> Bool
+    fails OrderError {
+  if not has_each_job_once(order, shop.jobs.size) { return false }
+  cap = replay(shop, order).finish
+  is_unbeaten_within(cap, timetable, replay(shop, rush.moved_first(shop, order)))
     and (not shop.has_due_times()
       or is_unbeaten_within(cap, timetable, replay(shop, by_due_time(shop, order))))
     and (not shop.has_ready_times()

@@ -17,40 +17,48 @@ import ./options { Options }
 import ./rush
 import ./simple_orders { by_due_time }
 
-pub fn best_timetable(shop: Shop, take supplied: Timetable, options: Options) -> Timetable
-    fails OrderError {
-  proved require is_replay(shop, supplied)
+// Here and below, `supplied` is the timetable of `order`.
+pub fn best_timetable(
+  shop: Shop,
+  order: [Int],
+  take supplied: Timetable,
+  options: Options,
+) -> Timetable fails OrderError {
+  proved require has_each_job_once(order, shop.jobs.size), supplied == replay(shop, order)
 
-  groups_then_whole(shop, supplied, options, best_allowed)
+  groups_then_whole(shop, order, supplied, options, best_allowed)
 }
 
 // Uses `choose` for each group alone, and then for the whole shop, given the groups in turn.
 fn groups_then_whole(
   shop: Shop,
+  order: [Int],
   take supplied: Timetable,
   options: Options,
-  choose: fn(Shop, take Timetable, InTurn?, Options) -> Timetable fails OrderError,
+  choose: fn(Shop, [Int], take Timetable, InTurn?, Options) -> Timetable fails OrderError,
 ) -> Timetable fails OrderError {
-  proved require is_replay(shop, supplied)
+  proved require has_each_job_once(order, shop.jobs.size), supplied == replay(shop, order)
 
-  in_turn = groups.run_in_turn(shop, supplied.order(), (group, order, inner) => {
-    choose(group, replay(group, order), inner, options).order()
+  in_turn = groups.run_in_turn(shop, order, (group, members, inner) => {
+    choose(group, members, replay(group, members), inner, options).order()
   })
 
-  choose(shop, supplied, in_turn, options)
+  choose(shop, order, supplied, in_turn, options)
 }
 
 // A plan never finishes later than the supplied order, or has more lateness, even for a rush job.
 fn best_allowed(
   shop: Shop,
+  order: [Int],
   take supplied: Timetable,
   in_turn: InTurn?,
   options: Options,
 ) -> Timetable fails OrderError {
-  proved require is_replay(shop, supplied), groups.is_complete(in_turn, shop)
+  proved require has_each_job_once(order, shop.jobs.size), supplied == replay(shop, order)
+  proved require groups.is_complete(in_turn, shop)
 
-  (order, limits) = (supplied.order(), score_of(supplied))
-  best = best_rush_first(shop, supplied, in_turn, options)
+  limits = score_of(supplied)
+  best = best_rush_first(shop, order, supplied, in_turn, options)
   if score_of(best).is_within(limits) { best } else { fall_back(shop, order, limits, options) }
 }
 
@@ -111,7 +119,8 @@ fn order_if_marked(shop: Shop, order: [Int], count: Size, options: Options) -> L
   proof rush.marked_are_first(remarked, order, count)
 
   // The rush jobs are supplied first, here and in each group, so there's no need to fall back.
-  chosen = groups_then_whole(remarked, replay(remarked, order), options, best_rush_first).order()
+  supplied = replay(remarked, order)
+  chosen = groups_then_whole(remarked, order, supplied, options, best_rush_first).order()
 
   // Both orders get the same timetables in the real shop, so they compare the same way there.
   proof marks.replays_agree(remarked, shop, order)
