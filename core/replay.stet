@@ -31,6 +31,7 @@ pub fn replay(shop: Shop, order: [Int]) -> Timetable fails OrderError {
   claim if succeeds { result.order() == order and keeps_rules(shop, result) }
   claim if succeeds { is_earliest(shop, result) and are_prompt(shop, result.rows) }
   claim if succeeds { tells_lateness(shop, result) }
+  claim if succeeds { result.finish >= 0 and result.total_lateness >= 0 }
   claim never panics
   claim terminates
 

@@ -51,7 +51,18 @@ pub fn best_rush_first(
     keeps_on_a_tie(result, replay(shop, order))
   }
 
-  claim if succeeds { is_unbeaten_by_simple_orders(shop, order, result) }
+  claim if succeeds {
+    is_unbeaten_within(old supplied.finish, result, replay(shop, rush.moved_first(shop, order)))
+  }
+
+  claim if succeeds and shop.has_due_times() {
+    is_unbeaten_within(old supplied.finish, result, replay(shop, by_due_time(shop, order)))
+  }
+
+  claim if succeeds and shop.has_ready_times() {
+    is_unbeaten_within(old supplied.finish, result, replay(shop, first_come(shop, order)))
+  }
+
   claim if succeeds and is_plain_two_stage(shop) { is_unbeatable(shop, result.finish) }
   claim never panics
   claim terminates
@@ -147,16 +158,4 @@ const levels_per_share = 4
 fn share_of_moves(moves: Size, depth: Size) -> Size? {
   share = moves / (1 + depth / levels_per_share)
   if depth >= levels_per_share and share >= jobs_per_round { share } else { none }
-}
-
-// None of the simple orders is better, unless it finishes after the supplied one.
-spec fn is_unbeaten_by_simple_orders(shop: Shop, order: [Int], timetable: Timetable) -> Bool
-    fails OrderError {
-  if not has_each_job_once(order, shop.jobs.size) { return false }
-  cap = replay(shop, order).finish
-  is_unbeaten_within(cap, timetable, replay(shop, rush.moved_first(shop, order)))
-    and (not shop.has_due_times()
-      or is_unbeaten_within(cap, timetable, replay(shop, by_due_time(shop, order))))
-    and (not shop.has_ready_times()
-      or is_unbeaten_within(cap, timetable, replay(shop, first_come(shop, order))))
 }

@@ -27,6 +27,8 @@ pub fn as_they_arrive(shop: Shop, order: [Int]) -> List<Int> {
 // First come, first served, with the rush jobs then moved to the front.
 pub fn first_come(shop: Shop, order: [Int]) -> List<Int> {
   proved require every job in order { 0 <= job < shop.jobs.size }
+  claim is_permutation(result, order) and has_rush_first(shop, result)
+  claim never panics
 
   rush.moved_first(shop, as_they_arrive(shop, order))
 }
