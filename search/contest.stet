@@ -2,8 +2,8 @@
 
 import ../core/replay { OrderError, is_replay, replay }
 import ../core/rules {
-  has_rush_first, is_allowed, is_plain_two_stage, is_unbeatable, is_unbeaten_within, jobs_of,
-  has_each_job_once, keeps_on_a_tie,
+  has_each_job_once, has_rush_first, is_allowed, is_plain_two_stage, is_unbeatable,
+  is_unbeaten_within, jobs_of, keeps_on_a_tie,
 }
 import ../core/shop { Shop }
 import ../core/timetable { Timetable }

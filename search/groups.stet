@@ -53,11 +53,8 @@ pub fn run_in_turn(
       some(InTurn { order: running.member_order(jobs), depth })
     }
 
-    running.set_member_order(
-      jobs,
-      order_alone(alone, supplied.member_order(jobs), inner),
-      span.from,
-    )
+    chosen = order_alone(alone, supplied.member_order(jobs), inner)
+    running.set_member_order(jobs, chosen, span.from)
   }
 
   // In the whole shop, each job is its own member.
