@@ -5,12 +5,9 @@
 
 import flowshop { Job, Shop, Stage }
 import random
+import ../tests/fixtures { draw }
 
 type Mix = plain | mixed | promised
-
-fn draw(edit rng: random.Rng, count: Size) -> List<Int> {
-  List.filled_by(count, _ => rng.between(1, 99))
-}
 
 fn random_shop(job_count: Size, stage_count: Size, room: Int?, mix: Mix) -> Shop {
   is_mixed = mix is :mixed
@@ -18,12 +15,12 @@ fn random_shop(job_count: Size, stage_count: Size, room: Int?, mix: Mix) -> Shop
   stages = List.filled_by(stage_count, at => Stage {
     name: "stage {at}",
     room_before: if at == 0 { none } else { room },
-    changeovers: List.filled_by(if is_mixed { 10 } else { 0 }, _ => draw(edit rng, 10)),
+    changeovers: List.filled_by(if is_mixed { 10 } else { 0 }, _ => draw(edit rng, 10, 1, 99)),
   })
 
   jobs = List.filled_by(job_count, at => Job {
     name: "job {at}",
-    times: draw(edit rng, stage_count),
+    times: draw(edit rng, stage_count, 1, 99),
     kind: rng.below(10),
     can_wait: not is_mixed or at % 10 != 0,
     due: if mix is :promised { rng.below(50 * (job_count + stage_count)) } else { none },

@@ -2,12 +2,9 @@
 
 import flowshop { Job, Options, Shop, Stage }
 import random
+import ../tests/fixtures { draw, hundred_equal_jobs }
 
 data Wrong { what: Text }
-
-fn draw(edit rng: random.Rng, count: Size) -> List<Int> {
-  List.filled_by(count, _ => rng.between(1, 99))
-}
 
 fn check(shop: Shop, options: Options, expect_optimal: Bool) {
   plan = flowshop.plan(shop, options)
@@ -20,27 +17,14 @@ fn check(shop: Shop, options: Options, expect_optimal: Bool) {
 
 // With the default options, a hundred jobs that are listed latest due first are reversed.
 fn check_promises() {
-  jobs = List.filled_by(100, at => Job {
-    name: "job {at}",
-    times: List.filled(5, 10),
-    due: 1040 - 10 * at,
-  })
-
-  shop = Shop(List.filled(5, Stage { name: "stage" }), jobs)
+  shop = hundred_equal_jobs(is_promised: true, rush: [])
   timetable = flowshop.plan(shop).timetable
   if timetable.order() != shop.listed_order().reversed() { fail Wrong { what: "a job is late" } }
 }
 
 // With the default options, two rush jobs in a hundred go first.
 fn check_rush(is_promised: Bool, lateness: Int) {
-  jobs = List.filled_by(100, at => Job {
-    name: "job {at}",
-    times: List.filled(5, 10),
-    due: if is_promised { 1040 - 10 * at } else { none },
-    is_rush: at is 20 | 70,
-  })
-
-  timetable = flowshop.plan(Shop(List.filled(5, Stage { name: "stage" }), jobs)).timetable
+  timetable = flowshop.plan(hundred_equal_jobs(is_promised, rush: [20, 70])).timetable
   if timetable.order()[..2].sorted() != [20, 70] { fail Wrong { what: "a rush job isn't first" } }
   if (timetable.total_lateness, timetable.finish) != (lateness, 1040) {
     fail Wrong { what: "not the best order behind the rush jobs" }
@@ -68,13 +52,13 @@ fn check_nine_jobs(rush: [Int]) {
   stages = List.filled_by(3, at => Stage {
     name: "stage {at}",
     room_before: if at == 0 { none } else { at - 1 },
-    changeovers: List.filled_by(9, _ => draw(edit rng, 9)),
+    changeovers: List.filled_by(9, _ => draw(edit rng, 9, 1, 99)),
     free: rng.below(200),
   })
 
   jobs = List.filled_by(9, at => Job {
     name: "job {at}",
-    times: draw(edit rng, 3),
+    times: draw(edit rng, 3, 1, 99),
     kind: at,
     ready: rng.below(400),
     due: rng.below(1000),
@@ -103,18 +87,18 @@ fn main() {
   stages = List.filled_by(20, at => Stage {
     name: "stage {at}",
     room_before: if at % 5 == 0 { none } else { (at % 5 - 1).pow(2) },
-    changeovers: List.filled_by(500, _ => draw(edit rng, 500)),
+    changeovers: List.filled_by(500, _ => draw(edit rng, 500, 1, 99)),
   })
 
   jobs = List.filled_by(500, at => Job {
     name: "job {at}",
-    times: draw(edit rng, 20),
+    times: draw(edit rng, 20, 1, 99),
     kind: at,
     can_wait: at % 10 != 0,
   })
 
   check(Shop(stages, jobs), Options { moves: 2000 }, false)
 
-  pairs = List.filled_by(200_000, at => Job { name: "job {at}", times: draw(edit rng, 2) })
+  pairs = List.filled_by(200_000, at => Job { name: "job {at}", times: draw(edit rng, 2, 1, 99) })
   check(Shop([Stage { name: "first" }, Stage { name: "second" }], pairs), Options {}, true)
 }

@@ -1,7 +1,8 @@
 import flowshop { Job, Options, Shop, Stage, plan, plan_from }
 import random
+import ./fixtures { draw }
 import ./model
-import ./samples { draw, each_timing, shuffled, stands_up_to, with_rush }
+import ./samples { each_timing, shuffled, stands_up_to, with_rush }
 
 fn ten_of_each_kind(stage_count: Size, changeovers: List<List<Int>>, time: Int) -> Shop {
   jobs = List.filled_by(10 * changeovers.size, at => Job {
@@ -51,13 +52,13 @@ fn shop_with_kinds(seed: Int, kind_count: Size, job_count: Size) -> Shop {
     changeovers: List.filled_by(8, from => {
       List.filled_by(8, to => if from == to { 0 } else { rng.between(10, 90) })
     }),
-    setups: if rng.chance(0.3) { draw(edit rng, 8, 90) } else { [] },
+    setups: if rng.chance(0.3) { draw(edit rng, 8, 0, 90) } else { [] },
   })
 
   kinds = shuffled(seed, 8)
   jobs = List.filled_by(job_count, at => Job {
     name: "job {at}",
-    times: draw(edit rng, stages.size, 5),
+    times: draw(edit rng, stages.size, 0, 5),
     kind: kinds[at % kind_count],
     can_wait: rng.chance(0.9),
   })

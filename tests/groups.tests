@@ -4,8 +4,8 @@ import ../search/aim { score_of }
 import ../search/greedy { Candidate }
 import ./model
 import ./samples {
-  groups_in_turn, misleading_shop, mixed_shop, outcome, shuffled, stands_up_to, with_due_times,
-  with_late_starts, with_rush, with_some_rush,
+  groups_in_turn, misleading_shop, mixed_shop, outcome, print_shop, shuffled, stands_up_to,
+  with_due_times, with_late_starts, with_rush, with_some_rush,
 }
 
 fn ends(timetable: Timetable) -> List<Int> {
@@ -13,15 +13,9 @@ fn ends(timetable: Timetable) -> List<Int> {
 }
 
 test "a job that arrives tomorrow doesn't change today's plan" {
-  stages = [Stage { name: "press" }, Stage { name: "bindery", room_before: 0 }]
-  jobs = [
-    Job { name: "Posters", times: [25, 5] },
-    Job { name: "Manual", times: [20, 30] },
-    Job { name: "Menus", times: [5, 15], can_wait: false },
-    Job { name: "Cards", times: [5, 5], ready: 1440 },
-  ]
-
-  chosen = plan(Shop(stages, jobs))
+  today = print_shop()
+  cards = Job { name: "Cards", times: [5, 5], ready: 1440 }
+  chosen = plan(Shop(today.stages, today.jobs + [cards]))
   expect chosen.timetable.order() == [2, 1, 0, 3] and ends(chosen.timetable) == [20, 55, 60, 1450]
   expect chosen.supplied_finish == 1450
 }

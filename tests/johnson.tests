@@ -1,9 +1,9 @@
-import flowshop { Job, Options, Shop, Stage, plan, plan_from }
+import flowshop { Job, Shop, Stage, plan, plan_from }
 import random
+import ./fixtures { draw }
 import ./model
-import ./samples { JobCount, draw, shop_of, shuffled, with_rush }
+import ./samples { JobCount, no_search, shop_of, shuffled, with_rush }
 
-const no_search = Options { moves: 0 }
 const textbook: List<List<Int>> = [[4, 5], [4, 1], [30, 4], [6, 30], [2, 3]]
 
 test "the example from Johnson's paper" {
@@ -24,7 +24,7 @@ test "no order beats Johnson's, even if the room is only just large enough" (
 ) {
   var rng = random.new(seed)
   job_count = rng.between(1, 5)
-  times = List.filled_by(job_count, _ => draw(edit rng, 2, 9))
+  times = List.filled_by(job_count, _ => draw(edit rng, 2, 0, 9))
   shop = shop_of(times, if is_limited { job_count - 1 } else { none })
   chosen = plan(shop, no_search)
   expect chosen.is_optimal and chosen.timetable.finish == model.best_finish(shop)
@@ -49,7 +49,7 @@ test "no order of up to 12 jobs beats the plan, whichever order was supplied" (
   job_count: JobCount,
 ) {
   var rng = random.new(seed)
-  times = List.filled_by(max(job_count, 1), _ => draw(edit rng, 2, 30))
+  times = List.filled_by(max(job_count, 1), _ => draw(edit rng, 2, 0, 30))
   chosen = plan_from(shop_of(times), shuffled(seed, times.size), no_search)
   expect chosen.is_optimal and chosen.timetable.finish == best_by_sets(times)
 }

@@ -2,7 +2,7 @@ import flowshop { Job, Options, Shop, Stage, plan, plan_from, replay, report }
 import ../search/every_order
 import ./model
 import ./samples {
-  JobCount, each_timing, misleading_shop, mixed_shop, shop_of, shuffled, stands_up_to,
+  JobCount, each_timing, misleading_shop, mixed_shop, no_search, shop_of, shuffled, stands_up_to,
   taillard_shop, with_due_times, with_late_starts, with_some_rush,
 }
 
@@ -56,7 +56,7 @@ test "a plan is what the model gives, and is never later" (
 
 test "the search reaches the known optimum of Taillard's first shop, and a seed repeats" {
   shop = taillard_shop(873_654_221, 20, 5)
-  expect plan(shop, Options { moves: 0 }).timetable.finish == 1286
+  expect plan(shop, no_search).timetable.finish == 1286
   chosen = plan(shop, Options { moves: 5000 })
   expect chosen.timetable.finish == 1278
   expect plan(shop, Options { moves: 5000 }) == chosen
@@ -155,7 +155,7 @@ test "equal jobs that arrive steadily run as they arrive" {
   })
 
   shop = Shop(List.filled(stage_count, Stage { name: "stage" }), jobs)
-  timetable = plan(shop, each(Options {}, Options { moves: 0 })).timetable
+  timetable = plan(shop, each(Options {}, no_search)).timetable
   expect timetable.finish == finish
     and timetable.order() == model.as_they_arrive(shop, shop.listed_order())
 }

@@ -1,11 +1,11 @@
 import flowshop { Job, Options, Shop, Stage, plan, plan_from, report }
+import ./fixtures { hundred_equal_jobs }
 import ./model
 import ./samples {
-  JobCount, all_replays, each_timing, is_within, misleading_shop, mixed_shop, outcome, print_shop,
-  shuffled, taillard_shop, winner_of_tie, with_due_times, with_late_starts, with_some_rush,
+  JobCount, all_replays, each_timing, is_within, misleading_shop, mixed_shop, no_search, outcome,
+  promised_print_shop, shuffled, taillard_shop, winner_of_tie, with_due_times, with_late_starts,
+  with_some_rush,
 }
-
-const no_search = Options { moves: 0 }
 
 test "a promise comes before an earlier finish, but never makes the finish later" {
   jobs = [Job { name: "A", times: [6, 1], due: 7 }, Job { name: "B", times: [1, 6] }]
@@ -21,7 +21,7 @@ test "a promise comes before an earlier finish, but never makes the finish later
 }
 
 test "a plan has the least lateness of the orders that finish in time" {
-  chosen = plan(print_shop())
+  chosen = plan(promised_print_shop())
   expect chosen.supplied_finish == 90 and chosen.supplied_lateness == 55
   expect outcome(chosen.timetable) == (15, 80)
   expect chosen.timetable.order() is [0, 2, 1] | [2, 0, 1]
@@ -60,18 +60,12 @@ test "a few jobs get the best of all the orders that finish no later than the su
 
 test "the supplied order is kept if it ties on both lateness and finish" {
   order = each([0, 2, 1], [2, 0, 1])
-  timetable = plan_from(print_shop(), order).timetable
+  timetable = plan_from(promised_print_shop(), order).timetable
   expect timetable.order() == order and outcome(timetable) == (15, 80)
 }
 
 test "a hundred jobs that are listed latest due first are reversed" {
-  jobs = List.filled_by(100, at => Job {
-    name: "job {at}",
-    times: List.filled(5, 10),
-    due: 1040 - 10 * at,
-  })
-
-  shop = Shop(List.filled(5, Stage { name: "stage" }), jobs)
+  shop = hundred_equal_jobs(is_promised: true, rush: [])
   chosen = plan(shop, each(no_search, Options { moves: 200 }))
   expect chosen.supplied_finish == 1040 and chosen.supplied_lateness == 25_000
   expect chosen.timetable.order() == shop.listed_order().reversed()

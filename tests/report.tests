@@ -1,6 +1,6 @@
 import flowshop { Delay, Job, Options, ReportError, Shop, Stage, plan, replay, report }
 import ./model
-import ./samples { JobCount, each_timing, mixed_shop, print_shop, shop_of, shuffled }
+import ./samples { JobCount, each_timing, mixed_shop, promised_print_shop, shop_of, shuffled }
 
 test "a report shows the work, and then who waits and who blocks" {
   shop = shop_of([[1, 5], [1, 5], [1, 5]], 1)
@@ -40,7 +40,7 @@ test "a name can't add a line to a report, or put its columns out of line" {
 }
 
 test "a report lists the late jobs in running order, and then their total" {
-  shop = print_shop()
+  shop = promised_print_shop()
   expect report(shop, replay(shop, [1, 0, 2])) == """
     Job      press  bindery
     Manual   0-20   20-50

@@ -1,26 +1,16 @@
 import flowshop { Job, Options, Shop, Stage, Timetable, plan, plan_from, replay, report }
+import ./fixtures { hundred_equal_jobs }
 import ./model
 import ./samples {
-  JobCount, all_replays, each_timing, is_within, misleading_shop, mixed_shop, outcome, shop_of,
-  shuffled, winner_of_tie, with_rush, with_some_rush,
+  JobCount, all_replays, each_timing, is_within, misleading_shop, mixed_shop, no_search, outcome,
+  print_shop, shop_of, shuffled, winner_of_tie, with_rush, with_some_rush,
 }
-
-const no_search = Options { moves: 0 }
 
 fn spans(timetable: Timetable) -> List<Text> {
   timetable.rows.map(row => row.visits.map(visit => "{visit.start}-{visit.end}").join(", "))
 }
 
-fn rush_manual_shop() -> Shop {
-  stages = [Stage { name: "press" }, Stage { name: "bindery", room_before: 0 }]
-  jobs = [
-    Job { name: "Posters", times: [25, 5] },
-    Job { name: "Manual", times: [20, 30], is_rush: true },
-    Job { name: "Menus", times: [5, 15], can_wait: false },
-  ]
-
-  Shop(stages, jobs)
-}
+fn rush_manual_shop() -> Shop { with_rush(print_shop(), [1]) }
 
 test "a replay runs a rush job where it's told to" {
   shop = rush_manual_shop()
@@ -47,7 +37,7 @@ test "a plan runs a rush job first" {
 }
 
 test "a new mark does nothing to an earlier plan's order, unless that job is supplied first" {
-  unmarked = with_rush(rush_manual_shop(), [])
+  unmarked = print_shop()
   earlier = plan(unmarked).timetable
   expect earlier.order() == [2, 1, 0] and earlier.finish == 60
 
@@ -106,14 +96,7 @@ test "the others wait for a rush job that isn't ready" {
 
 test "two rush jobs in a hundred go first, even with no moves" {
   is_promised = each(false, true)
-  jobs = List.filled_by(100, at => Job {
-    name: "job {at}",
-    times: List.filled(5, 10),
-    due: if is_promised { 1040 - 10 * at } else { none },
-    is_rush: at is 20 | 70,
-  })
-
-  shop = Shop(List.filled(5, Stage { name: "stage" }), jobs)
+  shop = hundred_equal_jobs(is_promised, rush: [20, 70])
   timetable = plan(shop, each(no_search, Options { moves: 200 })).timetable
   expect timetable.order()[..2].sorted() == [20, 70] and timetable.finish == 1040
   expect timetable.total_lateness == if is_promised { 1070 } else { 0 }

@@ -2,9 +2,12 @@
 
 import flowshop { Job, Options, Plan, Shop, Stage, Timetable, plan_from, replay }
 import random
+import ./fixtures { draw }
 import ./model
 
 pub type JobCount = Int where 0 <= it <= 12
+
+pub const no_search = Options { moves: 0 }
 
 // A shop with some mix of rooms, changeovers and jobs that can't wait. Its times are small, so that
 // ties and zeros are common.
@@ -15,16 +18,16 @@ pub fn mixed_shop(seed: Int, job_count: Size) -> Shop {
   for at in 0..stage_count {
     var stage = Stage { name: "stage {at}" }
     if at > 0 and rng.chance(0.8) { stage.room_before = rng.below(5) }
-    if rng.chance(0.3) { stage.setups = draw(edit rng, kinds, 9) }
+    if rng.chance(0.3) { stage.setups = draw(edit rng, kinds, 0, 9) }
     if rng.chance(0.4) {
-      for _ in 0..kinds { stage.changeovers.push(draw(edit rng, kinds, 9)) }
+      for _ in 0..kinds { stage.changeovers.push(draw(edit rng, kinds, 0, 9)) }
     }
 
     stages.push(stage)
   }
 
   // Large rooms only fill up if some stages are much slower than others.
-  longest = draw(edit rng, stage_count, 4).map(n => 1 + n * n)
+  longest = draw(edit rng, stage_count, 0, 4).map(n => 1 + n * n)
   hurry = F64(rng.below(4)).powi(2) / 12.0
   for at in 0..job_count {
     times = longest.map(limit => rng.between(0, limit))
@@ -96,12 +99,12 @@ pub fn misleading_shop(seed: Int, job_count: Size) -> Shop {
   stages = List.filled_by(3, at => Stage {
     name: "stage {at}",
     room_before: if at == 0 { none } else { rng.below(3) },
-    changeovers: List.filled_by(job_count, _ => draw(edit rng, job_count, 99)),
+    changeovers: List.filled_by(job_count, _ => draw(edit rng, job_count, 0, 99)),
   })
 
   jobs = List.filled_by(job_count, at => Job {
     name: "job {at}",
-    times: draw(edit rng, 3, 3),
+    times: draw(edit rng, 3, 0, 3),
     kind: at,
     can_wait: rng.chance(0.7),
   })
@@ -117,7 +120,7 @@ pub fn batched_shop(seed: Int, job_count: Size) -> Shop {
     name: "stage {at}",
     room_before: if at == 0 { none } else { rng.between(0, job_count) / rng.between(1, 4) },
     changeovers: [[0, rng.below(200)], [rng.below(200), 0]],
-    setups: draw(edit rng, 2, if rng.chance(0.5) { 0 } else { 500 }),
+    setups: draw(edit rng, 2, 0, if rng.chance(0.5) { 0 } else { 500 }),
   })
 
   jobs = List.filled_by(job_count, at => {
@@ -140,26 +143,30 @@ pub fn shop_of(times: List<List<Int>>, room: Int? = none) -> Shop {
   Shop(stages, jobs) catch e { panic("{e}") }
 }
 
-// Three promised print runs, which can't all be on time.
+// The example in README.md.
 pub fn print_shop() -> Shop {
   stages = [Stage { name: "press" }, Stage { name: "bindery", room_before: 0 }]
   jobs = [
-    Job { name: "Posters", times: [25, 5], due: 30 },
-    Job { name: "Manual", times: [20, 30], due: 70 },
-    Job { name: "Menus", times: [5, 15], can_wait: false, due: 40 },
+    Job { name: "Posters", times: [25, 5] },
+    Job { name: "Manual", times: [20, 30] },
+    Job { name: "Menus", times: [5, 15], can_wait: false },
   ]
 
   Shop(stages, jobs) catch e { panic("{e}") }
+}
+
+// The same three print runs, which can't all be on time.
+pub fn promised_print_shop() -> Shop {
+  shop = print_shop()
+  dues = [30, 70, 40]
+  jobs = List.filled_by(3, at => Job { ..shop.jobs[at], due: dues[at] })
+  Shop(shop.stages, jobs) catch e { panic("{e}") }
 }
 
 pub fn shuffled(seed: Int, job_count: Size) -> List<Int> {
   var order = List.filled_by(job_count, job => Int(job)), rng = random.stream(seed, 1)
   rng.shuffle(edit order)
   order
-}
-
-pub fn draw(edit rng: random.Rng, count: Int, largest: Int) -> List<Int> {
-  List.filled_by(count, _ => rng.between(0, largest))
 }
 
 // One of Taillard's benchmark shops, from the seed and the generator in his 1993 paper.
