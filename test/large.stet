@@ -2,6 +2,7 @@
 
 import flowshop { Job, Options, Shop, Stage }
 import random
+import ../tests/brute_force { best_outcome, outcome }
 import ../tests/fixtures { draw, hundred_equal_jobs }
 
 data Wrong { what: Text }
@@ -26,25 +27,9 @@ fn check_promises() {
 fn check_rush(is_promised: Bool, lateness: Int) {
   timetable = flowshop.plan(hundred_equal_jobs(is_promised, rush: [20, 70])).timetable
   if timetable.order()[..2].sorted() != [20, 70] { fail Wrong { what: "a rush job isn't first" } }
-  if (timetable.total_lateness, timetable.finish) != (lateness, 1040) {
+  if outcome(timetable) != (lateness, 1040) {
     fail Wrong { what: "not the best order behind the rush jobs" }
   }
-}
-
-// The least lateness, and then finish, of the orders that begin with these jobs, go on with any
-// rush jobs, and finish by `cap`.
-fn best_outcome(shop: Shop, cap: Int, first: [Int]) -> (Int, Int)? {
-  max_depth 10
-
-  rest = shop.listed_order().filter(job => not first.has(job))
-  if not rest.is_empty() {
-    rush = rest.filter(job => shop.jobs[job].is_rush)
-    next = if rush.is_empty() { rest } else { rush }
-    return next.filter_map(job => best_outcome(shop, cap, first + [job])).min()
-  }
-
-  timetable = flowshop.replay(shop, first)
-  if timetable.finish <= cap { (timetable.total_lateness, timetable.finish) } else { none }
 }
 
 fn check_nine_jobs(rush: [Int]) {
@@ -67,8 +52,7 @@ fn check_nine_jobs(rush: [Int]) {
 
   shop = Shop(stages, jobs)
   plan = flowshop.plan(shop)
-  outcome = (plan.timetable.total_lateness, plan.timetable.finish)
-  if outcome != best_outcome(shop, plan.supplied_finish, []) {
+  if outcome(plan.timetable) != best_outcome(shop, plan.supplied_finish) {
     fail Wrong { what: "not the best order" }
   }
 }

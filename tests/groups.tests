@@ -2,10 +2,11 @@ import flowshop { Job, Options, Shop, Stage, Timetable, plan, plan_from, replay 
 import random
 import ../search/aim { score_of }
 import ../search/greedy { Candidate }
+import ./brute_force { outcome }
 import ./model
 import ./samples {
-  groups_in_turn, misleading_shop, mixed_shop, outcome, print_shop, shuffled, stands_up_to,
-  with_due_times, with_late_starts, with_rush, with_some_rush,
+  groups_in_turn, misleading_shop, mixed_shop, print_shop, shuffled, stands_up_to, with_due_times,
+  with_late_starts, with_rush, with_some_rush,
 }
 
 fn ends(timetable: Timetable) -> List<Int> {

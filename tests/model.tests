@@ -2,6 +2,7 @@
 // room. It calls none of the package's code.
 
 import flowshop { Delay, DelayKind, Row, Shop, Timetable, Visit }
+import ./brute_force { all_orders }
 
 pub fn run(shop: Shop, order: [Int]) -> Timetable {
   var rows = List<Row>(), finish = 0
@@ -70,17 +71,9 @@ pub fn groups(shop: Shop, order: [Int]) -> List<List<Int>> {
 }
 
 // The earliest finish of any order.
-pub fn best_finish(shop: Shop) -> Int { best_finish_after(shop, []) }
-
-fn best_finish_after(shop: Shop, order: List<Int>) -> Int {
-  if order.size == shop.jobs.size { return run(shop, order).finish }
-
-  var best = Int.max_value()
-  for job in 0..shop.jobs.size {
-    if not order.has(job) { best = min(best, best_finish_after(shop, order + [job])) }
-  }
-
-  best
+pub fn best_finish(shop: Shop) -> Int {
+  orders = all_orders(List.filled_by(shop.jobs.size, job => Int(job)))
+  orders.map(order => run(shop, order).finish).min() else panic("there's always an order")
 }
 
 // Looks at where each job is at each tick, and joins the ticks in which it stands still into spans.

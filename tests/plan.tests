@@ -1,5 +1,6 @@
-import flowshop { Job, Options, Shop, Stage, plan, plan_from, replay, report }
+import flowshop { Job, Options, Shop, Stage, plan, plan_from, report }
 import ../search/every_order
+import ./brute_force { best_outcome, outcome }
 import ./model
 import ./samples {
   JobCount, each_timing, misleading_shop, mixed_shop, no_search, shop_of, shuffled, stands_up_to,
@@ -93,7 +94,7 @@ test "small shops get the best of all their orders" {
 test "so do small shops with ready and free times" {
   for seed in 0..300 {
     shop = with_late_starts(mixed_shop(seed, seed % 6), seed)
-    expect plan(shop, Options { moves: 1000 }).timetable.finish == best_replay(shop)
+    expect outcome(plan(shop, Options { moves: 1000 }).timetable) == best_outcome(shop)
   }
 }
 
@@ -102,16 +103,10 @@ test "a best order is found even if best insertion can never build it" {
   expect timetable.finish == 37
 }
 
-// The earliest finish of any order that begins with these jobs.
-fn best_replay(shop: Shop, first: List<Int> = []) -> Int {
-  rest = shop.listed_order().filter(job => not first.has(job))
-  rest.map(job => best_replay(shop, first + [job])).min() else replay(shop, first).finish
-}
-
 test "no order of a few jobs beats the plan, however misleading their changeovers are" {
   for seed in 0..1000 {
     shop = misleading_shop(seed, 2 + seed % 4)
-    expect plan(shop, Options { moves: 500 }).timetable.finish == best_replay(shop)
+    expect outcome(plan(shop, Options { moves: 500 }).timetable) == best_outcome(shop)
   }
 }
 

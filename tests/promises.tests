@@ -1,10 +1,10 @@
 import flowshop { Job, Options, Shop, Stage, plan, plan_from, report }
+import ./brute_force { best_outcome, outcome }
 import ./fixtures { hundred_equal_jobs }
 import ./model
 import ./samples {
-  JobCount, all_replays, each_timing, is_within, misleading_shop, mixed_shop, no_search, outcome,
-  promised_print_shop, shuffled, taillard_shop, winner_of_tie, with_due_times, with_late_starts,
-  with_some_rush,
+  JobCount, each_timing, is_within, misleading_shop, mixed_shop, no_search, promised_print_shop,
+  shuffled, taillard_shop, winner_of_tie, with_due_times, with_late_starts, with_some_rush,
 }
 
 test "a promise comes before an earlier finish, but never makes the finish later" {
@@ -53,8 +53,7 @@ test "a few jobs get the best of all the orders that finish no later than the su
 
     shop = with_due_times(with_late_starts(untimed, seed), seed)
     chosen = plan_from(shop, shuffled(seed, job_count))
-    in_time = all_replays(shop).filter(timetable => timetable.finish <= chosen.supplied_finish)
-    expect outcome(chosen.timetable) == in_time.map(outcome).min()
+    expect outcome(chosen.timetable) == best_outcome(shop, chosen.supplied_finish)
   }
 }
 

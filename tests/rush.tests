@@ -1,9 +1,10 @@
 import flowshop { Job, Options, Shop, Stage, Timetable, plan, plan_from, replay, report }
+import ./brute_force { all_orders, outcome }
 import ./fixtures { hundred_equal_jobs }
 import ./model
 import ./samples {
-  JobCount, all_replays, each_timing, is_within, misleading_shop, mixed_shop, no_search, outcome,
-  print_shop, shop_of, shuffled, winner_of_tie, with_rush, with_some_rush,
+  JobCount, each_timing, is_within, misleading_shop, mixed_shop, no_search, print_shop, shop_of,
+  shuffled, winner_of_tie, with_rush, with_some_rush,
 }
 
 fn spans(timetable: Timetable) -> List<Text> {
@@ -145,7 +146,8 @@ test "a few jobs get the best allowed order with the rush jobs first, or else wi
   untimed = each(mixed_shop(seed, job_count), misleading_shop(seed, job_count))
   shop = with_some_rush(each_timing(untimed, seed), seed)
   supplied = replay(shop, shuffled(seed, job_count))
-  allowed = all_replays(shop).filter(other => is_within(other, supplied))
+  replays = all_orders(supplied.order()).map(order => replay(shop, order))
+  allowed = replays.filter(other => is_within(other, supplied))
   rushed = allowed.filter(other => model.has_rush_first(shop, other.order()))
   leading = with_rush(shop, leaders(shop, supplied.order()))
   led = allowed.filter(other => model.has_rush_first(leading, other.order()))

@@ -2,6 +2,7 @@
 
 import flowshop { Job, Options, Plan, Shop, Stage, Timetable, plan_from, replay }
 import random
+import ./brute_force { outcome }
 import ./fixtures { draw }
 import ./model
 
@@ -181,16 +182,6 @@ pub fn taillard_shop(seed: Int, job_count: Size, stage_count: Size) -> Shop {
 
   shop_of(times)
 }
-
-// The timetable of every order that begins with these jobs.
-pub fn all_replays(shop: Shop, first: List<Int> = []) -> List<Timetable> {
-  rest = shop.listed_order().filter(job => not first.has(job))
-  if rest.is_empty() { return [replay(shop, first)] }
-  rest.flat_map(job => all_replays(shop, first + [job]))
-}
-
-// What a plan seeks to make least.
-pub fn outcome(timetable: Timetable) -> (Int, Int) { (timetable.total_lateness, timetable.finish) }
 
 // A plan may use this timetable in place of the supplied one.
 pub fn is_within(timetable: Timetable, supplied: Timetable) -> Bool {
