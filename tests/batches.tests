@@ -1,8 +1,9 @@
-import flowshop { Job, Options, Shop, Stage, plan, plan_from }
+import flowshop { Job, Options, Shop, Stage, plan, plan_from, replay }
 import random
 import ./fixtures { draw }
+import ./judges { stands_up_to }
 import ./model
-import ./samples { each_timing, shuffled, stands_up_to, with_rush }
+import ./samples { each_timing, shuffled, with_rush }
 
 fn ten_of_each_kind(stage_count: Size, changeovers: List<List<Int>>, time: Int) -> Shop {
   jobs = List.filled_by(10 * changeovers.size, at => Job {
@@ -76,6 +77,6 @@ test "no order of up to six batches beats a plan" {
   order = shuffled(seed, job_count)
   chosen = plan_from(shop, order, Options { moves: 720 })
   for batched in model.batch_orders(shop, order) {
-    expect stands_up_to(shop, chosen, model.rush_moved_first(shop, batched))
+    expect stands_up_to(shop, chosen, replay(shop, model.rush_moved_first(shop, batched)))
   }
 }

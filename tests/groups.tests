@@ -3,10 +3,11 @@ import random
 import ../search/aim { score_of }
 import ../search/greedy { Candidate }
 import ./brute_force { outcome }
+import ./judges { groups_in_turn, stands_up_to }
 import ./model
 import ./samples {
-  groups_in_turn, misleading_shop, mixed_shop, print_shop, shuffled, stands_up_to, with_due_times,
-  with_late_starts, with_rush, with_some_rush,
+  misleading_shop, mixed_shop, print_shop, shuffled, with_due_times, with_late_starts, with_rush,
+  with_some_rush,
 }
 
 fn ends(timetable: Timetable) -> List<Int> {
@@ -94,10 +95,9 @@ fn expect_groups_in_turn(shop: Shop, order: [Int], options: Options) {
   in_turn = groups_in_turn(shop, order, options) else return
 
   chosen = plan_from(shop, order, options)
-  expect stands_up_to(shop, chosen, in_turn)
-  if outcome(chosen.timetable) == outcome(replay(shop, in_turn)) {
-    expect chosen.timetable.order() == in_turn
-  }
+  rival = replay(shop, in_turn)
+  expect stands_up_to(shop, chosen, rival)
+  if outcome(chosen.timetable) == outcome(rival) { expect chosen.timetable.order() == in_turn }
 }
 
 // The same shop, but its jobs arrive in a few waves, which may run into each other.

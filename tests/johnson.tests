@@ -30,20 +30,6 @@ test "no order beats Johnson's, even if the room is only just large enough" (
   expect chosen.is_optimal and chosen.timetable.finish == model.best_finish(shop)
 }
 
-// The best finish of any order. For each set of jobs, it finds how soon the second stage can be
-// done with them, by trying each of them last.
-fn best_by_sets(times: [List<Int>]) -> Int {
-  var best: List<Int> = [0]
-  for set in 1..1 << times.size {
-    members = List.filled_by(times.size, job => Int(job)).filter(job => (set >> job) & 1 == 1)
-    first_stage = members.sum(job => times[job][0])
-    ends = members.map(last => max(first_stage, best[set - (1 << last)]) + times[last][1])
-    best.push(ends.min() else panic("the set has a job"))
-  }
-
-  best[best.size - 1]
-}
-
 test "no order of up to 12 jobs beats the plan, whichever order was supplied" (
   seed: Int,
   job_count: JobCount,
@@ -51,7 +37,7 @@ test "no order of up to 12 jobs beats the plan, whichever order was supplied" (
   var rng = random.new(seed)
   times = List.filled_by(max(job_count, 1), _ => draw(edit rng, 2, 0, 30))
   chosen = plan_from(shop_of(times), shuffled(seed, times.size), no_search)
-  expect chosen.is_optimal and chosen.timetable.finish == best_by_sets(times)
+  expect chosen.is_optimal and chosen.timetable.finish == model.best_by_sets(times)
 }
 
 test "only a plain two-stage plan is called optimal" {

@@ -1,5 +1,5 @@
-// A slow model of a shop, which moves each job on one tick at a time and counts who is in each
-// room. It calls none of the package's code.
+// Slow models of a shop and of its orders. A run moves each job on one tick at a time, and counts
+// who is in each room. They call none of the package's code.
 
 import flowshop { Delay, DelayKind, Row, Shop, Timetable, Visit }
 import ./brute_force { all_orders }
@@ -36,6 +36,11 @@ pub fn rush_moved_first(shop: Shop, order: [Int]) -> List<Int> {
   order.filter(job => shop.jobs[job].is_rush) + order.filter(job => not shop.jobs[job].is_rush)
 }
 
+// The rush jobs that this order has ahead of every ordinary job.
+pub fn leaders(shop: Shop, order: [Int]) -> List<Int> {
+  copy order[..order.find_where(job => not shop.jobs[job].is_rush) else order.size]
+}
+
 // Every order that runs each kind as one batch, with each batch as supplied.
 pub fn batch_orders(shop: Shop, order: [Int]) -> List<List<Int>> {
   if order.is_empty() { return [[]] }
@@ -44,6 +49,15 @@ pub fn batch_orders(shop: Shop, order: [Int]) -> List<List<Int>> {
     batch = order.filter(job => shop.jobs[job].kind == kind)
     batch_orders(shop, order.filter(job => not batch.has(job))).map(rest => batch + rest)
   })
+}
+
+// Takes the first of the jobs that are due soonest, again and again.
+pub fn soonest_first(shop: Shop, order: [Int]) -> List<Int> {
+  var promised = order.filter_map(job => shop.jobs[job].due.map(due => (job, due)))
+  var sorted = List<Int>()
+  while promised.find_min_by(((_, due)) => due) is some(at) { sorted.push(promised.remove(at).0) }
+
+  sorted + order.filter(job => shop.jobs[job].due is none)
 }
 
 // Takes the first of the jobs that are ready soonest, again and again.
@@ -74,6 +88,34 @@ pub fn groups(shop: Shop, order: [Int]) -> List<List<Int>> {
 pub fn best_finish(shop: Shop) -> Int {
   orders = all_orders(List.filled_by(shop.jobs.size, job => Int(job)))
   orders.map(order => run(shop, order).finish).min() else panic("there's always an order")
+}
+
+// The best finish of any order on two plain stages. For each set of jobs, it finds how soon the
+// second stage can be done with them, by trying each of them last.
+pub fn best_by_sets(times: [List<Int>]) -> Int {
+  var best: List<Int> = [0]
+  for set in 1..1 << times.size {
+    members = List.filled_by(times.size, job => Int(job)).filter(job => (set >> job) & 1 == 1)
+    first_stage = members.sum(job => times[job][0])
+    ends = members.map(last => max(first_stage, best[set - (1 << last)]) + times[last][1])
+    best.push(ends.min() else panic("the set has a job"))
+  }
+
+  best[best.size - 1]
+}
+
+// The least total lateness on one stage. For each set of jobs, it tries each of them last.
+pub fn least_lateness(shop: Shop) -> Int {
+  var best: List<Int> = [0]
+  for set in 1..1 << shop.jobs.size {
+    members = List.filled_by(shop.jobs.size, job => Int(job)).filter(job => (set >> job) & 1 == 1)
+    end = members.sum(job => shop.jobs[job].times[0])
+    totals =
+      members.map(last => best[set - (1 << last)] + max(end - (shop.jobs[last].due else end), 0))
+    best.push(totals.min() else panic("the set has a job"))
+  }
+
+  best[best.size - 1]
 }
 
 // Looks at where each job is at each tick, and joins the ticks in which it stands still into spans.

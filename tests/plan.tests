@@ -1,10 +1,11 @@
-import flowshop { Job, Options, Shop, Stage, plan, plan_from, report }
+import flowshop { Job, Options, Shop, Stage, plan, plan_from, replay, report }
 import ../search/every_order
 import ./brute_force { best_outcome, outcome }
+import ./judges { stands_up_to }
 import ./model
 import ./samples {
-  JobCount, each_timing, misleading_shop, mixed_shop, no_search, shop_of, shuffled, stands_up_to,
-  taillard_shop, with_due_times, with_late_starts, with_some_rush,
+  JobCount, each_timing, misleading_shop, mixed_shop, no_search, shop_of, shuffled, taillard_shop,
+  with_due_times, with_late_starts, with_some_rush,
 }
 
 test "a better order is found" {
@@ -163,5 +164,6 @@ test "running the jobs as they arrive never beats a plan" {
   shop = each(unmarked, with_some_rush(unmarked, seed))
   order = shuffled(seed, job_count)
   chosen = plan_from(shop, order, Options { moves: each(0, 30) })
-  expect stands_up_to(shop, chosen, model.rush_moved_first(shop, model.as_they_arrive(shop, order)))
+  first_come = model.rush_moved_first(shop, model.as_they_arrive(shop, order))
+  expect stands_up_to(shop, chosen, replay(shop, first_come))
 }

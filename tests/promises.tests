@@ -1,10 +1,11 @@
 import flowshop { Job, Options, Shop, Stage, plan, plan_from, report }
 import ./brute_force { best_outcome, outcome }
 import ./fixtures { hundred_equal_jobs }
+import ./judges { is_within, stands_up_to, winner_of_tie }
 import ./model
 import ./samples {
-  JobCount, each_timing, is_within, misleading_shop, mixed_shop, no_search, promised_print_shop,
-  shuffled, taillard_shop, winner_of_tie, with_due_times, with_late_starts, with_some_rush,
+  JobCount, each_timing, misleading_shop, mixed_shop, no_search, promised_print_shop, shuffled,
+  taillard_shop, with_due_times, with_late_starts, with_some_rush,
 }
 
 test "a promise comes before an earlier finish, but never makes the finish later" {
@@ -71,15 +72,6 @@ test "a hundred jobs that are listed latest due first are reversed" {
   expect outcome(chosen.timetable) == (0, 1040)
 }
 
-// Takes the first of the jobs that are due soonest, again and again.
-fn soonest_first(shop: Shop, order: [Int]) -> List<Int> {
-  var promised = order.filter_map(job => shop.jobs[job].due.map(due => (job, due)))
-  var sorted = List<Int>()
-  while promised.find_min_by(((_, due)) => due) is some(at) { sorted.push(promised.remove(at).0) }
-
-  sorted + order.filter(job => shop.jobs[job].due is none)
-}
-
 test "a plan is no worse than the supplied order, or than that order sorted by due time" (
   seed: Int,
   job_count: JobCount,
@@ -95,7 +87,7 @@ test "a plan is no worse than the supplied order, or than that order sorted by d
   expect outcome(chosen.timetable) < outcome(supplied)
     or chosen.timetable == winner_of_tie(shop, supplied, options)
 
-  sorted = model.run(shop, soonest_first(shop, order))
+  sorted = model.run(shop, model.soonest_first(shop, order))
   expect sorted.finish > supplied.finish or outcome(chosen.timetable) <= outcome(sorted)
 }
 
@@ -106,17 +98,14 @@ test "with rush jobs, it's no worse than moving them first, sorted by due time o
 ) {
   shop = with_some_rush(each_timing(mixed_shop(seed, job_count), seed), seed)
   order = shuffled(seed, job_count)
-  timetable = plan_from(shop, order, each(no_search, Options { moves: Int(moves), seed })).timetable
+  chosen = plan_from(shop, order, each(no_search, Options { moves: Int(moves), seed }))
   supplied = model.run(shop, order)
-  expect timetable == model.run(shop, timetable.order()) and is_within(timetable, supplied)
+  expect chosen.timetable == model.run(shop, chosen.timetable.order())
+  expect (chosen.supplied_lateness, chosen.supplied_finish) == outcome(supplied)
+  expect is_within(chosen.timetable, supplied)
 
-  rush = order.filter(job => shop.jobs[job].is_rush)
-  others = order.filter(job => not shop.jobs[job].is_rush)
-  for simple in [rush + others, soonest_first(shop, rush) + soonest_first(shop, others)] {
-    rival = model.run(shop, simple)
-    if is_within(rival, supplied) {
-      expect model.has_rush_first(shop, timetable.order()) and outcome(timetable) <= outcome(rival)
-    }
+  for simple in [order, model.soonest_first(shop, order)] {
+    expect stands_up_to(shop, chosen, model.run(shop, model.rush_moved_first(shop, simple)))
   }
 }
 
@@ -143,24 +132,10 @@ test "a shop gets the same order if all of it happens later on the clock" {
   expect plan(Shop(shop.stages, jobs), few).timetable.order() == plan(shop, few).timetable.order()
 }
 
-// The least total lateness on one stage. For each set of jobs, it tries each of them last.
-fn least_lateness(shop: Shop) -> Int {
-  var best: List<Int> = [0]
-  for set in 1..1 << shop.jobs.size {
-    members = shop.listed_order().filter(job => (set >> job) & 1 == 1)
-    end = members.sum(job => shop.jobs[job].times[0])
-    totals =
-      members.map(last => best[set - (1 << last)] + max(end - (shop.jobs[last].due else end), 0))
-    best.push(totals.min() else panic("the set has a job"))
-  }
-
-  best[best.size - 1]
-}
-
 test "the search reaches the least lateness of twelve jobs on one stage, in these shops" {
   for seed in 1..=20 {
     shop = with_due_times(taillard_shop(seed, 12, 1), seed)
-    expect plan(shop, Options { moves: 500 }).timetable.total_lateness == least_lateness(shop)
+    expect plan(shop, Options { moves: 500 }).timetable.total_lateness == model.least_lateness(shop)
   }
 }
 

@@ -1,10 +1,11 @@
 import flowshop { Job, Options, Shop, Stage, Timetable, plan, plan_from, replay, report }
 import ./brute_force { all_orders, outcome }
 import ./fixtures { hundred_equal_jobs }
+import ./judges { is_within, winner_of_tie }
 import ./model
 import ./samples {
-  JobCount, each_timing, is_within, misleading_shop, mixed_shop, no_search, print_shop, shop_of,
-  shuffled, winner_of_tie, with_rush, with_some_rush,
+  JobCount, each_timing, misleading_shop, mixed_shop, no_search, print_shop, shop_of, shuffled,
+  with_rush, with_some_rush,
 }
 
 fn spans(timetable: Timetable) -> List<Text> {
@@ -135,11 +136,6 @@ test "if a rush job can't go first, the supplied order is still improved" {
   expect chosen.timetable.order() == [1, 0, 2] and chosen.timetable.finish == 14
 }
 
-// The rush jobs that this order has ahead of every ordinary job.
-fn leaders(shop: Shop, order: [Int]) -> List<Int> {
-  copy order[..order.find_where(job => not shop.jobs[job].is_rush) else order.size]
-}
-
 test "a few jobs get the best allowed order with the rush jobs first, or else with the leaders first" {
   seed = each(0..150)
   job_count = 1 + seed % 5
@@ -149,7 +145,7 @@ test "a few jobs get the best allowed order with the rush jobs first, or else wi
   replays = all_orders(supplied.order()).map(order => replay(shop, order))
   allowed = replays.filter(other => is_within(other, supplied))
   rushed = allowed.filter(other => model.has_rush_first(shop, other.order()))
-  leading = with_rush(shop, leaders(shop, supplied.order()))
+  leading = with_rush(shop, model.leaders(shop, supplied.order()))
   led = allowed.filter(other => model.has_rush_first(leading, other.order()))
   rivals = if rushed.is_empty() { led } else { rushed }
 
@@ -168,7 +164,7 @@ test "a plan that gives up is the one with only the leaders marked, and no simpl
   options = Options { moves: each(0, 30) }
   timetable = plan(shop, options).timetable
   if not model.has_rush_first(shop, timetable.order()) {
-    leading = with_rush(shop, leaders(shop, shop.listed_order()))
+    leading = with_rush(shop, model.leaders(shop, shop.listed_order()))
     expect timetable == plan(leading, options).timetable
     for tried in [timetable, plan(unmarked, options).timetable] {
       moved = model.rush_moved_first(shop, tried.order())
