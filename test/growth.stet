@@ -1,10 +1,9 @@
 // A plan's time should depend on how many jobs, stages and moves there are, and on little else. So
-// this compares shops of one size, which doesn't depend on how fast the machine is.
+// this compares shops of one size.
 
 import flowshop { Job, Options, Shop, Stage }
 import random
-
-data TooSlow { what: Text }
+import ./stopwatch { plan_in_time }
 
 // Two batches, of which the first piles up before the second stage.
 fn batches(room: Int?) -> Shop {
@@ -49,22 +48,8 @@ fn arriving_steadily(gap: Int) -> Shop {
   Shop([Stage { name: "stage", changeovers }], jobs)
 }
 
-fn time_to_plan(shop: Shop, moves: Size) -> Duration {
-  began = Clock.monotonic()
-  _ = flowshop.plan(shop, Options { moves })
-  Clock.monotonic() - began
-}
-
-// A busy machine can slow down any one run, so there are three tries.
 fn compare(what: Str, shop: Shop, simpler: Shop, ratio: Int = 4, moves: Size = 1000) {
-  for _ in 0..3 {
-    usual = time_to_plan(simpler, moves)
-    time = time_to_plan(shop, moves)
-    Console.print("{what}: {time}, and {usual} without")
-    if time <= usual * ratio { return }
-  }
-
-  fail TooSlow { what }
+  _ = plan_in_time(what, shop, simpler, ratio, Options { moves })
 }
 
 fn main() {

@@ -1,6 +1,7 @@
 // If only one job has a due time, missing it shouldn't make a plan take much longer.
 
 import flowshop { Job, Options, Shop, Stage, Timetable }
+import ./stopwatch { plan_in_time }
 
 data Wrong { what: Text }
 
@@ -10,25 +11,13 @@ fn with_due_time(shop: Shop, job: Int, due: Int) -> Shop {
   Shop(shop.stages, jobs)
 }
 
-fn timed_plan(shop: Shop, options: Options) -> (Timetable, Duration) {
-  began = Clock.monotonic()
-  timetable = flowshop.plan(shop, options).timetable
-  (timetable, Clock.monotonic() - began)
-}
-
-// Returns the plan for a job that's late by 1 if it runs first. A busy machine can slow down any
-// one run, so there are three tries.
+// Returns the plan for a job that's late by 1 if it runs first. That may take twice as long as when
+// it could just be on time.
 fn plan_overdue(what: Str, shop: Shop, job: Int, options: Options) -> Timetable {
   first = flowshop.replay(shop, shop.listed_order().sorted_by(other => other != job))
   end = first.rows[0].visits[shop.stages.size - 1].end
-  for _ in 0..3 {
-    (_, usual) = timed_plan(with_due_time(shop, job, end), options)
-    (timetable, time) = timed_plan(with_due_time(shop, job, end - 1), options)
-    Console.print("{what}: {time}, and {usual} if it could be on time")
-    if time <= usual * 2 { return timetable }
-  }
-
-  fail Wrong { what: "{what} is too slow" }
+  (overdue, on_time) = (with_due_time(shop, job, end - 1), with_due_time(shop, job, end))
+  plan_in_time(what, overdue, on_time, 2, options).timetable
 }
 
 fn plain_shop() -> Shop {
