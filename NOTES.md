@@ -13,7 +13,7 @@ There are none.
 7. The finish and the lateness that I'm told are exactly what replaying the order gives.
 8. A plan never finishes later than the order I supplied, or has more total lateness, even for a rush job.
 9. In a plain two-stage shop, no other order finishes sooner.
-10. By the usual aim, a plan is never beaten by an order that it's compared with.
+10. By the usual aim, a plan is never beaten by an order that it's compared with. README.md defines both terms.
 11. Rush jobs that I supply ahead of every ordinary job stay ahead of every ordinary job, whatever else is marked.
 12. Marking a job as a rush job never changes the timetable of an order that I replay.
 13. The delays are exactly the spans in which jobs wait or block.
@@ -35,7 +35,6 @@ Timetables:
 Plans:
 - If orders with the rush jobs first tie in both finish and lateness, the first of these wins: the groups in turn, the supplied order with its rush jobs moved to the front, that order sorted by due time, the search's order, the batches, and first come, first served.
 - Even with 0 moves, a plan gives up on putting all the rush jobs first only after it has tried moving them to the front of the supplied order, of the unmarked shop's plan, and of the plan that it would settle for.
-- A plan doesn't say that it gave up on the rush jobs.
 - One changeover or setup above 0 means that a shop isn't plain, even if today's jobs don't need it. Batches are tried only if a changeover is above 0, so setups alone don't count there.
 - A job that's ready at the very moment that those before it finish doesn't begin a group.
 - A group that's planned alone has the same stages, with their setups and free times, and its jobs keep their marks and the order that they're listed in. It splits again if it has several groups when it's alone.
@@ -45,5 +44,4 @@ Reports and callers:
 - Delays that begin at the same moment are listed in the order that their jobs run.
 - If any job has a due time, a report lists the late jobs in running order and then their total, or says "No job is late."
 - Names are only for the report, and needn't be unique. A control character in one, such as a newline, is printed as U+FFFD, so that it can't break the report's lines.
-- A shop is refused as `too_long` if all its times, plus the longest changeover or setup before each job at each stage, plus the one latest ready or free time, don't fit in an Int. So the largest Int can't stand for "never" in those. That total, times the number of jobs with due times, has to fit too.
 - A caller that takes a record apart by naming every field may need an edit when a field is added. Other callers need none.
