@@ -1,6 +1,7 @@
 // Why marking a job as a rush job changes neither a shop's limits nor any of its timetables.
 
 import ./budget { stage_total, totals_fit }
+import ./orders
 import ./replay { replay }
 import ./rules {
   has_each_job_once, have_same_order, is_earliest, is_no_later, keeps_rules, tells_lateness,
@@ -33,6 +34,8 @@ pub proof fn replays_agree(shop: Shop, other: Shop, order: [Int]) {
   require differ_only_in_marks(shop, other), has_each_job_once(order, shop.jobs.size)
   claim replay(shop, order) == replay(other, order)
 
+  // An importer's release can't tell without this that the order is short enough to pass to code.
+  orders.complete_order_size(order, shop.jobs.size)
   timetables_agree(shop, other, replay(shop, order), replay(other, order))
 }
 

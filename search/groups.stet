@@ -74,6 +74,8 @@ pub proof fn marks_are_ignored(shop: Shop, other: Shop, order: [Int]) {
   require differ_only_in_marks(shop, other), has_each_job_once(order, shop.jobs.size)
   claim has_several(shop, order) == has_several(other, order)
 
+  // An importer's release can't tell without this that the order is short enough to pass to code.
+  orders.complete_order_size(order, shop.jobs.size)
   arrivals = as_they_arrive(shop, order)
   prove every job in order {
     every rival in order {
