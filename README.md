@@ -129,7 +129,7 @@ Without due times, a search takes time in proportion to (jobs + moves) Ã— jobs Ã
 | 200 jobs with due times, on 5 stages | 40 s |
 | 20,000 jobs on two stages, of which one is a rush job | about 70 s, and from 48 to 150 s in other runs |
 
-- **Fewer moves are quicker, but with due times, fewer moves than jobs leave most of the lateness.** In one shop of 500 jobs, 100 moves left three quarters of the listed order's lateness, and 1,000 moves left 6%.
+- **Fewer moves are quicker, but with due times, fewer moves than jobs can leave most of the lateness.** In one shop of 500 jobs, 100 moves left 76% of the listed order's lateness, 400 left 29%, and 1,000 left 6%.
 - **A job with a due time makes a shop slow if it runs far from the front.** That happens if many jobs have one, or it's ready or due late, or many rush jobs are ahead of it. With just one due time, 500 jobs on two stages took under 1 s, even if that job was late when it ran first. They took 10 to 15 s when it arrived halfway through, or ran behind 250 rush jobs.
 - **One rush job costs a two-stage shop Johnson's rule,** so it takes as long as any other shop of its size.
 - **A plan whose rush jobs can't go first searches twice.** It takes two to three times as long, or about five with 0 moves. If some of them were supplied first, it searches a third time.
