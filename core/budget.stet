@@ -215,7 +215,6 @@ proof fn part_fits(stages: [Stage], jobs: [Job], others: [Job], all: [Job]) {
   require is_permutation(jobs + others, all), totals_fit(stages, all)
   claim totals_fit(stages, jobs)
 
-  prove every job in jobs { all.has(job) }
   prove available_by(stages, jobs) <= available_by(stages, all)
 
   prove 0 <= total_time(stages, jobs) <= total_time(stages, all)

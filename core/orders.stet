@@ -50,7 +50,6 @@ pub proof fn picks_each_once<T: Exact>(items: [T], positions: [Int]) {
 
   if items.first() is some(first) {
     listed_order_is_complete(items.size)
-    complete_orders_match(positions, range_list(0, items.size), items.size)
     permutation_map(positions, range_list(0, items.size), at => items.get(at) else first)
     prove identical(range_list(0, items.size).map(at => items.get(at) else first), items)
     prove identical(positions.map(at => items.get(at) else first), positions.map(at => items[at]))

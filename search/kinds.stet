@@ -13,7 +13,6 @@ pub fn Kinds.in_use(shop: Shop) -> Kinds {
   var numbers = Map<Int?, Int>(), of_job = List<Int>(), examples = List<Int>()
   for index, job in shop.jobs {
     invariant of_job.size == index and are_in_range(shop, of_job, examples)
-    invariant match_examples(shop, of_job, examples)
     invariant every kind, number in numbers {
       0 <= number < examples.size and shop.jobs[examples[number]].kind == kind
     }

@@ -26,7 +26,6 @@ pub fn Lineup.member_order(self, jobs: [Int]) -> List<Int> {
   claim never panics
 
   members = List.filled_by(jobs.size, member => Int(member))
-  prove members == range_list(0, jobs.size)
   members.sorted_by(member => @position_of[jobs[member]])
 }
 

@@ -120,9 +120,7 @@ fn Span.cut_at(self, lulls: [Size]) -> List<Span> {
   claim never panics
 
   var parts = List<Span>(), from = @from
-  for at, lull in lulls {
-    invariant from == @from + if at == 0 { 0 } else { lulls[at - 1] }
-
+  for lull in lulls {
     parts.push(Span { from, to: @from + lull })
     from = @from + lull
   }

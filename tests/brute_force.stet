@@ -16,7 +16,7 @@ pub fn outcome(timetable: Timetable) -> (Int, Int) { (timetable.total_lateness, 
 pub fn best_outcome(shop: Shop, cap: Int = Int.max_value()) -> (Int, Int)? {
   fronts = all_orders(shop.listed_order().filter(job => shop.jobs[job].is_rush))
   backs = all_orders(shop.listed_order().filter(job => not shop.jobs[job].is_rush))
-  outcomes = fronts.flat_map(front => backs.map(back => outcome(replay(shop, front + back))))
+  outcomes = fronts.flat_map(front => backs.map(back => outcome(replay(shop, front[..] + back))))
   outcomes.filter(((_, finish)) => finish <= cap).min()
 }
 
